@@ -1,0 +1,73 @@
+// The tracks as the starting gate sees them, and how it chooses among them. Times are in ticks, and
+// distances are in steps.
+
+pub const ticks_per_second = 60
+pub const most_tracks = 6
+
+// An animal needs this long to get from the gate to the start of its track.
+pub const boarding_ticks = 90
+
+pub type TrackId = Int where 0 <= it < most_tracks
+pub type Length = Int where it >= 1
+pub type Speed = Int where 100 <= it <= 1000
+
+// A speed is in steps for each tick.
+pub table Pace | speed: Speed | label: Str {
+  walk         | 135          | "Walk"
+  trot         | 175          | "Trot"
+  gallop       | 235          | "Gallop"
+}
+
+// One animal can start along a track at each tick, so the others queue for it. `free_at` is the
+// first tick that hasn't been promised to any of them.
+pub data Track { pace: Pace = :trot, length: Length = 1, is_open: Bool = false, free_at: Int = 0 }
+
+// When an animal that's dealt to this track now would start along it.
+pub fn Track.next_start(self, now: Int) -> Int {
+  claim result >= @free_at and result >= now + boarding_ticks
+  claim result == @free_at or result == now + boarding_ticks
+
+  max(@free_at, now + boarding_ticks)
+}
+
+// The fewest ticks that cover the track at its own pace.
+pub fn Track.running_ticks(self) -> Int { (@length - 1) / @pace.speed + 1 }
+
+// The gate knows a track's queue, length and pace. It doesn't know how quick each animal is, which
+// will fall asleep, or which track is about to be dragged.
+pub fn Track.predicted_arrival(self, now: Int) -> Int {
+  spec run = result - @next_start(now)
+  claim (run - 1) * @pace.speed < @length <= run * @pace.speed
+
+  @next_start(now) + @running_ticks()
+}
+
+// The open track with the earliest predicted arrival. A tie goes to the first of them.
+pub fn choose(tracks: [Track], now: Int) -> TrackId? {
+  require tracks.size <= most_tracks
+  claim (result is none) == tracks.all(track => not track.is_open)
+  claim if result is some(chosen) {
+    chosen < tracks.size and is_earliest(tracks[chosen], tracks, now)
+  }
+
+  var best: TrackId? = none
+  for id, track in tracks {
+    if not track.is_open { continue }
+    if best is some(rival)
+        and tracks[rival].predicted_arrival(now) <= track.predicted_arrival(now) {
+      continue
+    }
+
+    best = id
+  }
+
+  best
+}
+
+pub spec fn is_earliest(chosen: Track, tracks: [Track], now: Int) -> Bool {
+  chosen.is_open and every other in tracks {
+    if other.is_open {
+      chosen.predicted_arrival(now) <= other.predicted_arrival(now)
+    }
+  }
+}
