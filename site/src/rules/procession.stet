@@ -1,0 +1,150 @@
+// The procession, from the starting gate to the paddock's exit. Other modules can only change it
+// through these methods, so the rules here hold whatever they do.
+import ./animal { Animal, has_run }
+import ./gate { Length, Pace, Track, TrackId, is_earliest, most_tracks, ticks_per_second }
+
+pub const smallest_paddock = 500
+pub const largest_paddock = 5000
+
+// The queues ride on a carousel, which only has room for a wait of this many ticks.
+pub const longest_queue = 8 * ticks_per_second
+
+pub type Capacity = Int where 1 <= it <= largest_paddock
+
+// `animals` has every animal that the gate has released and the paddock hasn't let out, oldest
+// first. `released` and `rejoined` count those that have passed the gate and the exit.
+pub type Procession {
+  pub readonly tracks: List<Track>,
+  pub readonly animals: List<Animal> = [],
+  pub readonly capacity: Capacity,
+  pub readonly released: Int = 0,
+  pub readonly rejoined: Int = 0,
+  pub readonly now: Int = 0,
+} where tracks.size == most_tracks
+  // No animal is missing, and none is there twice.
+  claim @animals.size == @released - @rejoined
+  claim every i in 0..@animals.size { @animals[i].number == @rejoined + 1 + i }
+  // The paddock has room for every animal that's out, whatever order they arrive in.
+  claim @animals.size <= @capacity
+
+pub fn Procession.new(capacity: Capacity) -> Procession {
+  claim result.released == 0 and result.rejoined == 0 and result.capacity == capacity
+
+  Procession { tracks: List.filled(most_tracks, Track {}), capacity }
+}
+
+// ## The gate
+
+pub fn Procession.has_room(self) -> Bool { @animals.size < @capacity }
+
+// Deals the next animal to a track, and returns whether it could. If the best track's queue is full
+// the gate waits for it, since no other track would get the animal there sooner.
+pub fn Procession.release(edit self) -> Bool {
+  spec best = gate.choose(old @tracks, (old @now))
+  spec can_queue =
+    best is some(id) and (old @tracks)[id].next_start((old @now)) <= (old @now) + longest_queue
+  claim result == (old @released - @rejoined < @capacity and can_queue)
+  claim if not result { identical(self, old self) }
+  claim if result {
+    @released == old @released + 1 and @animals[..@animals.size - 1] == old @animals
+  }
+
+  claim if result and @animals.last() is some(dealt) {
+    is_earliest((old @tracks)[dealt.track], old @tracks, @now)
+      and dealt.distance == 0
+      and not dealt.is_in_paddock
+  }
+
+  claim @rejoined == old @rejoined and @capacity == old @capacity
+
+  if not @has_room() { return false }
+  track = gate.choose(@tracks, @now) else return false
+  starts_at = @tracks[track].next_start(@now)
+  if starts_at > @now + longest_queue { return false }
+
+  @tracks[track].free_at = starts_at + 1
+  @released += 1
+  @animals.push(Animal { number: @released, track, dealt_at: @now, starts_at })
+  true
+}
+
+// ## The tracks
+
+pub fn Procession.tick(edit self) {
+  claim identical(self, Procession { ..old self, now: @now, animals: @animals })
+  claim @now == old @now + 1
+  claim every i in 0..@animals.size {
+    has_run((old @animals)[i], @animals[i], @tracks[(old @animals)[i].track], @now)
+  }
+
+  @now += 1
+  for edit runner in @animals { runner.run(@tracks[runner.track], @now) }
+}
+
+// A closed track stays in use until its last animal is home.
+pub fn Procession.is_in_use(self, id: TrackId) -> Bool {
+  @tracks[id].is_open or @animals.any(runner => runner.track == id and not runner.is_in_paddock)
+}
+
+// Returns none if every track is in use.
+pub fn Procession.open_track(edit self, pace: Pace, length: Length) -> TrackId? {
+  for id in 0..most_tracks {
+    if @is_in_use(id) { continue }
+    @tracks[id] = Track { pace, length, is_open: true }
+    return id
+  }
+
+  none
+}
+
+pub fn Procession.close_track(edit self, id: TrackId) { @tracks[id].is_open = false }
+
+pub fn Procession.set_length(edit self, id: TrackId, length: Length) { @tracks[id].length = length }
+
+pub fn Procession.set_pace(edit self, id: TrackId, pace: Pace) { @tracks[id].pace = pace }
+
+// Has an animal sleep for this many more ticks, if it's on a track. With 0, it wakes.
+pub fn Procession.set_nap(edit self, number: Int, ticks: Size) {
+  if edit @animals.get(number - @rejoined - 1) is some(sleeper) and sleeper.is_on_track(@now) {
+    sleeper.wakes_at = @now + ticks
+  }
+}
+
+// ## The paddock
+
+pub fn Procession.waiting(self) -> Int {
+  claim result <= @capacity
+
+  @animals.count(runner => runner.is_in_paddock)
+}
+
+// How many could leave now, one after another. The animal behind them is the oldest straggler.
+pub fn Procession.ready(self) -> Size {
+  @animals.find_where(runner => not runner.is_in_paddock) else @animals.size
+}
+
+// Lets out the next animal in the starting order, if it has reached the paddock.
+pub fn Procession.let_out(edit self) -> Animal? {
+  claim (result is not none)
+    == (old @animals).any(runner => runner.number == old @rejoined + 1 and runner.is_in_paddock)
+  claim if result is some(leaver) {
+    leaver.number == old @rejoined + 1
+      and @rejoined == leaver.number
+      and leaver.is_in_paddock
+      and [leaver] + @animals == old @animals
+  } else {
+    identical(self, old self)
+  }
+
+  if @animals.first()?.is_in_paddock != true { return none }
+  @rejoined += 1
+  @animals.remove(0)
+}
+
+// The paddock never takes back room that it has promised, so it may shrink less than it's asked to.
+pub fn Procession.resize_paddock(edit self, wanted: Capacity) {
+  claim @capacity == max(wanted, @released - @rejoined)
+  claim identical(self, Procession { ..old self, capacity: @capacity })
+
+  @capacity = max(wanted, @animals.size)
+}

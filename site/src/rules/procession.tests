@@ -1,0 +1,117 @@
+fn run_for(edit procession: Procession, ticks: Int) {
+  for _ in 0..ticks { procession.tick() }
+}
+
+fn release_all(edit procession: Procession) {
+  while procession.release() {}
+}
+
+fn let_all_out(edit procession: Procession) -> List<Int> {
+  var numbers = List<Int>()
+  while procession.let_out() is some(leaver) { numbers.push(leaver.number) }
+  numbers
+}
+
+// A trot covers this in 100 ticks.
+const usual_length = 17_500
+
+fn with_one_track(capacity: Capacity) -> Procession {
+  var procession = Procession.new(capacity)
+  _ = procession.open_track(:trot, usual_length)
+  procession
+}
+
+test "an animal that keeps its track's pace arrives just when the gate predicted" {
+  var procession = with_one_track(10)
+  for _ in 0..5 { expect procession.release() }
+  predicted = procession.tracks[0].predicted_arrival(0)
+  expect procession.release() and animal.species_of(6).quickness == 100
+
+  run_for(edit procession, predicted - 1)
+  expect not procession.animals[5].is_in_paddock
+  procession.tick()
+  expect procession.animals[5].is_in_paddock
+}
+
+test "the gate queues animals for a quick track until a slower one is as good" {
+  var procession = with_one_track(8)
+  _ = procession.open_track(:trot, usual_length + 3 * 175)
+  release_all(edit procession)
+  expect procession.animals.map(runner => Int(runner.track)) == [0, 0, 0, 0, 1, 0, 1, 0]
+}
+
+test "one sleeper holds up the paddock and then the gate, until it wakes" {
+  var procession = with_one_track(5)
+  release_all(edit procession)
+  run_for(edit procession, 100)
+  procession.set_nap(2, 10_000)
+  run_for(edit procession, 200)
+  expect procession.ready() == 1 and let_all_out(edit procession) == [1]
+
+  release_all(edit procession)
+  run_for(edit procession, 300)
+  expect procession.released == 6 and procession.waiting() == 4
+  expect let_all_out(edit procession) == []
+
+  procession.set_nap(2, 0)
+  run_for(edit procession, 100)
+  expect let_all_out(edit procession) == [2, 3, 4, 5, 6]
+}
+
+test "the gate waits for a full queue, and doesn't use a track that would be later" {
+  var procession = with_one_track(largest_paddock)
+  _ = procession.open_track(:walk, 100 * usual_length)
+  release_all(edit procession)
+  expect procession.released == 391 and procession.animals.all(runner => runner.track == 0)
+}
+
+test "a closed track takes nobody new, and isn't replaced until its animals are home" {
+  var procession = with_one_track(5)
+  expect procession.release()
+  procession.close_track(0)
+  expect not procession.release()
+  expect procession.open_track(:walk, 1) == 1
+
+  run_for(edit procession, 300)
+  expect procession.open_track(:walk, 1) == 0
+  expect let_all_out(edit procession) == [1]
+}
+
+type Few = Int where 1 <= it <= 40
+
+type Meddling =
+  | deal(Few)
+  | wait(Few)
+  | open(Pace, Few)
+  | close(TrackId)
+  | stretch(TrackId, Few)
+  | hurry(TrackId, Pace)
+  | lull(Few, Few)
+  | resize(Few)
+
+fn meddle(edit procession: Procession, meddling: Meddling) {
+  match meddling {
+    :deal(count) => for _ in 0..count { _ = procession.release() }
+    :wait(time) => run_for(edit procession, time * 5)
+    :open(pace, length) => _ = procession.open_track(pace, length * 1000)
+    :close(id) => procession.close_track(id)
+    :stretch(id, length) => procession.set_length(id, length * 1000)
+    :hurry(id, pace) => procession.set_pace(id, pace)
+    :lull(place, time) => procession.set_nap(procession.rejoined + place, time * 5)
+    :resize(capacity) => procession.resize_paddock(capacity)
+  }
+}
+
+test "whatever is done to them, all the animals get out in the end, in order" (
+  meddlings: List<Meddling>,
+) {
+  var procession = with_one_track(30), parade = List<Int>()
+  for meddling in meddlings {
+    meddle(edit procession, meddling)
+    parade += let_all_out(edit procession)
+  }
+
+  run_for(edit procession, 1000)
+  parade += let_all_out(edit procession)
+  expect parade == List.filled_by(procession.released, i => i + 1)
+}
