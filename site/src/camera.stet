@@ -1,0 +1,37 @@
+// Which part of the ground the window shows.
+import shading { Camera2d, Vec2, vec2 }
+import ./grounds { Area }
+
+// The page's heading and toolbar take about this many pixels of the window's height between them.
+const bars_height: F32 = 150
+
+// `window` is in CSS pixels.
+pub type Camera { window: Vec2 = vec2(1280, 800), framed: Area = grounds.fairground }
+
+pub fn Camera.new() -> Camera { Camera {} }
+
+pub fn Camera.resize(edit self, window: Vec2) { @window = window.max(vec2(1, 1)) }
+
+// In a tall window the procession runs down instead of across, so x and y trade places. This takes
+// a place or a direction from the ground to the picture, and also back again.
+pub fn Camera.turn(self, v: Vec2) -> Vec2 {
+  if @window.y > @window.x { vec2(v.y, v.x) } else { v }
+}
+
+// How many pixels a unit of ground takes.
+pub fn Camera.scale(self) -> F32 {
+  room = @window - vec2(0, min(bars_height, @window.y * 0.25))
+  fit = room / @turn(@framed.size())
+  min(fit.x, fit.y)
+}
+
+pub fn Camera.picture(self) -> Camera2d {
+  size = @window / @scale()
+  Camera2d { top_left: @turn(@framed.center()) - size / 2, size }
+}
+
+pub fn Camera.to_window(self, place: Vec2) -> Vec2 {
+  (@turn(place) - @picture().top_left) * @scale()
+}
+
+pub fn Camera.to_ground(self, pixel: Vec2) -> Vec2 { @turn(@picture().top_left + pixel / @scale()) }

@@ -1,0 +1,24 @@
+fn sized(width: F32, height: F32) -> Camera {
+  var camera = Camera()
+  camera.resize(vec2(width, height))
+  camera
+}
+
+fn shows(camera: Camera, place: Vec2) -> Bool {
+  pixel = camera.to_window(place)
+  -0.1 < pixel.x < camera.window.x + 0.1 and -0.1 < pixel.y < camera.window.y + 0.1
+}
+
+test "the whole fairground is in sight, and a pixel leads back to its place" {
+  camera = each(sized(1280, 800), sized(390, 800), sized(2400, 500))
+  expect shows(camera, grounds.fairground.low) and shows(camera, grounds.fairground.high)
+
+  place = vec2(300, -120)
+  expect (camera.to_ground(camera.to_window(place)) - place).length() < 0.01
+}
+
+test "in a tall window, the paddock is below the carousel" {
+  camera = sized(390, 800)
+  apart = camera.to_window(grounds.green.center) - camera.to_window(grounds.carousel.center)
+  expect apart.y > 400 and apart.x.abs() < 10
+}
