@@ -7,12 +7,23 @@ pub data Area { low: Vec2, high: Vec2 }
 
 pub const carousel = Circle { center: vec2(-690, -50), radius: 195 }
 pub const green = Circle { center: vec2(620, -60), radius: 300 }
+pub const big_top = Circle { center: vec2(-720, 385), radius: 105 }
 
 // This much is in sight until someone zooms in.
 pub const fairground = Area { low: vec2(-930, -410), high: vec2(960, 510) }
 
+// Tracks can be dragged this far.
+pub const meadow = Area { low: vec2(-1400, -1150), high: vec2(1400, 1100) }
+
 // How far a place is outside the circle. It's negative inside.
 pub fn Circle.distance_to(self, place: Vec2) -> F32 { (place - @center).length() - @radius }
+
+// The point that's `margin` outside the circle, on the side that faces a place.
+pub fn Circle.edge_toward(self, place: Vec2, margin: F32) -> Vec2 {
+  @center + ((place - @center).normalize() else vec2(1, 0)) * (@radius + margin)
+}
+
+pub fn Area.nearest(self, place: Vec2) -> Vec2 { place.max(@low).min(@high) }
 
 pub fn Area.center(self) -> Vec2 { @low.mix(@high, 0.5) }
 

@@ -1,0 +1,64 @@
+// The shapes of tracks. Whatever someone draws or drags, a route runs smoothly from the carousel's
+// rim to the edge of the green, and goes around what's in its way.
+import math { pi }
+import shading { Vec2, sin, vec2 }
+import ./grounds { big_top, carousel, green, meadow }
+import ./trail { Trail }
+
+pub const half_width: F32 = 25
+
+// Between its ends, a route's middle keeps about this far from anything that's built.
+const clearance: F32 = 50
+const obstacles = [carousel, green, big_top]
+
+// A stroke can be drawn in either direction, and needn't reach either end.
+pub fn along(stroke: [Vec2]) -> Trail {
+  var corners =
+    stroke.filter(place => obstacles.all(circle => circle.distance_to(place) > clearance))
+  if corners.is_empty() { corners.push(carousel.center.mix(green.center, 0.5)) }
+  if progress(corners[0]) > progress(corners[corners.size - 1]) { corners.reverse() }
+
+  connected(corners)
+}
+
+// This grows from the carousel toward the green.
+fn progress(place: Vec2) -> F32 { carousel.distance_to(place) - green.distance_to(place) }
+
+fn connected(corners: [Vec2]) -> Trail {
+  (first, last) = (corners[0], corners[corners.size - 1])
+  var middle = Trail.through(
+    [carousel.edge_toward(first, clearance)] + corners + [green.edge_toward(last, clearance)]
+  )
+  for _ in 0..6 {
+    middle = Trail.through(middle.smoothed(3).points.map(in_the_open))
+  }
+
+  (start, end) = (carousel.edge_toward(first, 0), green.edge_toward(last, 0))
+  Trail.through([start] + middle.points + [end]).smoothed(4)
+}
+
+fn in_the_open(place: Vec2) -> Vec2 {
+  for circle in obstacles {
+    if circle.distance_to(place) < clearance { return circle.edge_toward(place, clearance) }
+  }
+
+  meadow.nearest(place)
+}
+
+// The point at `grip` moves by all of `pull`, and the rest by less and less toward the ends.
+pub fn pulled(route: Trail, grip: F32, pull: Vec2) -> Trail {
+  held = grip.clamp(route.length * 0.15, route.length * 0.85)
+  connected(List.filled_by(route.points.size, i => {
+    distance = route.distance_of(i)
+    nearness = min(distance / held, (route.length - distance) / (route.length - held))
+    route.points[i] + pull * sin(nearness * (1.5 - nearness / 2) * pi / 2).powi(2)
+  }))
+}
+
+// A route that bows this far to one side of the straight way, and sways as it goes.
+pub fn bowed(bow: F32, sway: F32) -> Trail {
+  along(List.filled_by(41, i => {
+    t = F32(i) / 40
+    carousel.center.mix(green.center, t) + vec2(0, sin(t * pi) * (bow + sin(t * pi * 5) * sway))
+  }))
+}
