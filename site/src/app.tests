@@ -1,6 +1,8 @@
 import shading { vec2 }
 import test_tabs { open_tab, wait }
 import ./looking { brightness, color_of, look, open_fair }
+import ./routes
+import ./world { World }
 
 with test_tabs
 
@@ -15,4 +17,17 @@ test "the lawn is green, and darker far from the fair" {
   look(tab)
   (near, far) = (color_of(tab, vec2(0, 310)), color_of(tab, vec2(-900, -520)))
   expect near.g > near.r + 20 and brightness(far) < brightness(near)
+}
+
+test "each track is edged in the color of its pace" {
+  tab = open_fair()
+  look(tab)
+
+  // This is halfway between two bulbs, on the side that the animals' heads don't cover.
+  edges =
+    World().routes.values().map(route => color_of(tab, route.beside(409.5, routes.half_width - 1)))
+  [trot, gallop, walk, _] = edges else panic("there should be four tracks")
+  expect walk.b > walk.r + 20 and walk.b > 100
+  expect gallop.r > gallop.g + 30
+  expect trot.g > trot.b and trot.r > trot.g
 }

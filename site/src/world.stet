@@ -1,14 +1,54 @@
 // The fairground: the procession, and everything that gives it a place on the ground.
 import ./camera { Camera }
-import ./rules/gate { ticks_per_second }
+import ./routes
+import ./rules/gate { Length, Pace, TrackId, most_tracks, ticks_per_second }
 import ./rules/procession { Procession }
+import ./trail { Trail }
 
 const usual_capacity = 4000
 
-pub type World { pub readonly procession: Procession, pub camera: Camera = Camera() }
+// The rules count distance in whole steps, and this many of them make a unit of ground.
+pub const steps_per_unit: F32 = 100
 
-pub fn World.new() -> World { World { procession: Procession(usual_capacity) } }
+// After its route, a track goes on for this far across the green, to each animal's own place.
+pub const home_stretch: F32 = 220
+
+// The gate is a little quicker than all the tracks together, so it's never what holds them back.
+const most_per_tick = most_tracks + 1
+
+// `routes` has the shape of each track that's in use, from the lowest to the one on top.
+pub type World {
+  pub readonly procession: Procession,
+  pub readonly routes: Map<TrackId, Trail> = Map(),
+  pub camera: Camera = Camera(),
+}
+
+pub fn World.new() -> World {
+  var world = World { procession: Procession(usual_capacity) }
+  world.add_track(:trot, routes.bowed(-250, 14))
+  world.add_track(:gallop, routes.bowed(-85, -30))
+  world.add_track(:walk, routes.bowed(80, -24))
+  world.add_track(:trot, routes.bowed(240, 26))
+  world
+}
 
 pub fn World.seconds(self) -> F32 { F32(@procession.now) / ticks_per_second }
 
-pub fn World.step(edit self) { @procession.tick() }
+// ## Tracks
+
+fn length_of(route: Trail) -> Length {
+  ((route.length + home_stretch) * steps_per_unit).to_int_clamped(low: 1)
+}
+
+// This does nothing if there's no room for another track.
+pub fn World.add_track(edit self, pace: Pace, take route: Trail) {
+  id = @procession.open_track(pace, length_of(route)) else return
+  @routes[id] = route
+}
+
+// ## Time
+
+pub fn World.step(edit self) {
+  @procession.tick()
+  for _ in 0..most_per_tick { _ = @procession.release() }
+}

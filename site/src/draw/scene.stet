@@ -3,6 +3,7 @@ import browser
 import graphics { Frame }
 import ../world { World }
 import ./lawn
+import ./roads
 import ./stage { Stage, ink }
 
 pub fn draw(world: World, canvas: HTMLCanvasElement) {
@@ -17,5 +18,8 @@ pub fn draw(world: World, canvas: HTMLCanvasElement) {
   frame.render_to_screen(ink, (edit pass) => {
     pass.camera = picture
     lawn.draw(edit pass, stage)
+    for id, route in world.routes {
+      roads.draw_track(edit pass, stage, route, world.procession.tracks[id])
+    }
   })
 }
