@@ -6,6 +6,7 @@ pub data Circle { center: Vec2, radius: F32 }
 pub data Area { low: Vec2, high: Vec2 }
 
 pub const carousel = Circle { center: vec2(-690, -50), radius: 195 }
+pub const gatehouse = Circle { center: carousel.center, radius: 62 }
 pub const green = Circle { center: vec2(620, -60), radius: 300 }
 pub const big_top = Circle { center: vec2(-720, 385), radius: 105 }
 

@@ -1,11 +1,16 @@
 // The fairground: the procession, and everything that gives it a place on the ground.
 import ./camera { Camera }
+import ./paddock { Paddock }
+import ./parade { Parade }
 import ./routes
 import ./rules/gate { Length, Pace, TrackId, most_tracks, ticks_per_second }
 import ./rules/procession { Procession }
 import ./trail { Trail }
 
 const usual_capacity = 4000
+
+// The fair has been going for this many seconds when it's first seen.
+const head_start = 26
 
 // The rules count distance in whole steps, and this many of them make a unit of ground.
 pub const steps_per_unit: F32 = 100
@@ -20,6 +25,8 @@ const most_per_tick = most_tracks + 1
 pub type World {
   pub readonly procession: Procession,
   pub readonly routes: Map<TrackId, Trail> = Map(),
+  pub readonly paddock: Paddock = Paddock(),
+  pub readonly parade: Parade = Parade(),
   pub camera: Camera = Camera(),
 }
 
@@ -29,6 +36,8 @@ pub fn World.new() -> World {
   world.add_track(:gallop, routes.bowed(-85, -30))
   world.add_track(:walk, routes.bowed(80, -24))
   world.add_track(:trot, routes.bowed(240, 26))
+
+  for _ in 0..head_start * ticks_per_second { world.step() }
   world
 }
 
@@ -50,5 +59,7 @@ pub fn World.add_track(edit self, pace: Pace, take route: Trail) {
 
 pub fn World.step(edit self) {
   @procession.tick()
+  leavers = @paddock.usher(edit @procession)
+  @parade.step(leavers, @procession.now)
   for _ in 0..most_per_tick { _ = @procession.release() }
 }

@@ -10,3 +10,11 @@ test "the gate finds a use for each of the first four tracks" {
     expect world.procession.animals.count(animal => animal.track == id) > 300
   }
 }
+
+test "the parade is every number in turn, up to the last that left the paddock" {
+  world = World()
+  marchers = world.parade.marchers
+  expect marchers.size > 1000
+  expect marchers.map(marcher => marcher.number).reversed()
+    == List.filled_by(marchers.size, i => world.procession.rejoined - i)
+}

@@ -1,0 +1,65 @@
+// The paddock is a balloon that's tied at its exit. Each animal has its own place in it, nearer the
+// exit the sooner its turn, so those that haven't arrived leave holes in the crowd.
+import math { pi }
+import shading { Vec2, cos, mix, sin, sqrt, vec2 }
+import ./grounds { Circle, green }
+import ./rules/procession { Procession, largest_paddock }
+
+pub const exit = green.center + vec2(0, green.radius)
+pub const exit_half_width: F32 = 38
+
+// The exit lets through no more animals than this at each tick.
+const greatest_flow = 8.0
+
+// The animal whose number is `front` is in the exit. It's fractional, so that the crowd moves
+// smoothly. The fence goes around the first `span` places.
+pub type Paddock { front: F64 = 0.0, span: F32 = 0 }
+
+pub fn Paddock.new() -> Paddock { Paddock {} }
+
+// Moves the crowd toward the exit as far as the order allows, and returns the numbers that left.
+pub fn Paddock.usher(edit self, edit procession: Procession) -> List<Int> {
+  last_ready = F64(procession.rejoined + procession.ready())
+  @front = min(@front + ((last_ready - @front) * 0.06).clamp(0.2, greatest_flow), last_ready)
+
+  var leavers = List<Int>()
+  while F64(procession.rejoined + 1) <= @front and procession.let_out() is some(leaver) {
+    leavers.push(leaver.number)
+  }
+
+  hindmost = procession.animals.find_last_where(animal => animal.is_in_paddock) else 0
+  @span = mix(@span, F32(hindmost), 0.1)
+  leavers
+}
+
+pub fn Paddock.fence(self) -> Circle { circle_for(@span + 120) }
+
+// The circle that holds this many places. Its area grows in step with their number.
+pub fn circle_for(places: F32) -> Circle {
+  radius = (green.radius - 10) * sqrt(places.clamp(0, largest_paddock) / largest_paddock)
+  Circle { center: exit - vec2(0, radius), radius }
+}
+
+// An animal keeps its bearing from the exit, so it walks straight there as the crowd moves up.
+pub fn Paddock.place_of(self, number: Int) -> Vec2 {
+  lane = lane_of(number)
+  bearing = bearing_of(lane)
+  distance = 2 * circle_for(F32(F64(number) - @front)).radius * cos(bearing)
+  in_exit = lane * (exit_half_width - 6) / (1 + distance / 120)
+  exit + vec2(-sin(bearing) * distance - in_exit, -cos(bearing) * distance)
+}
+
+// How far to one side an animal keeps, from -1 to 1. Stepping by the golden ratio spreads any run
+// of numbers evenly.
+pub fn lane_of(number: Int) -> F32 { F32((F64(number) * 0.6180339887).floor_mod(1.0) * 2.0 - 1.0) }
+
+// A circle has more room straight behind the exit than off to the sides. This finds the bearing
+// that has the lane's share of the area on one side of it, by Newton's method.
+fn bearing_of(lane: F32) -> F32 {
+  var bearing = lane * (0.78 + lane.powi(4) * 0.4)
+  for _ in 0..2 {
+    bearing -= (bearing + sin(2 * bearing) / 2 - lane * pi / 2) / (1 + cos(2 * bearing))
+  }
+
+  bearing
+}

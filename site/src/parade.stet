@@ -1,0 +1,34 @@
+// The animals that have left the paddock, marching down the avenue to the big top. They all keep
+// one speed, so a gap in the parade shows how long the paddock waited.
+import shading { vec2 }
+import ./grounds { big_top }
+import ./paddock { exit }
+import ./rules/gate { ticks_per_second }
+import ./trail { Trail }
+
+// This is in units a second.
+pub const speed: F32 = 140
+
+pub const avenue = Trail.through([
+  exit,
+  exit + vec2(0, 190),
+  vec2(280, 450),
+  vec2(-60, 385),
+  vec2(-400, 440),
+  big_top.center + vec2(0, 15),
+]).smoothed(50)
+
+pub data Marcher { number: Int, left_at: Int }
+
+pub type Parade { pub readonly marchers: Deque<Marcher> = Deque() }
+
+pub fn Parade.new() -> Parade { Parade {} }
+
+pub fn Marcher.distance(self, now: Int) -> F32 { F32(now - @left_at) * speed / ticks_per_second }
+
+pub fn Parade.step(edit self, newcomers: [Int], now: Int) {
+  for number in newcomers { @marchers.push_back(Marcher { number, left_at: now }) }
+  while @marchers.first() is some(leader) and leader.distance(now) > avenue.length {
+    @marchers.pop_front()
+  }
+}

@@ -1,0 +1,77 @@
+// Where on the ground each animal is, given what the rules say of it.
+import math { pi }
+import shading { Vec2, direction, mix, random, saturate, sin }
+import ./grounds { carousel }
+import ./paddock { lane_of }
+import ./parade { Marcher, avenue }
+import ./routes
+import ./rules/animal { Animal }
+import ./rules/gate { ticks_per_second }
+import ./trail { Trail }
+import ./world { World, home_stretch, steps_per_unit }
+
+// The carousel turns this many radians in a second.
+pub const carousel_spin: F32 = 0.5
+
+// What an animal is standing on. The home stretch and the paddock are both on the green.
+pub type Footing = carousel | route | green | avenue
+
+pub data Pose { number: Int, footing: Footing, place: Vec2, heading: Vec2, is_running: Bool }
+
+pub fn of_animal(animal: Animal, world: World) -> Pose {
+  now = world.procession.now
+  if animal.is_in_paddock { return waiting(animal.number, world) }
+
+  route = world.routes.get(animal.track) else panic("a track that's in use has a route")
+  if animal.is_on_track(now) { running(animal, route, world) } else { riding(animal, route, now) }
+}
+
+pub fn of_marcher(marcher: Marcher, now: Int) -> Pose {
+  (number, along) = (marcher.number, marcher.distance(now))
+  place = avenue.beside(along, lane_of(number) * (paddock.exit_half_width - 6))
+  Pose { number, footing: :avenue, place, heading: avenue.heading(along), is_running: true }
+}
+
+fn aside_on_route(number: Int) -> F32 { lane_of(number) * (routes.half_width - 6) }
+
+// A queue spirals out from the gate, and reaches the rim just as the carousel brings it to its
+// track.
+fn riding(animal: Animal, route: Trail, now: Int) -> Pose {
+  number = animal.number
+  seconds_left = F32(animal.starts_at - now) / ticks_per_second
+  progress = F32(now - animal.dealt_at) / F32(animal.starts_at - animal.dealt_at)
+  jostle = (random(number) - 0.5) * 36 * sin(progress * pi)
+  radius = mix(grounds.gatehouse.radius - 20, carousel.radius, progress.pow(0.62)) + jostle
+
+  to_track = route.at(0) - carousel.center
+  spread = aside_on_route(number) / carousel.radius * (1 + seconds_left * 1.5)
+  outward = direction(to_track.y.atan2(to_track.x) - seconds_left * carousel_spin + spread)
+  place = carousel.center + outward * radius
+  Pose { number, footing: :carousel, place, heading: outward.perpendicular(), is_running: false }
+}
+
+fn running(animal: Animal, route: Trail, world: World) -> Pose {
+  (number, along) = (animal.number, F32(animal.distance) / steps_per_unit)
+  is_running = not animal.is_asleep(world.procession.now)
+  on_route = route.beside(along, aside_on_route(number))
+  if along <= route.length {
+    return Pose {
+      number,
+      footing: :route,
+      place: on_route,
+      heading: route.heading(along),
+      is_running,
+    }
+  }
+
+  // On the home stretch it carries straight on at first, and then curves toward its place.
+  progress = saturate((along - route.length) / home_stretch)
+  ahead = on_route + route.heading(route.length) * (home_stretch / 2)
+  (from, to) = (on_route.mix(ahead, progress), ahead.mix(world.paddock.place_of(number), progress))
+  Pose { number, footing: :green, place: from.mix(to, progress), heading: to - from, is_running }
+}
+
+fn waiting(number: Int, world: World) -> Pose {
+  place = world.paddock.place_of(number)
+  Pose { number, footing: :green, place, heading: paddock.exit - place, is_running: false }
+}
