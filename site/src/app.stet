@@ -3,6 +3,7 @@ import browser
 import gpu
 import graphics
 import shading { vec2 }
+import ./draw/atlas
 import ./draw/scene
 import ./page/session
 import ./rules/gate { ticks_per_second }
@@ -28,6 +29,7 @@ task find_gpu {
 task play {
   run while @has_gpu == true and @screen is some(canvas)
 
+  carved = atlas.paint()
   var last_frame = await Window.next_frame(), unspent_ms = tick_ms / 4.0
   loop {
     now = await Window.next_frame()
@@ -42,7 +44,7 @@ task play {
       unspent_ms -= tick_ms
     }
 
-    scene.draw(session.world, canvas)
+    scene.draw(session.world, carved, canvas)
   }
 }
 

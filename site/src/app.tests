@@ -1,6 +1,8 @@
 import shading { vec2 }
 import test_tabs { open_tab, wait }
-import ./looking { brightness, color_of, look, open_fair }
+import ./looking { brightness, color_of, look, open_fair, shows_coat }
+import ./coats
+import ./draw/herd { Herd }
 import ./routes
 import ./world { World }
 
@@ -30,4 +32,18 @@ test "each track is edged in the color of its pace" {
   expect walk.b > walk.r + 20 and walk.b > 100
   expect gallop.r > gallop.g + 30
   expect trot.g > trot.b and trot.r > trot.g
+}
+
+test "animals are drawn in their own colors on the carousel, the tracks, the green and the avenue" {
+  tab = open_fair()
+  look(tab)
+
+  herd = Herd.of(World())
+  on_green = herd.at_either_end.filter(pose => pose.footing == :green)
+  riders = herd.at_either_end.filter(pose => pose.footing == :carousel)
+  for group in herd.on_routes[..4] + [riders, on_green, herd.on_avenue] {
+    pose = group[group.size / 2]
+    expect shows_coat(tab, pose.place, coats.color_of(pose.number))
+    expect not shows_coat(tab, pose.place, coats.color_of(pose.number + 1600))
+  }
 }

@@ -1,5 +1,5 @@
 // Helpers for the tests that look at the picture.
-import shading { Vec2, vec2 }
+import shading { Rgb, Vec2, direction, rgb, sqrt, vec2 }
 import test_tabs { BrowserTab, TestColor, css, open_blank_tab, wait }
 import ./camera { Camera }
 
@@ -38,3 +38,17 @@ pub fn color_of(tab: BrowserTab, place: Vec2) -> TestColor {
 }
 
 pub fn brightness(color: TestColor) -> Int { max(color.r, max(color.g, color.b)) }
+
+// Whether any of a few dozen pixels within `reach` of a place has the hue of this coat.
+pub fn shows_coat(tab: BrowserTab, place: Vec2, coat: Rgb, reach: F32 = 16) -> Bool {
+  wanted = hue_of(coat.to_srgb())
+  for i in 0..24 {
+    seen = color_of(tab, place + direction(F32(i) * 2.4) * (reach * sqrt(F32(i) / 24)))
+    off = (hue_of(rgb(F32(seen.r), F32(seen.g), F32(seen.b))) - wanted).map(F32.abs)
+    if brightness(seen) > 140 and off.r + off.g + off.b < 0.3 { return true }
+  }
+
+  false
+}
+
+fn hue_of(color: Rgb) -> Rgb { color / max(max(color.r, color.g), max(color.b, 0.001)) }

@@ -3,6 +3,8 @@ import gpu
 import graphics { RenderPass }
 import math { tau }
 import shading { Rgb, Rgba, Vec2, black, cos, exp, floor, noise, smoothstep, srgb, vec2 }
+import ../paddock
+import ../parade
 import ../routes
 import ../rules/gate { Pace, Track, ticks_per_second }
 import ../trail { Trail }
@@ -33,6 +35,18 @@ pub fn draw_track(edit pass: RenderPass, stage: Stage, route: Trail, track: Trac
   }
 
   draw(edit pass, stage, route, look)
+}
+
+pub fn draw_avenue(edit pass: RenderPass, stage: Stage) {
+  look = Look {
+    half_width: paddock.exit_half_width + 4,
+    boards: srgb(0x3d1a33),
+    trim: cream,
+    speed: parade.speed,
+    power: 1,
+  }
+
+  draw(edit pass, stage, parade.avenue, look)
 }
 
 fn draw(edit pass: RenderPass, stage: Stage, trail: Trail, look: Look) {
