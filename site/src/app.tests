@@ -28,7 +28,7 @@ test "each track is edged in the color of its pace" {
   // This is halfway between two bulbs, on the side that the animals' heads don't cover.
   edges =
     World().routes.values().map(route => color_of(tab, route.beside(409.5, routes.half_width - 1)))
-  [trot, gallop, walk, _] = edges else panic("there should be four tracks")
+  [trot, gallop, walk, _, _] = edges else panic("there should be five tracks")
   expect walk.b > walk.r + 20 and walk.b > 100
   expect gallop.r > gallop.g + 30
   expect trot.g > trot.b and trot.r > trot.g
@@ -41,7 +41,7 @@ test "animals are drawn in their own colors on the carousel, the tracks, the gre
   herd = Herd.of(World())
   on_green = herd.at_either_end.filter(pose => pose.footing == :green)
   riders = herd.at_either_end.filter(pose => pose.footing == :carousel)
-  for group in herd.on_routes[..4] + [riders, on_green, herd.on_avenue] {
+  for group in herd.on_routes[..5] + [riders, on_green, herd.on_avenue] {
     pose = group[group.size / 2]
     expect shows_coat(tab, pose.place, coats.color_of(pose.number))
     expect not shows_coat(tab, pose.place, coats.color_of(pose.number + 1600))

@@ -6,10 +6,14 @@ import ./grounds { Circle, green }
 import ./rules/procession { Procession, largest_paddock }
 
 pub const exit = green.center + vec2(0, green.radius)
-pub const exit_half_width: F32 = 38
+pub const exit_half_width: F32 = 58
+const greatest_depth = green.radius * 2 - 24
+
+// The larger this is, the less of a hurry the last few steps to the exit are.
+const neck: F32 = 30
 
 // The exit lets through no more animals than this at each tick.
-const greatest_flow = 8.0
+const greatest_flow = 5.0
 
 // The animal whose number is `front` is in the exit. It's fractional, so that the crowd moves
 // smoothly. The fence goes around the first `span` places.
@@ -34,19 +38,23 @@ pub fn Paddock.usher(edit self, edit procession: Procession) -> List<Int> {
 
 pub fn Paddock.fence(self) -> Circle { circle_for(@span + 120) }
 
-// The circle that holds this many places. Its area grows in step with their number.
+// The circle through both posts of the exit that holds this many places. With none, it lies flat
+// across the exit, and from there its area grows about in step with their number.
 pub fn circle_for(places: F32) -> Circle {
-  radius = (green.radius - 10) * sqrt(places.clamp(0, largest_paddock) / largest_paddock)
-  Circle { center: exit - vec2(0, radius), radius }
+  fullness = places.clamp(0, largest_paddock) / largest_paddock
+  depth = sqrt(mix(neck * neck, (greatest_depth + neck).powi(2), fullness)) - neck + 0.5
+  radius = (depth * depth + exit_half_width * exit_half_width) / (2 * depth)
+  Circle { center: exit + vec2(0, radius - depth), radius }
 }
 
-// An animal keeps its bearing from the exit, so it walks straight there as the crowd moves up.
+// An animal stands on the circle that holds all those ahead of it. It keeps to its own side, so it
+// walks toward the exit as the crowd moves up.
 pub fn Paddock.place_of(self, number: Int) -> Vec2 {
+  circle = circle_for(F32(F64(number) - @front))
+  half_arc = exit_half_width.atan2(circle.center.y - exit.y)
   lane = lane_of(number)
-  bearing = bearing_of(lane)
-  distance = 2 * circle_for(F32(F64(number) - @front)).radius * cos(bearing)
-  in_exit = lane * (exit_half_width - 6) / (1 + distance / 120)
-  exit + vec2(-sin(bearing) * distance - in_exit, -cos(bearing) * distance)
+  angle = half_arc * mix(lane * 0.9, bearing_of(lane) * 2 / pi, half_arc / pi)
+  circle.center - vec2(sin(angle), cos(angle)) * circle.radius
 }
 
 // How far to one side an animal keeps, from -1 to 1. Stepping by the golden ratio spreads any run

@@ -11,13 +11,13 @@ test "the places fill their circle evenly, and the next to leave is at the exit"
 }
 
 test "a crowd that's all there streams out in order, and not all at once" {
-  var procession = Procession(300), paddock = Paddock()
+  var procession = Procession(250), paddock = Paddock()
   _ = procession.open_track(:trot, 1)
   while procession.release() {}
-  for _ in 0..gate.boarding_ticks + 300 { procession.tick() }
+  for _ in 0..gate.boarding_ticks + 250 * gate.headway_ticks { procession.tick() }
 
   var leavers = paddock.usher(edit procession)
-  expect leavers.size == 8
+  expect leavers.size == 5
   for _ in 0..120 { leavers += paddock.usher(edit procession) }
-  expect leavers == List.filled_by(300, i => i + 1)
+  expect leavers == List.filled_by(250, i => i + 1)
 }

@@ -7,16 +7,16 @@ import ./rules/gate { ticks_per_second }
 import ./trail { Trail }
 
 // This is in units a second.
-pub const speed: F32 = 140
+pub const speed: F32 = 165
 
 pub const avenue = Trail.through([
   exit,
-  exit + vec2(0, 190),
+  exit + vec2(0, 215),
   vec2(280, 450),
   vec2(-60, 385),
   vec2(-400, 440),
   big_top.center + vec2(0, 15),
-]).smoothed(50)
+]).smoothed(110)
 
 pub data Marcher { number: Int, left_at: Int }
 

@@ -5,13 +5,13 @@ import ./grounds { carousel }
 import ./paddock { lane_of }
 import ./parade { Marcher, avenue }
 import ./routes
-import ./rules/animal { Animal }
+import ./rules/animal { Animal, troupe }
 import ./rules/gate { ticks_per_second }
 import ./trail { Trail }
 import ./world { World, home_stretch, steps_per_unit }
 
 // The carousel turns this many radians in a second.
-pub const carousel_spin: F32 = 0.5
+pub const carousel_spin: F32 = 0.6
 
 // What an animal is standing on. The home stretch and the paddock are both on the green.
 pub type Footing = carousel | route | green | avenue
@@ -28,11 +28,15 @@ pub fn of_animal(animal: Animal, world: World) -> Pose {
 
 pub fn of_marcher(marcher: Marcher, now: Int) -> Pose {
   (number, along) = (marcher.number, marcher.distance(now))
-  place = avenue.beside(along, lane_of(number) * (paddock.exit_half_width - 6))
+  place = avenue.beside(along, lane_of(number) * paddock.exit_half_width * 0.9)
   Pose { number, footing: :avenue, place, heading: avenue.heading(along), is_running: true }
 }
 
-fn aside_on_route(number: Int) -> F32 { lane_of(number) * (routes.half_width - 6) }
+// Each member of the troupe has its own lane, so no animal runs through a slower one.
+fn aside_on_route(animal: Animal) -> F32 {
+  lane = F32(animal.number % troupe.size) / F32(troupe.size - 1)
+  (lane * 2 - 1) * (routes.half_width - 6)
+}
 
 // A queue spirals out from the gate, and reaches the rim just as the carousel brings it to its
 // track.
@@ -40,11 +44,11 @@ fn riding(animal: Animal, route: Trail, now: Int) -> Pose {
   number = animal.number
   seconds_left = F32(animal.starts_at - now) / ticks_per_second
   progress = F32(now - animal.dealt_at) / F32(animal.starts_at - animal.dealt_at)
-  jostle = (random(number) - 0.5) * 36 * sin(progress * pi)
-  radius = mix(grounds.gatehouse.radius - 20, carousel.radius, progress.pow(0.62)) + jostle
+  jostle = (random(number) - 0.85) * 44 * sin(progress * pi)
+  radius = mix(grounds.gatehouse.radius - 20, carousel.radius, progress.pow(0.5)) + jostle
 
   to_track = route.at(0) - carousel.center
-  spread = aside_on_route(number) / carousel.radius * (1 + seconds_left * 1.5)
+  spread = aside_on_route(animal) / carousel.radius * (1 + seconds_left * 2.2)
   outward = direction(to_track.y.atan2(to_track.x) - seconds_left * carousel_spin + spread)
   place = carousel.center + outward * radius
   Pose { number, footing: :carousel, place, heading: outward.perpendicular(), is_running: false }
@@ -53,7 +57,7 @@ fn riding(animal: Animal, route: Trail, now: Int) -> Pose {
 fn running(animal: Animal, route: Trail, world: World) -> Pose {
   (number, along) = (animal.number, F32(animal.distance) / steps_per_unit)
   is_running = not animal.is_asleep(world.procession.now)
-  on_route = route.beside(along, aside_on_route(number))
+  on_route = route.beside(along, aside_on_route(animal))
   if along <= route.length {
     return Pose {
       number,

@@ -5,7 +5,7 @@ import shading { Vec2, sin, vec2 }
 import ./grounds { big_top, carousel, green, meadow }
 import ./trail { Trail }
 
-pub const half_width: F32 = 25
+pub const half_width: F32 = 32
 
 // Between its ends, a route's middle keeps about this far from anything that's built.
 const clearance: F32 = 50
@@ -59,6 +59,8 @@ pub fn pulled(route: Trail, grip: F32, pull: Vec2) -> Trail {
 pub fn bowed(bow: F32, sway: F32) -> Trail {
   along(List.filled_by(41, i => {
     t = F32(i) / 40
-    carousel.center.mix(green.center, t) + vec2(0, sin(t * pi) * (bow + sin(t * pi * 5) * sway))
+    arch = sin(t * pi).abs()
+    carousel.center.mix(green.center, t)
+      + vec2(0, arch.pow(0.6) * bow + arch.powi(4) * sin(t * pi * 6) * sway)
   }))
 }

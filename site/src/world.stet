@@ -7,10 +7,10 @@ import ./rules/gate { Length, Pace, TrackId, most_tracks, ticks_per_second }
 import ./rules/procession { Procession }
 import ./trail { Trail }
 
-const usual_capacity = 4000
+const usual_capacity = 3200
 
 // The fair has been going for this many seconds when it's first seen.
-const head_start = 26
+const head_start = 32
 
 // The rules count distance in whole steps, and this many of them make a unit of ground.
 pub const steps_per_unit: F32 = 100
@@ -19,7 +19,7 @@ pub const steps_per_unit: F32 = 100
 pub const home_stretch: F32 = 220
 
 // The gate is a little quicker than all the tracks together, so it's never what holds them back.
-const most_per_tick = most_tracks + 1
+const most_per_tick = most_tracks / gate.headway_ticks + 1
 
 // `routes` has the shape of each track that's in use, from the lowest to the one on top.
 pub type World {
@@ -32,10 +32,11 @@ pub type World {
 
 pub fn World.new() -> World {
   var world = World { procession: Procession(usual_capacity) }
-  world.add_track(:trot, routes.bowed(-250, 14))
-  world.add_track(:gallop, routes.bowed(-85, -30))
-  world.add_track(:walk, routes.bowed(80, -24))
-  world.add_track(:trot, routes.bowed(240, 26))
+  world.add_track(:trot, routes.bowed(-285, 26))
+  world.add_track(:gallop, routes.bowed(-140, 30))
+  world.add_track(:walk, routes.bowed(0, 32))
+  world.add_track(:trot, routes.bowed(140, 30))
+  world.add_track(:gallop, routes.bowed(285, 26))
 
   for _ in 0..head_start * ticks_per_second { world.step() }
   world

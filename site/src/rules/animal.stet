@@ -15,7 +15,13 @@ pub table Species | quickness: Percent {
   giraffe         | 100
 }
 
-pub fn species_of(number: Int) -> Species { Species.all[number.floor_mod(Species.all.size)] }
+// The procession repeats this troupe. Its size is a prime that's greater than the number of tracks,
+// so every track gets all of it, however many are taking turns.
+pub const troupe: [Species; 11] = [
+  :horse, :rabbit, :swan, :horse, :lion, :elephant, :giraffe, :horse, :camel, :rabbit, :elephant,
+]
+
+pub fn species_of(number: Int) -> Species { troupe[number.floor_mod(troupe.size)] }
 
 // It queues from `dealt_at` until `starts_at`, and has then covered `distance` of its track.
 pub data Animal {

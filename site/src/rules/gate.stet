@@ -2,10 +2,13 @@
 // distances are in steps.
 
 pub const ticks_per_second = 60
-pub const most_tracks = 6
+pub const most_tracks = 8
 
 // An animal needs this long to get from the gate to the start of its track.
 pub const boarding_ticks = 90
+
+// Animals start along a track at least this far apart, so the others queue for it.
+pub const headway_ticks = 2
 
 pub type TrackId = Int where 0 <= it < most_tracks
 pub type Length = Int where it >= 1
@@ -13,13 +16,12 @@ pub type Speed = Int where 100 <= it <= 1000
 
 // A speed is in steps for each tick.
 pub table Pace | speed: Speed | label: Str {
-  walk         | 135          | "Walk"
-  trot         | 175          | "Trot"
-  gallop       | 235          | "Gallop"
+  walk         | 110          | "Walk"
+  trot         | 140          | "Trot"
+  gallop       | 200          | "Gallop"
 }
 
-// One animal can start along a track at each tick, so the others queue for it. `free_at` is the
-// first tick that hasn't been promised to any of them.
+// `free_at` is the first start that hasn't been promised to an animal in the track's queue.
 pub data Track { pace: Pace = :trot, length: Length = 1, is_open: Bool = false, free_at: Int = 0 }
 
 // When an animal that's dealt to this track now would start along it.

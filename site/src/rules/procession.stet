@@ -4,10 +4,10 @@ import ./animal { Animal, has_run }
 import ./gate { Length, Pace, Track, TrackId, is_earliest, most_tracks, ticks_per_second }
 
 pub const smallest_paddock = 500
-pub const largest_paddock = 5000
+pub const largest_paddock = 4000
 
 // The queues ride on a carousel, which only has room for a wait of this many ticks.
-pub const longest_queue = 8 * ticks_per_second
+pub const longest_queue = 10 * ticks_per_second
 
 pub type Capacity = Int where 1 <= it <= largest_paddock
 
@@ -62,7 +62,7 @@ pub fn Procession.release(edit self) -> Bool {
   starts_at = @tracks[track].next_start(@now)
   if starts_at > @now + longest_queue { return false }
 
-  @tracks[track].free_at = starts_at + 1
+  @tracks[track].free_at = starts_at + gate.headway_ticks
   @released += 1
   @animals.push(Animal { number: @released, track, dealt_at: @now, starts_at })
   true

@@ -13,7 +13,7 @@ fn let_all_out(edit procession: Procession) -> List<Int> {
 }
 
 // A trot covers this in 100 ticks.
-const usual_length = 17_500
+const usual_length = 14_000
 
 fn with_one_track(capacity: Capacity) -> Procession {
   var procession = Procession.new(capacity)
@@ -35,7 +35,7 @@ test "an animal that keeps its track's pace arrives just when the gate predicted
 
 test "the gate queues animals for a quick track until a slower one is as good" {
   var procession = with_one_track(8)
-  _ = procession.open_track(:trot, usual_length + 3 * 175)
+  _ = procession.open_track(:trot, usual_length + 6 * 140)
   release_all(edit procession)
   expect procession.animals.map(runner => Int(runner.track)) == [0, 0, 0, 0, 1, 0, 1, 0]
 }
@@ -62,7 +62,7 @@ test "the gate waits for a full queue, and doesn't use a track that would be lat
   var procession = with_one_track(largest_paddock)
   _ = procession.open_track(:walk, 100 * usual_length)
   release_all(edit procession)
-  expect procession.released == 391 and procession.animals.all(runner => runner.track == 0)
+  expect procession.released == 256 and procession.animals.all(runner => runner.track == 0)
 }
 
 test "a closed track takes nobody new, and isn't replaced until its animals are home" {
