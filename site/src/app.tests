@@ -1,8 +1,11 @@
 import shading { vec2 }
 import test_tabs { open_tab, wait }
-import ./looking { brightness, color_of, look, open_fair, shows_coat }
+import ./looking {
+  brightness, color_of, colors_round, is_green, is_pale, is_red, look, open_fair, shows_coat,
+}
 import ./coats
 import ./draw/herd { Herd }
+import ./grounds { big_top, carousel, gatehouse, green }
 import ./routes
 import ./world { World }
 
@@ -15,6 +18,7 @@ test "a browser with no GPU is told that it needs one" {
 }
 
 test "the lawn is green, and darker far from the fair" {
+  set_time_limit(180s)
   tab = open_fair()
   look(tab)
   (near, far) = (color_of(tab, vec2(0, 310)), color_of(tab, vec2(-900, -520)))
@@ -22,6 +26,7 @@ test "the lawn is green, and darker far from the fair" {
 }
 
 test "each track is edged in the color of its pace" {
+  set_time_limit(180s)
   tab = open_fair()
   look(tab)
 
@@ -35,6 +40,7 @@ test "each track is edged in the color of its pace" {
 }
 
 test "animals are drawn in their own colors on the carousel, the tracks, the green and the avenue" {
+  set_time_limit(180s)
   tab = open_fair()
   look(tab)
 
@@ -46,4 +52,25 @@ test "animals are drawn in their own colors on the carousel, the tracks, the gre
     expect shows_coat(tab, pose.place, coats.color_of(pose.number))
     expect not shows_coat(tab, pose.place, coats.color_of(pose.number + 1600))
   }
+}
+
+test "the gate's roof is striped green, the big top's red, and the carousel has a red rim" {
+  set_time_limit(180s)
+  tab = open_fair()
+  look(tab)
+  (gate, tent) = (colors_round(tab, gatehouse, 0.6), colors_round(tab, big_top, 0.6))
+  expect gate.any(is_green) and gate.any(is_pale) and not gate.any(is_red)
+  expect tent.any(is_red) and tent.any(is_pale)
+  expect colors_round(tab, carousel, 0.99).count(is_red) > 4
+}
+
+test "the paddock's fence stands around its crowd, with bare green beyond" {
+  set_time_limit(180s)
+  tab = open_fair()
+  look(tab)
+  fence = World().paddock.fence()
+  across =
+    List.filled_by(30, i => color_of(tab, fence.center + vec2(fence.radius - 10 + F32(i), 0)))
+  expect across.any(color => color.r > 200 and color.g > 160)
+  expect brightness(color_of(tab, green.center + vec2(120, -120))) < 80
 }

@@ -6,9 +6,9 @@ pub data Circle { center: Vec2, radius: F32 }
 pub data Area { low: Vec2, high: Vec2 }
 
 pub const carousel = Circle { center: vec2(-690, -50), radius: 210 }
-pub const gatehouse = Circle { center: carousel.center, radius: 62 }
+pub const gatehouse = Circle { center: carousel.center, radius: 70 }
 pub const green = Circle { center: vec2(620, -60), radius: 300 }
-pub const big_top = Circle { center: vec2(-720, 405), radius: 105 }
+pub const big_top = Circle { center: vec2(-720, 405), radius: 118 }
 
 // This much is in sight until someone zooms in.
 pub const fairground = Area { low: vec2(-930, -410), high: vec2(960, 530) }

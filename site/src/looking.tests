@@ -2,6 +2,7 @@
 import shading { Rgb, Vec2, direction, rgb, sqrt, vec2 }
 import test_tabs { BrowserTab, TestColor, css, open_blank_tab, wait }
 import ./camera { Camera }
+import ./grounds { Circle }
 
 const window_width = 1100
 const window_height = 700
@@ -36,6 +37,20 @@ pub fn color_of(tab: BrowserTab, place: Vec2) -> TestColor {
   (x, y) = pixel_of(place)
   tab.color_at(css("canvas"), x, y)
 }
+
+// The colors along an arc on the left of a circle, at this fraction of its radius.
+pub fn colors_round(tab: BrowserTab, circle: Circle, fraction: F32) -> List<TestColor> {
+  List.filled_by(
+    12,
+    i => color_of(tab, circle.center - direction(F32(i) * -0.1) * (circle.radius * fraction)),
+  )
+}
+
+pub fn is_red(color: TestColor) -> Bool { color.r > color.g + 70 and color.r > color.b + 50 }
+
+pub fn is_green(color: TestColor) -> Bool { color.g > color.r + 70 and color.g > color.b }
+
+pub fn is_pale(color: TestColor) -> Bool { min(color.r, min(color.g, color.b)) > 130 }
 
 pub fn brightness(color: TestColor) -> Int { max(color.r, max(color.g, color.b)) }
 

@@ -32,11 +32,11 @@ pub fn Paddock.usher(edit self, edit procession: Procession) -> List<Int> {
   }
 
   hindmost = procession.animals.find_last_where(animal => animal.is_in_paddock) else 0
-  @span = mix(@span, F32(hindmost), 0.1)
+  @span = mix(@span, F32(min(hindmost + 60, procession.capacity)), 0.1)
   leavers
 }
 
-pub fn Paddock.fence(self) -> Circle { circle_for(@span + 120) }
+pub fn Paddock.fence(self) -> Circle { circle_for(@span) }
 
 // The circle through both posts of the exit that holds this many places. With none, it lies flat
 // across the exit, and from there its area grows about in step with their number.

@@ -28,6 +28,7 @@ pub type World {
   pub readonly paddock: Paddock = Paddock(),
   pub readonly parade: Parade = Parade(),
   pub camera: Camera = Camera(),
+  last_release: Int = 0,
 }
 
 pub fn World.new() -> World {
@@ -43,6 +44,11 @@ pub fn World.new() -> World {
 }
 
 pub fn World.seconds(self) -> F32 { F32(@procession.now) / ticks_per_second }
+
+// The gate often pauses for a tick or two, and that doesn't count.
+pub fn World.is_gate_holding(self) -> Bool {
+  @procession.now - @last_release > ticks_per_second / 2
+}
 
 // ## Tracks
 
@@ -62,5 +68,7 @@ pub fn World.step(edit self) {
   @procession.tick()
   leavers = @paddock.usher(edit @procession)
   @parade.step(leavers, @procession.now)
-  for _ in 0..most_per_tick { _ = @procession.release() }
+  for _ in 0..most_per_tick {
+    if @procession.release() { @last_release = @procession.now }
+  }
 }

@@ -89,7 +89,5 @@ fn Look.color_at(self, along: F32, aside: F32, stage: Stage) -> Rgba {
 
   to_bulb = vec2(repeated(along, 21), past_edge + 1).length()
   shine = @power * (0.3 + 0.7 * smoothstep(0.2, 1, cos((along - stage.time * @speed) / 126 * tau)))
-  halo = @trim * (smoothstep(10, 0, to_bulb).powi(3) * shine * 0.5)
-  road.mix((@trim.mix(cream, 0.6) * shine).opaque(), stage.cover(to_bulb - 1.9))
-    + halo.with_alpha(0)
+  stage.with_bulb(road, to_bulb, @trim, shine)
 }

@@ -1,11 +1,16 @@
 // Draws the world, from the ground up.
 import browser
-import graphics { Frame, Texture }
+import graphics { Frame, RenderPass, Texture }
+import ../grounds
+import ../paddock
 import ../world { World }
+import ./carousel
+import ./green
 import ./herd { Herd }
 import ./lawn
 import ./roads
-import ./stage { Stage, ink }
+import ./stage { Stage, crimson, ink }
+import ./tents
 
 pub fn draw(world: World, carved: Texture, canvas: HTMLCanvasElement) {
   frame = Frame.new(canvas)
@@ -16,17 +21,35 @@ pub fn draw(world: World, carved: Texture, canvas: HTMLCanvasElement) {
     time: world.seconds(),
   }
 
-  animals = Herd.of(world)
   frame.render_to_screen(ink, (edit pass) => {
     pass.camera = picture
-    lawn.draw(edit pass, stage)
-    roads.draw_avenue(edit pass, stage)
-    herd.draw(edit pass, stage, carved, animals.on_avenue)
-    for id, route in world.routes {
-      roads.draw_track(edit pass, stage, route, world.procession.tracks[id])
-      herd.draw(edit pass, stage, carved, animals.on_routes[id])
-    }
-
-    herd.draw(edit pass, stage, carved, animals.at_either_end)
+    draw_floors(edit pass, stage, world)
+    draw_traffic(edit pass, stage, world, carved)
   })
+}
+
+fn draw_floors(edit pass: RenderPass, stage: Stage, world: World) {
+  lawn.draw(edit pass, stage)
+  carousel.draw_deck(edit pass, stage, world.is_gate_holding())
+  green.draw(
+    edit pass,
+    stage,
+    world.paddock.fence(),
+    paddock.circle_for(F32(world.procession.capacity)),
+  )
+}
+
+// Each road is drawn with its own animals, so that the next road can pass over both.
+fn draw_traffic(edit pass: RenderPass, stage: Stage, world: World, carved: Texture) {
+  animals = Herd.of(world)
+  roads.draw_avenue(edit pass, stage)
+  herd.draw(edit pass, stage, carved, animals.on_avenue)
+  tents.draw(edit pass, stage, grounds.big_top, crimson, 0)
+  for id, route in world.routes {
+    roads.draw_track(edit pass, stage, route, world.procession.tracks[id])
+    herd.draw(edit pass, stage, carved, animals.on_routes[id])
+  }
+
+  herd.draw(edit pass, stage, carved, animals.at_either_end)
+  carousel.draw_gate(edit pass, stage, world.is_gate_holding())
 }

@@ -1,6 +1,7 @@
 // What every shader knows about the frame that it's drawing, and the paints that they share.
+import gpu
 import graphics { Fragment }
-import shading { Quad, Vec2, fract, saturate, srgb }
+import shading { Quad, Rgb, Rgba, Vec2, fract, saturate, smoothstep, srgb }
 import ../camera { Camera }
 import ../grounds { Circle }
 
@@ -23,8 +24,15 @@ pub fn Stage.line(self, distance: F32, width: F32) -> F32 {
   @cover(distance.abs() - max(width, @pixel) / 2) * min(width / @pixel, 1)
 }
 
-pub fn Stage.quad_around(self, circle: Circle, margin: F32) -> Quad {
-  Quad.square(@camera.turn(circle.center), circle.radius + margin)
+// Puts a light bulb and its halo over a premultiplied color, given the distance from its middle.
+pub fn Stage.with_bulb(self, under: Rgba, distance: F32, tint: Rgb, shine: F32) -> Rgba {
+  halo = tint * (smoothstep(10, 0, distance).powi(3) * shine * 0.5)
+  under.mix((tint.mix(cream, 0.6) * shine).opaque(), @cover(distance - 1.9)) + halo.with_alpha(0)
+}
+
+// The one quad to draw for a round thing.
+pub fn Stage.around(self, circle: Circle, margin: F32) -> gpu.Buffer<Quad> {
+  gpu.Buffer.of([Quad.square(@camera.turn(circle.center), circle.radius + margin)])
 }
 
 // How far x is from the nearest multiple of `spacing`, which makes one shape into a row of them.
