@@ -6,9 +6,6 @@ import shading { vec2 }
 import ./draw/atlas
 import ./draw/scene
 import ./page/session
-import ./rules/gate { ticks_per_second }
-
-const tick_ms = 1000.0 / F64(ticks_per_second)
 
 var screen: HTMLCanvasElement? = none
 var has_gpu: Bool? = none
@@ -30,21 +27,16 @@ task play {
   run while @has_gpu == true and @screen is some(canvas)
 
   carved = atlas.paint()
-  var last_frame = await Window.next_frame(), unspent_ms = tick_ms / 4.0
+  var last_frame = await Window.next_frame()
   loop {
     now = await Window.next_frame()
 
     // A hidden tab gets no frames, so the gap is limited.
-    unspent_ms = min(unspent_ms + now - last_frame, 6.25 * tick_ms)
+    seconds = min(now - last_frame, 100.0) / 1000.0
     last_frame = now
     graphics.resize_to_display(canvas)
-    session.resize(vec2(F32(canvas.client_width), F32(canvas.client_height)))
-    while unspent_ms >= tick_ms {
-      session.step()
-      unspent_ms -= tick_ms
-    }
-
-    scene.draw(session.world, carved, canvas)
+    session.advance(seconds, vec2(F32(canvas.client_width), F32(canvas.client_height)))
+    scene.draw(session.world, session.hand, carved, canvas)
   }
 }
 
@@ -54,6 +46,12 @@ view Page() {
       role="img"
       aria-label="A procession of carousel animals splits over several tracks, waits in a paddock, and leaves it in order."
       on.mount={@screen = element}
+      class.over-track={session.hand.track(session.world) is not none}
+      on.pointerdown={session.press(event)}
+      on.pointermove={session.move(event)}
+      on.pointerup={session.lift()}
+      on.pointercancel={session.cancel()}
+      on.pointerleave={session.leave()}
     ></canvas>
     if @has_gpu == false {
       <p class="alert notice">"This page needs a browser with WebGPU."</p>

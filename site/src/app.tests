@@ -1,7 +1,8 @@
 import shading { vec2 }
 import test_tabs { open_tab, wait }
 import ./looking {
-  brightness, color_of, colors_round, is_green, is_pale, is_red, look, open_fair, shows_coat,
+  brightness, color_of, colors_round, is_green, is_pale, is_red, look, open_fair, point_at,
+  shows_coat,
 }
 import ./coats
 import ./draw/herd { Herd }
@@ -74,3 +75,27 @@ test "the paddock's fence stands around its crowd, with bare green beyond" {
   expect across.any(color => color.r > 200 and color.g > 160)
   expect brightness(color_of(tab, green.center + vec2(120, -120))) < 80
 }
+
+test "a stroke shows while it's drawn, and then becomes a track that can be dragged" {
+  set_time_limit(180s)
+  tab = open_fair()
+  middle = vec2(100, 290)
+  point_at(tab, vec2(-300, 300))
+  tab.pointer_down()
+  point_at(tab, vec2(300, 285))
+  look(tab)
+  expect is_pale(color_of(tab, middle))
+
+  tab.pointer_up()
+  look(tab)
+  expect is_boards(color_of(tab, middle))
+
+  point_at(tab, middle)
+  tab.pointer_down()
+  point_at(tab, vec2(100, 0))
+  tab.pointer_up()
+  look(tab)
+  expect not is_boards(color_of(tab, middle))
+}
+
+fn is_boards(color: test_tabs.TestColor) -> Bool { color.b > color.r > color.g }

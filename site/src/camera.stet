@@ -1,5 +1,5 @@
 // Which part of the ground the window shows.
-import shading { Camera2d, Vec2, vec2 }
+import shading { Camera2d, Vec2, exp, vec2 }
 import ./grounds { Area }
 
 // The page's heading and toolbar take about this many pixels of the window's height between them.
@@ -11,6 +11,12 @@ pub type Camera { window: Vec2 = vec2(1280, 800), framed: Area = grounds.fairgro
 pub fn Camera.new() -> Camera { Camera {} }
 
 pub fn Camera.resize(edit self, window: Vec2) { @window = window.max(vec2(1, 1)) }
+
+// Eases toward showing all of an area. So a track that's held at the window's edge keeps growing.
+pub fn Camera.take_in(edit self, area: Area, seconds: F32) {
+  ease = 1 - exp(-3 * seconds)
+  @framed = Area { low: @framed.low.mix(area.low, ease), high: @framed.high.mix(area.high, ease) }
+}
 
 // In a tall window the procession runs down instead of across, so x and y trade places. This takes
 // a place or a direction from the ground to the picture, and also back again.

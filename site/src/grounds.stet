@@ -26,6 +26,10 @@ pub fn Circle.edge_toward(self, place: Vec2, margin: F32) -> Vec2 {
 
 pub fn Area.nearest(self, place: Vec2) -> Vec2 { place.max(@low).min(@high) }
 
+pub fn Area.including(self, place: Vec2, margin: F32) -> Area {
+  Area { low: @low.min(place - margin), high: @high.max(place + margin) }
+}
+
 pub fn Area.center(self) -> Vec2 { @low.mix(@high, 0.5) }
 
 pub fn Area.size(self) -> Vec2 { @high - @low }

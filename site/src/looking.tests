@@ -33,6 +33,11 @@ pub fn pixel_of(place: Vec2) -> (F64, F64) {
   (F64(pixel.x), F64(pixel.y))
 }
 
+pub fn point_at(tab: BrowserTab, place: Vec2) {
+  (x, y) = pixel_of(place)
+  tab.point_at(css("canvas"), x, y)
+}
+
 pub fn color_of(tab: BrowserTab, place: Vec2) -> TestColor {
   (x, y) = pixel_of(place)
   tab.color_at(css("canvas"), x, y)

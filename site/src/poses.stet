@@ -22,7 +22,7 @@ pub fn of_animal(animal: Animal, world: World) -> Pose {
   now = world.procession.now
   if animal.is_in_paddock { return waiting(animal.number, world) }
 
-  route = world.routes.get(animal.track) else panic("a track that's in use has a route")
+  route = world.route_of(animal.track)
   if animal.is_on_track(now) { running(animal, route, world) } else { riding(animal, route, now) }
 }
 

@@ -1,5 +1,7 @@
 // The fairground: the procession, and everything that gives it a place on the ground.
+import shading { Vec2 }
 import ./camera { Camera }
+import ./grounds { Area }
 import ./paddock { Paddock }
 import ./parade { Parade }
 import ./routes
@@ -60,6 +62,34 @@ fn length_of(route: Trail) -> Length {
 pub fn World.add_track(edit self, pace: Pace, take route: Trail) {
   id = @procession.open_track(pace, length_of(route)) else return
   @routes[id] = route
+}
+
+pub fn World.reroute(edit self, id: TrackId, take route: Trail) {
+  @procession.set_length(id, length_of(route))
+  @routes[id] = route
+}
+
+pub fn World.route_of(self, id: TrackId) -> read Trail {
+  @routes.get(id) else panic("a track that's in use has a route")
+}
+
+pub fn World.track_at(self, place: Vec2) -> TrackId? {
+  var topmost: TrackId? = none
+  for id, route in @routes {
+    if (route.at(route.nearest(place)) - place).length() < routes.half_width + 8 { topmost = id }
+  }
+
+  topmost
+}
+
+// The fairground, and as much more as its tracks take.
+pub fn World.extent(self) -> Area {
+  var area = grounds.fairground
+  for _, route in @routes {
+    for point in route.points { area = area.including(point, routes.half_width + 10) }
+  }
+
+  area
 }
 
 // ## Time

@@ -25,10 +25,16 @@ table trim_of(pace: Pace) -> Rgb {
   :gallop => srgb(0xff7396)
 }
 
-pub fn draw_track(edit pass: RenderPass, stage: Stage, route: Trail, track: Track) {
+pub fn draw_track(
+  edit pass: RenderPass,
+  stage: Stage,
+  route: Trail,
+  track: Track,
+  is_touched: Bool,
+) {
   look = Look {
     half_width: routes.half_width,
-    boards: srgb(0x30264a),
+    boards: srgb(if is_touched { 0x463868 } else { 0x2a2142 }),
     trim: trim_of(track.pace),
     speed: F32(track.pace.speed * ticks_per_second) / steps_per_unit,
     power: if track.is_open { 1 } else { 0.08 },
@@ -47,6 +53,16 @@ pub fn draw_avenue(edit pass: RenderPass, stage: Stage) {
   }
 
   draw(edit pass, stage, parade.avenue, look)
+}
+
+pub fn draw_sketch(edit pass: RenderPass, stage: Stage, sketch: Trail) {
+  draw(edit pass, stage, sketch, Look {
+    half_width: 7,
+    boards: cream * 0.7,
+    trim: cream,
+    speed: 200,
+    power: 1,
+  })
 }
 
 fn draw(edit pass: RenderPass, stage: Stage, trail: Trail, look: Look) {

@@ -2,6 +2,7 @@
 import browser
 import graphics { Frame, RenderPass, Texture }
 import ../grounds
+import ../hand { Hand }
 import ../paddock
 import ../world { World }
 import ./carousel
@@ -12,7 +13,7 @@ import ./roads
 import ./stage { Stage, crimson, ink }
 import ./tents
 
-pub fn draw(world: World, carved: Texture, canvas: HTMLCanvasElement) {
+pub fn draw(world: World, hand: Hand, carved: Texture, canvas: HTMLCanvasElement) {
   frame = Frame.new(canvas)
   picture = world.camera.picture()
   stage = Stage {
@@ -24,7 +25,8 @@ pub fn draw(world: World, carved: Texture, canvas: HTMLCanvasElement) {
   frame.render_to_screen(ink, (edit pass) => {
     pass.camera = picture
     draw_floors(edit pass, stage, world)
-    draw_traffic(edit pass, stage, world, carved)
+    draw_traffic(edit pass, stage, world, hand, carved)
+    if hand.sketch() is some(sketch) { roads.draw_sketch(edit pass, stage, sketch) }
   })
 }
 
@@ -40,13 +42,13 @@ fn draw_floors(edit pass: RenderPass, stage: Stage, world: World) {
 }
 
 // Each road is drawn with its own animals, so that the next road can pass over both.
-fn draw_traffic(edit pass: RenderPass, stage: Stage, world: World, carved: Texture) {
-  animals = Herd.of(world)
+fn draw_traffic(edit pass: RenderPass, stage: Stage, world: World, hand: Hand, carved: Texture) {
+  (animals, touched) = (Herd.of(world), hand.track(world))
   roads.draw_avenue(edit pass, stage)
   herd.draw(edit pass, stage, carved, animals.on_avenue)
   tents.draw(edit pass, stage, grounds.big_top, crimson, 0)
   for id, route in world.routes {
-    roads.draw_track(edit pass, stage, route, world.procession.tracks[id])
+    roads.draw_track(edit pass, stage, route, world.procession.tracks[id], touched == id)
     herd.draw(edit pass, stage, carved, animals.on_routes[id])
   }
 

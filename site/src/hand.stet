@@ -1,0 +1,79 @@
+// What a person's pointer does to the world. A drag that starts on a track pulls it, and one that
+// starts anywhere else draws a new track.
+import shading { Vec2 }
+import ./grounds { meadow }
+import ./routes
+import ./rules/gate { Pace, TrackId }
+import ./trail { Trail }
+import ./world { World }
+
+// A stroke that's shorter than this was a slip, and not a track.
+const shortest_stroke: F32 = 150
+
+// The route is kept as it was when it was picked up, so that a pull can be taken back.
+data Held { id: TrackId, route: Trail, picked_up_at: Vec2, pull: Vec2 = Vec2.zero() }
+
+type Grip = nothing | track(Held) | stroke(List<Vec2>)
+
+// The pointer is kept as a pixel, since the camera may move the ground under it.
+pub type Hand { pixel: Vec2? = none, grip: Grip = :nothing }
+
+pub fn Hand.new() -> Hand { Hand {} }
+
+pub fn Hand.move_to(edit self, pixel: Vec2?) { @pixel = pixel }
+
+pub fn Hand.press(edit self, pixel: Vec2, world: World) {
+  place = world.camera.to_ground(pixel)
+  @pixel = pixel
+  @grip = if world.track_at(place) is some(id) {
+    :track(Held { id, route: world.route_of(id), picked_up_at: place })
+  } else {
+    :stroke([place])
+  }
+}
+
+// The page calls this on every frame.
+pub fn Hand.work(edit self, edit world: World) {
+  place = meadow.nearest(world.camera.to_ground(@pixel else return))
+  match edit @grip {
+    :nothing => {}
+    :track(held) => {
+      pull = place - held.picked_up_at
+      if (pull - held.pull).length() < 0.5 { return }
+      held.pull = pull
+      world.reroute(held.id, routes.pulled(held.route, held.route.nearest(held.picked_up_at), pull))
+    }
+    :stroke(points) => if points.last() is some(last) and (place - last).length() > 8 {
+      points.push(place)
+    }
+  }
+}
+
+// If a stroke was being drawn, it becomes a track with this pace.
+pub fn Hand.lift(edit self, edit world: World, pace: Pace) {
+  @work(edit world)
+  if @sketch() is some(sketch) and sketch.length >= shortest_stroke {
+    world.add_track(pace, routes.along(sketch.points))
+  }
+
+  @drop()
+}
+
+pub fn Hand.drop(edit self) { @grip = :nothing }
+
+pub fn Hand.sketch(self) -> Trail? {
+  if @grip is :stroke(points) and points.size >= 2 {
+    Trail.through(points).smoothed(3)
+  } else {
+    none
+  }
+}
+
+// The track that's being pulled, or else the one that a press would pick up.
+pub fn Hand.track(self, world: World) -> TrackId? {
+  match @grip {
+    :nothing => world.track_at(world.camera.to_ground(try @pixel))
+    :track(held) => held.id
+    :stroke(_) => none
+  }
+}
