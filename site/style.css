@@ -1,7 +1,14 @@
 @import "stet/look";
 
+@palette { color: #f0b852; gray: cool }
+
+:root {
+  --cream: #fff1d6;
+  --font-heading: "Iowan Old Style", "Palatino Linotype", Palatino, Georgia, serif;
+}
+
 html, body { margin: 0; height: 100%; overflow: hidden; background: #111a33; }
-main { position: fixed; inset: 0; overflow: hidden; color: #fff1d6; background: none; }
+main { position: fixed; inset: 0; overflow: hidden; color: var(--cream); background: none; }
 canvas { position: absolute; inset: 0; width: 100%; height: 100%; touch-action: none; cursor: crosshair; }
 canvas.over-track { cursor: grab; }
 

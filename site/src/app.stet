@@ -5,6 +5,7 @@ import graphics
 import shading { vec2 }
 import ./draw/atlas
 import ./draw/scene
+import ./page/captions
 import ./page/session
 
 var screen: HTMLCanvasElement? = none
@@ -53,6 +54,7 @@ view Page() {
       on.pointercancel={session.cancel()}
       on.pointerleave={session.leave()}
     ></canvas>
+    <captions.StragglerCard/>
     if @has_gpu == false {
       <p class="alert notice">"This page needs a browser with WebGPU."</p>
     }

@@ -1,5 +1,5 @@
 import shading { vec2 }
-import test_tabs { open_tab, wait }
+import test_tabs { css, open_tab, wait }
 import ./looking {
   brightness, color_of, colors_round, is_green, is_pale, is_red, look, open_fair, point_at,
   shows_coat,
@@ -7,6 +7,7 @@ import ./looking {
 import ./coats
 import ./draw/herd { Herd }
 import ./grounds { big_top, carousel, gatehouse, green }
+import ./paddock
 import ./routes
 import ./world { World }
 
@@ -99,3 +100,34 @@ test "a stroke shows while it's drawn, and then becomes a track that can be drag
 }
 
 fn is_boards(color: test_tabs.TestColor) -> Bool { color.b > color.r > color.g }
+
+test "a longer track shows its straggler in a ring of light, by name, until confetti falls" {
+  set_time_limit(180s)
+  tab = open_fair()
+  (grip, pull) = (World().route_of(2).at(420), vec2(0, 500))
+  expect tab.count(css(".straggler")) == 0
+  looking.drag(tab, grip, grip + pull)
+  wait(5s)
+  look(tab)
+
+  // The same pull in a world of the test's own says where to look.
+  var twin = World()
+  twin.reroute(2, routes.pulled(twin.route_of(2), 420, pull))
+  for _ in 0..312 { twin.step() }
+  (place, number) = (twin.spotlight.place, twin.procession.rejoined + 1)
+  expect shows_coat(tab, place, coats.color_of(number))
+  expect List.filled_by(40, i => color_of(tab, place - vec2(0, 45 + F32(i)))).any(is_pale)
+
+  [count, name] = tab.texts(css(".straggler > *")) else panic("the card should have two lines")
+  expect (looking.number_in(count) - twin.procession.waiting()).abs() < 60
+  expect (looking.number_in(name) - number).abs() < 80 and name.ends_with("the violet elephant")
+  card = tab.bounding_box(css(".straggler"))
+  expect (card.x + card.width / 2.0 - looking.pixel_of(place).0).abs() < 20.0
+
+  lawn = List.filled_by(60, i => paddock.exit + vec2(120 + F32(i % 10) * 13, 50 + F32(i / 10) * 13))
+  expect lawn.all(spot => brightness(color_of(tab, spot)) < 100)
+  expect test_tabs.becomes_true(20s, () => tab.count(css(".straggler")) == 0)
+  wait(500ms)
+  look(tab)
+  expect lawn.any(spot => brightness(color_of(tab, spot)) > 200)
+}

@@ -6,7 +6,7 @@ import ./grounds { Area }
 const bars_height: F32 = 150
 
 // `window` is in CSS pixels.
-pub type Camera { window: Vec2 = vec2(1280, 800), framed: Area = grounds.fairground }
+pub type Camera { pub readonly window: Vec2 = vec2(1280, 800), framed: Area = grounds.fairground }
 
 pub fn Camera.new() -> Camera { Camera {} }
 

@@ -38,6 +38,22 @@ pub fn point_at(tab: BrowserTab, place: Vec2) {
   tab.point_at(css("canvas"), x, y)
 }
 
+pub fn drag(tab: BrowserTab, from: Vec2, to: Vec2) {
+  point_at(tab, from)
+  tab.pointer_down()
+  point_at(tab, to)
+  tab.pointer_up()
+}
+
+// The first number in some words, such as "No. 2,370, the violet elephant".
+pub fn number_in(words: Str) -> Int {
+  for word in words.words() {
+    if word.replace(",", "").to_int() is some(number) { return number }
+  }
+
+  panic("the words should have a number")
+}
+
 pub fn color_of(tab: BrowserTab, place: Vec2) -> TestColor {
   (x, y) = pixel_of(place)
   tab.color_at(css("canvas"), x, y)

@@ -17,7 +17,7 @@ const greatest_flow = 5.0
 
 // The animal whose number is `front` is in the exit. It's fractional, so that the crowd moves
 // smoothly. The fence goes around the first `span` places.
-pub type Paddock { front: F64 = 0.0, span: F32 = 0 }
+pub type Paddock { front: F64 = 0.0, span: F32 = 0, ticks_halted: Int = 0 }
 
 pub fn Paddock.new() -> Paddock { Paddock {} }
 
@@ -31,10 +31,14 @@ pub fn Paddock.usher(edit self, edit procession: Procession) -> List<Int> {
     leavers.push(leaver.number)
   }
 
-  hindmost = procession.animals.find_last_where(animal => animal.is_in_paddock) else 0
-  @span = mix(@span, F32(min(hindmost + 60, procession.capacity)), 0.1)
+  hindmost = procession.animals.find_last_where(animal => animal.is_in_paddock)
+  @ticks_halted = if leavers.is_empty() and hindmost is not none { @ticks_halted + 1 } else { 0 }
+  @span = mix(@span, F32(min((hindmost else 0) + 60, procession.capacity)), 0.1)
   leavers
 }
+
+// Whether animals are waiting and none has left for long enough to notice.
+pub fn Paddock.is_halted(self) -> Bool { @ticks_halted > 20 }
 
 pub fn Paddock.fence(self) -> Circle { circle_for(@span) }
 

@@ -4,9 +4,12 @@ import ./camera { Camera }
 import ./grounds { Area }
 import ./paddock { Paddock }
 import ./parade { Parade }
+import ./poses
 import ./routes
+import ./rules/animal { Animal }
 import ./rules/gate { Length, Pace, TrackId, most_tracks, ticks_per_second }
 import ./rules/procession { Procession }
+import ./spotlight { Spotlight }
 import ./trail { Trail }
 
 const usual_capacity = 3200
@@ -29,6 +32,7 @@ pub type World {
   pub readonly routes: Map<TrackId, Trail> = Map(),
   pub readonly paddock: Paddock = Paddock(),
   pub readonly parade: Parade = Parade(),
+  pub readonly spotlight: Spotlight = Spotlight(),
   pub camera: Camera = Camera(),
   last_release: Int = 0,
 }
@@ -50,6 +54,12 @@ pub fn World.seconds(self) -> F32 { F32(@procession.now) / ticks_per_second }
 // The gate often pauses for a tick or two, and that doesn't count.
 pub fn World.is_gate_holding(self) -> Bool {
   @procession.now - @last_release > ticks_per_second / 2
+}
+
+// The animal that the paddock has halted for.
+pub fn World.straggler(self) -> Animal? {
+  oldest = try @procession.animals.first()
+  if @paddock.is_halted() and not oldest.is_in_paddock { oldest } else { none }
 }
 
 // ## Tracks
@@ -101,4 +111,7 @@ pub fn World.step(edit self) {
   for _ in 0..most_per_tick {
     if @procession.release() { @last_release = @procession.now }
   }
+
+  target = @straggler().map(animal => poses.of_animal(animal, self).place)
+  @spotlight.step(target, @procession.now)
 }

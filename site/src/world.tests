@@ -18,3 +18,20 @@ test "the parade is every number in turn, up to the last that left the paddock" 
   expect marchers.map(marcher => marcher.number).reversed()
     == List.filled_by(marchers.size, i => world.procession.rejoined - i)
 }
+
+test "the spotlight stays on one straggler, and a cheer goes up when it gets home" {
+  var world = World()
+  expect world.straggler() is none and world.spotlight.cheered_at is none
+  world.reroute(0, routes.bowed(-800, 0))
+  run_for(edit world, 4)
+  straggler = world.straggler() else panic("the paddock should have halted")
+  expect straggler.track == 0 and straggler.number == world.procession.rejoined + 1
+
+  run_for(edit world, 2)
+  later = world.straggler() else panic("the paddock should still be waiting")
+  expect later.number == straggler.number and world.spotlight.strength > 0.9
+  expect (world.spotlight.place - poses.of_animal(later, world).place).length() < 10
+
+  run_for(edit world, 12)
+  expect world.spotlight.strength == 0 and world.spotlight.cheered_at is not none
+}

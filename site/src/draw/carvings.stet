@@ -4,7 +4,7 @@ import math { tau }
 import shading { Vec2, cos, direction, sin, vec2 }
 import ../rules/animal { Species }
 
-pub const foot_y: F32 = 44
+const foot_y: F32 = 44
 
 // The first three are tones of the animal's own color.
 pub type Paint = coat | dark | pale | gold | ivory | ink

@@ -8,10 +8,9 @@ import ../rules/animal { species_of }
 import ../rules/gate { most_tracks }
 import ../world { World }
 import ./atlas
-import ./carvings { foot_y }
 import ./stage { Stage }
 
-const animal_size: F32 = 21
+pub const animal_size: F32 = 21
 
 // One cell of the atlas, at a place in the picture. A negative width mirrors it.
 pub data Figure { center: Vec2, size: Vec2, cell: Vec2, coat: Rgb }
@@ -40,9 +39,15 @@ pub fn Herd.of(world: World) -> Herd {
   herd
 }
 
-pub fn draw(edit pass: RenderPass, stage: Stage, carved: Texture, group: [Pose]) {
+pub fn draw(
+  edit pass: RenderPass,
+  stage: Stage,
+  carved: Texture,
+  group: [Pose],
+  size: F32 = animal_size,
+) {
   far_to_near = group.sorted_by(pose => stage.camera.turn(pose.place).y)
-  figures = far_to_near.map(pose => figure_of(pose, animal_size, stage))
+  figures = far_to_near.map(pose => figure_of(pose, size, stage))
   pass.draw_quads(
     gpu.Buffer.of(figures),
     :premultiplied,
@@ -61,7 +66,7 @@ fn figure_of(pose: Pose, size: F32, stage: Stage) -> Figure {
   rise = if pose.is_running { sin(leap * 6.283) } else { sin(stage.time * 3 - own_beat / 60) }
   facing: F32 = if stage.camera.turn(pose.heading).x < 0 { -1 } else { 1 }
   Figure {
-    center: stage.camera.turn(pose.place) - vec2(0, size * (foot_y / 100 - 0.16 + rise * 0.04)),
+    center: stage.camera.turn(pose.place) - vec2(0, 3 + size * rise * 0.04),
     size: vec2(facing, 1) * size,
     cell: atlas.cell_of(
       species_of(pose.number),

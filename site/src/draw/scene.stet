@@ -1,15 +1,21 @@
 // Draws the world, from the ground up.
 import browser
 import graphics { Frame, RenderPass, Texture }
+import shading { mix }
 import ../grounds
 import ../hand { Hand }
 import ../paddock
+import ../poses
+import ../rules/gate { ticks_per_second }
+import ../spotlight { pool_radius }
 import ../world { World }
 import ./carousel
+import ./confetti
 import ./green
 import ./herd { Herd }
 import ./lawn
 import ./roads
+import ./searchlight
 import ./stage { Stage, crimson, ink }
 import ./tents
 
@@ -26,6 +32,7 @@ pub fn draw(world: World, hand: Hand, carved: Texture, canvas: HTMLCanvasElement
     pass.camera = picture
     draw_floors(edit pass, stage, world)
     draw_traffic(edit pass, stage, world, hand, carved)
+    draw_limelight(edit pass, stage, world, carved)
     if hand.sketch() is some(sketch) { roads.draw_sketch(edit pass, stage, sketch) }
   })
 }
@@ -54,4 +61,16 @@ fn draw_traffic(edit pass: RenderPass, stage: Stage, world: World, hand: Hand, c
 
   herd.draw(edit pass, stage, carved, animals.at_either_end)
   carousel.draw_gate(edit pass, stage, world.is_gate_holding())
+}
+
+fn draw_limelight(edit pass: RenderPass, stage: Stage, world: World, carved: Texture) {
+  searchlight.draw(edit pass, stage, world.spotlight, world.paddock.fence())
+  if world.straggler() is some(straggler) {
+    size = mix(herd.animal_size, pool_radius(world.camera) * 1.7, world.spotlight.strength)
+    herd.draw(edit pass, stage, carved, [poses.of_animal(straggler, world)], size)
+  }
+
+  if world.spotlight.cheered_at is some(tick) {
+    confetti.draw(edit pass, stage, F32(world.procession.now - tick) / ticks_per_second)
+  }
 }

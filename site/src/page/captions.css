@@ -1,0 +1,29 @@
+.straggler {
+  position: absolute;
+  display: grid;
+  translate: -50% calc(-100% - 10px);
+  padding: 0.4rem 0.8rem;
+  border-radius: 0.6rem;
+  color: #2a1a33;
+  background: var(--cream);
+  box-shadow: 0 4px 18px #0009;
+  font-size: 0.8rem;
+  line-height: 1.3;
+  text-align: center;
+  white-space: nowrap;
+  pointer-events: none;
+  animation: appear 0.5s;
+}
+
+.straggler strong { font: bold 1.1rem var(--font-heading); font-variant-numeric: lining-nums tabular-nums; }
+
+.straggler::after {
+  content: "";
+  position: absolute;
+  top: 100%;
+  left: calc(50% - 7px);
+  border: 7px solid transparent;
+  border-top-color: var(--cream);
+}
+
+@keyframes appear { from { opacity: 0; } }

@@ -1,0 +1,27 @@
+// Words that are pinned to things on the ground.
+import shading { Vec2, vec2 }
+import ../coats
+import ../rules/animal { species_of }
+import ../spotlight { pool_radius }
+import ./session
+
+// A caption is kept this far from the sides of the window, so that all of it shows.
+const side_margin: F32 = 110
+
+// Where a caption goes, in pixels, to be this far above a place.
+fn above(place: Vec2, height: F32) -> Vec2 {
+  camera = session.world.camera
+  pixel = camera.to_window(place) - vec2(0, height * camera.scale())
+  vec2(max(min(pixel.x, camera.window.x - side_margin), side_margin), max(pixel.y, 70))
+}
+
+pub view StragglerCard() {
+  straggler = session.world.straggler() else return
+  number = straggler.number
+  pixel = above(session.world.spotlight.place, pool_radius(session.world.camera))
+
+  <div class="straggler" style.left="{F64(pixel.x)}px" style.top="{F64(pixel.y)}px">
+    <strong>"{session.world.procession.waiting().with_commas()} waiting for"</strong>
+    <span>"No. {number.with_commas()}, the {coats.name_of(number)} {species_of(number).name}"</span>
+  </div>
+}
