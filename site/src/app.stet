@@ -50,8 +50,9 @@ view Page() {
       class.over-track={session.hand.track(session.world) is not none}
       on.pointerdown={session.press(event)}
       on.pointermove={session.move(event)}
-      on.pointerup={session.lift()}
-      on.pointercancel={session.cancel()}
+      on.pointerup={session.lift(event)}
+      on.pointercancel={session.cancel(event)}
+      on.wheel.prevent={session.turn_wheel(event)}
       on.pointerleave={session.leave()}
     ></canvas>
     <captions.StragglerCard/>

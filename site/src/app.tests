@@ -131,3 +131,24 @@ test "a longer track shows its straggler in a ring of light, by name, until conf
   look(tab)
   expect lawn.any(spot => brightness(color_of(tab, spot)) > 200)
 }
+
+test "the wheel zooms in, and so do two fingers" {
+  set_time_limit(180s)
+  tab = open_fair()
+  arc = grounds.Circle { center: big_top.center, radius: 150 }
+  look(tab)
+  expect not colors_round(tab, arc, 1).any(is_red)
+
+  if each(true, false) {
+    point_at(tab, big_top.center)
+    tab.scroll_by(css("canvas"), 0.0, -400.0)
+  } else {
+    (x, y) = looking.pixel_of(big_top.center)
+    tab.finger_down(css("canvas"), x, y)
+    tab.finger_down(css("canvas"), x + 100.0, y, finger: 2)
+    tab.finger_move(css("canvas"), x + 200.0, y, finger: 2)
+  }
+
+  look(tab)
+  expect colors_round(tab, arc, 1).any(is_red)
+}

@@ -5,8 +5,16 @@ import ./grounds { Area }
 // The page's heading and toolbar take about this many pixels of the window's height between them.
 const bars_height: F32 = 150
 
-// `window` is in CSS pixels.
-pub type Camera { pub readonly window: Vec2 = vec2(1280, 800), framed: Area = grounds.fairground }
+const greatest_zoom: F32 = 14
+
+// `window` is in CSS pixels. At a `zoom` of 1 it shows all of `framed`. Closer in, its middle is
+// `offset` from the middle of that.
+pub type Camera {
+  pub readonly window: Vec2 = vec2(1280, 800),
+  framed: Area = grounds.fairground,
+  zoom: F32 = 1,
+  offset: Vec2 = Vec2.zero(),
+}
 
 pub fn Camera.new() -> Camera { Camera {} }
 
@@ -18,6 +26,16 @@ pub fn Camera.take_in(edit self, area: Area, seconds: F32) {
   @framed = Area { low: @framed.low.mix(area.low, ease), high: @framed.high.mix(area.high, ease) }
 }
 
+// Zooms by a factor, and brings the ground that was under one pixel to another.
+pub fn Camera.move(edit self, from: Vec2, to: Vec2, factor: F32) {
+  held = @to_ground(from)
+  @zoom = (@zoom * factor).clamp(1, greatest_zoom)
+  slack = @framed.size() / 2 * min(@zoom - 1, 1)
+  @offset = (@offset + held - @to_ground(to)).max(-slack).min(slack)
+}
+
+pub fn Camera.is_close(self) -> Bool { @zoom > 1.5 }
+
 // In a tall window the procession runs down instead of across, so x and y trade places. This takes
 // a place or a direction from the ground to the picture, and also back again.
 pub fn Camera.turn(self, v: Vec2) -> Vec2 {
@@ -28,12 +46,12 @@ pub fn Camera.turn(self, v: Vec2) -> Vec2 {
 pub fn Camera.scale(self) -> F32 {
   room = @window - vec2(0, min(bars_height, @window.y * 0.25))
   fit = room / @turn(@framed.size())
-  min(fit.x, fit.y)
+  min(fit.x, fit.y) * @zoom
 }
 
 pub fn Camera.picture(self) -> Camera2d {
   size = @window / @scale()
-  Camera2d { top_left: @turn(@framed.center()) - size / 2, size }
+  Camera2d { top_left: @turn(@framed.center() + @offset) - size / 2, size }
 }
 
 pub fn Camera.to_window(self, place: Vec2) -> Vec2 {

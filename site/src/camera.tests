@@ -22,3 +22,14 @@ test "in a tall window, the paddock is below the carousel" {
   apart = camera.to_window(grounds.green.center) - camera.to_window(grounds.carousel.center)
   expect apart.y > 400 and apart.x.abs() < 10
 }
+
+test "zooming keeps what's under the pointer there, and zooming out shows everything again" {
+  var camera = each(sized(1280, 800), sized(390, 800))
+  pixel = camera.to_window(grounds.green.center)
+  camera.move(pixel, pixel, 4)
+  expect camera.is_close() and not shows(camera, grounds.carousel.center)
+  expect (camera.to_window(grounds.green.center) - pixel).length() < 0.1
+
+  camera.move(vec2(5, 5), vec2(300, 5), 0.001)
+  expect shows(camera, grounds.fairground.low) and shows(camera, grounds.fairground.high)
+}

@@ -1,5 +1,5 @@
 // What a person's pointer does to the world. A drag that starts on a track pulls it, and one that
-// starts anywhere else draws a new track.
+// starts anywhere else draws a new track, or moves the view if that's zoomed in.
 import shading { Vec2 }
 import ./grounds { meadow }
 import ./routes
@@ -13,7 +13,7 @@ const shortest_stroke: F32 = 150
 // The route is kept as it was when it was picked up, so that a pull can be taken back.
 data Held { id: TrackId, route: Trail, picked_up_at: Vec2, pull: Vec2 = Vec2.zero() }
 
-type Grip = nothing | track(Held) | stroke(List<Vec2>)
+type Grip = nothing | track(Held) | stroke(List<Vec2>) | ground
 
 // The pointer is kept as a pixel, since the camera may move the ground under it.
 pub type Hand { pixel: Vec2? = none, grip: Grip = :nothing }
@@ -27,6 +27,8 @@ pub fn Hand.press(edit self, pixel: Vec2, world: World) {
   @pixel = pixel
   @grip = if world.track_at(place) is some(id) {
     :track(Held { id, route: world.route_of(id), picked_up_at: place })
+  } else if world.camera.is_close() {
+    :ground
   } else {
     :stroke([place])
   }
@@ -36,7 +38,7 @@ pub fn Hand.press(edit self, pixel: Vec2, world: World) {
 pub fn Hand.work(edit self, edit world: World) {
   place = meadow.nearest(world.camera.to_ground(@pixel else return))
   match edit @grip {
-    :nothing => {}
+    :nothing | :ground => {}
     :track(held) => {
       pull = place - held.picked_up_at
       if (pull - held.pull).length() < 0.5 { return }
@@ -61,6 +63,8 @@ pub fn Hand.lift(edit self, edit world: World, pace: Pace) {
 
 pub fn Hand.drop(edit self) { @grip = :nothing }
 
+pub fn Hand.is_moving_view(self) -> Bool { @grip is :ground }
+
 pub fn Hand.sketch(self) -> Trail? {
   if @grip is :stroke(points) and points.size >= 2 {
     Trail.through(points).smoothed(3)
@@ -74,6 +78,6 @@ pub fn Hand.track(self, world: World) -> TrackId? {
   match @grip {
     :nothing => world.track_at(world.camera.to_ground(try @pixel))
     :track(held) => held.id
-    :stroke(_) => none
+    :stroke(_) | :ground => none
   }
 }

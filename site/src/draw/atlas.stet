@@ -6,15 +6,17 @@ import graphics { Sampler, Texture }
 import shading { Camera2d, Quad, Rgb, Rgba, Vec2, mix, rgb, saturate, transparent, vec2 }
 import ../rules/animal { Species }
 import ./carvings { Paint, Stroke }
+import ./numerals { Digit }
 import ./stage { cream, gold, ink }
 
 pub const strides = 12
 
-// There's a column for each stride, and a row for each species.
-const cells = vec2(strides, 7)
+// There's a column for each stride, and a row for each species. The digits have a row below those.
+const digits_row = 7
+const rows = digits_row + 1
+const cells = vec2(strides, rows)
 const cell_units: F32 = 100
 const cell_pixels = 192
-const outline: F32 = 1.5
 
 data Dab { cell: Vec2, stroke: Stroke }
 
@@ -29,6 +31,8 @@ table amounts_of(paint: Paint) -> Rgb {
 
 pub fn cell_of(species: Species, stride: Int) -> Vec2 { vec2(F32(stride), F32(Int(species))) }
 
+pub fn cell_of_digit(digit: Digit) -> Vec2 { vec2(F32(digit), digits_row) }
+
 pub fn uv_in(cell: Vec2, uv: Vec2) -> Vec2 { (cell + uv) / cells }
 
 // Both the texel and the result are premultiplied.
@@ -39,7 +43,7 @@ pub fn painted(texel: Rgba, coat: Rgb) -> Rgba {
 pub fn paint() -> Texture {
   graphics.create_texture_by_drawing(
     strides * cell_pixels,
-    7 * cell_pixels,
+    rows * cell_pixels,
     transparent,
     (edit pass) => {
       pass.camera = Camera2d { top_left: vec2(-0.5, -0.5) * cell_units, size: cells * cell_units }
@@ -59,15 +63,20 @@ fn all_dabs() -> List<Dab> {
   var dabs = List<Dab>()
   for species in Species.all {
     for stride in 0..strides {
-      strokes = carvings.pole() + outlined(carvings.carve(species, F32(stride) / strides))
+      strokes = carvings.pole() + outlined(carvings.carve(species, F32(stride) / strides), 1.5)
       dabs += strokes.map(stroke => Dab { cell: cell_of(species, stride), stroke })
     }
+  }
+
+  for digit in 0..=9 {
+    dabs += outlined(numerals.strokes_of(digit), 9)
+      .map(stroke => Dab { cell: cell_of_digit(digit), stroke })
   }
 
   dabs
 }
 
-fn outlined(strokes: List<Stroke>) -> List<Stroke> {
+fn outlined(strokes: List<Stroke>, outline: F32) -> List<Stroke> {
   strokes.map(stroke => Stroke {
     ..stroke,
     paint: :ink,

@@ -1,16 +1,20 @@
 // Draws the animals, as upright figures that rise and fall on their poles.
 import gpu
 import graphics { RenderPass, Texture }
-import shading { Quad, Rgb, Vec2, sin, vec2 }
+import shading { Camera2d, Quad, Rgb, Vec2, sin, vec2 }
 import ../coats
 import ../poses { Pose }
 import ../rules/animal { species_of }
 import ../rules/gate { most_tracks }
 import ../world { World }
 import ./atlas
+import ./numerals
 import ./stage { Stage }
 
 pub const animal_size: F32 = 21
+
+// The animals' numbers can be read once a unit of ground takes this many pixels.
+const legible_scale: F32 = 3
 
 // One cell of the atlas, at a place in the picture. A negative width mirrors it.
 pub data Figure { center: Vec2, size: Vec2, cell: Vec2, coat: Rgb }
@@ -46,8 +50,17 @@ pub fn draw(
   group: [Pose],
   size: F32 = animal_size,
 ) {
-  far_to_near = group.sorted_by(pose => stage.camera.turn(pose.place).y)
-  figures = far_to_near.map(pose => figure_of(pose, size, stage))
+  var seen = group.filter(pose => is_in_sight(stage.camera.turn(pose.place), size, pass.camera))
+  seen.sort_by(pose => stage.camera.turn(pose.place).y)
+
+  shows_numbers = stage.camera.scale() > legible_scale
+  var figures = List<Figure>()
+  for pose in seen {
+    figure = figure_of(pose, size, stage)
+    figures.push(figure)
+    if shows_numbers { figures += number_on(figure, pose.number) }
+  }
+
   pass.draw_quads(
     gpu.Buffer.of(figures),
     :premultiplied,
@@ -57,6 +70,11 @@ pub fn draw(
       atlas.painted(texel, figure.coat)
     },
   )
+}
+
+fn is_in_sight(point: Vec2, margin: F32, picture: Camera2d) -> Bool {
+  inside = point - picture.top_left
+  -margin < inside.x < picture.size.x + margin and -margin < inside.y < picture.size.y + margin
 }
 
 fn figure_of(pose: Pose, size: F32, stage: Stage) -> Figure {
@@ -74,4 +92,15 @@ fn figure_of(pose: Pose, size: F32, stage: Stage) -> Figure {
     ),
     coat: coats.color_of(pose.number),
   }
+}
+
+// An animal wears its number on its flank.
+fn number_on(wearer: Figure, number: Int) -> List<Figure> {
+  (digits, height) = (numerals.digits_of(number), wearer.size.y * 0.13)
+  List.filled_by(digits.size, i => Figure {
+    center: wearer.center + vec2((F32(i) - F32(digits.size - 1) / 2) * 0.52, 1) * height,
+    size: vec2(height, height),
+    cell: atlas.cell_of_digit(digits[i]),
+    coat: wearer.coat,
+  })
 }

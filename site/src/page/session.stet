@@ -1,11 +1,13 @@
 // The world that the page shows, and all that the page can do to it.
 import shading { Vec2, vec2 }
+import extra/gestures { Motion }
 import ../hand { Hand }
 import ../rules/gate { ticks_per_second }
 import ../world { World }
 
 pub var world = World()
 pub var hand = Hand()
+var pointers = gestures.Pointers.new()
 
 // Starting between two ticks keeps a frame's jitter from making some frames take two and some none.
 var unspent_ticks = 0.5
@@ -27,14 +29,38 @@ pub fn advance(seconds: F64, window: Vec2) {
 
 fn pixel_of(event: PointerEvent) -> Vec2 { vec2(F32(event.x), F32(event.y)) }
 
+// A second finger makes it a pinch, so the first lets go of whatever it had.
 pub fn press(event: PointerEvent) {
-  if event.button == 0 { @hand.press(pixel_of(event), @world) }
+  if event.button != 0 { return }
+  @pointers.press(event)
+  if @pointers.count() == 1 { @hand.press(pixel_of(event), @world) } else { @hand.drop() }
 }
 
-pub fn move(event: PointerEvent) { @hand.move_to(pixel_of(event)) }
+pub fn move(event: PointerEvent) {
+  if @pointers.count() == 0 { @hand.move_to(pixel_of(event)) }
+  motion = @pointers.move(event) else return
+  if motion.pointer_count > 1 or @hand.is_moving_view() {
+    move_view(motion)
+  } else {
+    @hand.move_to(pixel_of(event))
+  }
+}
 
 pub fn leave() { @hand.move_to(none) }
 
-pub fn lift() { @hand.lift(edit @world, :gallop) }
+pub fn lift(event: PointerEvent) {
+  @pointers.lift(event)
+  @hand.lift(edit @world, :gallop)
+}
 
-pub fn cancel() { @hand.drop() }
+pub fn cancel(event: PointerEvent) {
+  @pointers.cancel(event)
+  @hand.drop()
+}
+
+pub fn turn_wheel(event: PointerEvent) { move_view(gestures.wheel(event, always_zooms: true)) }
+
+fn move_view(motion: Motion) {
+  to = vec2(F32(motion.x), F32(motion.y))
+  @world.camera.move(to - vec2(F32(motion.dx), F32(motion.dy)), to, F32(motion.scale))
+}
