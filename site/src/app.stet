@@ -55,6 +55,7 @@ view Page() {
       on.wheel.prevent={session.turn_wheel(event)}
       on.pointerleave={session.leave()}
     ></canvas>
+    <captions.Snores/>
     <captions.StragglerCard/>
     if @has_gpu == false {
       <p class="alert notice">"This page needs a browser with WebGPU."</p>

@@ -152,3 +152,26 @@ test "the wheel zooms in, and so do two fingers" {
   look(tab)
   expect colors_round(tab, arc, 1).any(is_red)
 }
+
+test "a tapped animal snores in a ring, and the gate turns red until it's woken" {
+  set_time_limit(180s)
+  tab = open_fair()
+  bed = World().route_of(1).at(780)
+  point_at(tab, bed)
+  tab.pointer_down()
+  tab.pointer_up()
+  look(tab)
+  expect tab.count(css(".snore")) == 1
+  expect List.filled_by(40, i => color_of(tab, bed + vec2(12 + F32(i), 0))).any(is_pale)
+
+  wait(10s)
+  look(tab)
+  expect tab.is_visible("Fast asleep. Tap to wake it.")
+  expect colors_round(tab, gatehouse, 0.6).any(is_red)
+
+  tab.pointer_down()
+  tab.pointer_up()
+  wait(5s)
+  look(tab)
+  expect tab.count(css(".snore")) == 0 and colors_round(tab, gatehouse, 0.6).any(is_green)
+}

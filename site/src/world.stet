@@ -2,6 +2,7 @@
 import shading { Vec2 }
 import ./camera { Camera }
 import ./grounds { Area }
+import ./naps { Sandman }
 import ./paddock { Paddock }
 import ./parade { Parade }
 import ./poses
@@ -34,6 +35,7 @@ pub type World {
   pub readonly parade: Parade = Parade(),
   pub readonly spotlight: Spotlight = Spotlight(),
   pub camera: Camera = Camera(),
+  sandman: Sandman = Sandman((head_start + 10) * ticks_per_second),
   last_release: Int = 0,
 }
 
@@ -71,10 +73,12 @@ fn length_of(route: Trail) -> Length {
 // This does nothing if there's no room for another track.
 pub fn World.add_track(edit self, pace: Pace, take route: Trail) {
   id = @procession.open_track(pace, length_of(route)) else return
+  @sandman.put_off()
   @routes[id] = route
 }
 
 pub fn World.reroute(edit self, id: TrackId, take route: Trail) {
+  @sandman.put_off()
   @procession.set_length(id, length_of(route))
   @routes[id] = route
 }
@@ -102,6 +106,18 @@ pub fn World.extent(self) -> Area {
   area
 }
 
+// ## Animals
+
+// Sends the animal at a place to sleep, or wakes it.
+pub fn World.tap(edit self, place: Vec2) {
+  animal = naps.tapped(self, place, spotlight.pool_radius(@camera)) else return
+  @sandman.put_off()
+  @procession.set_nap(
+    animal.number,
+    if animal.is_asleep(@procession.now) { 0 } else { naps.longest_nap },
+  )
+}
+
 // ## Time
 
 pub fn World.step(edit self) {
@@ -114,4 +130,5 @@ pub fn World.step(edit self) {
 
   target = @straggler().map(animal => poses.of_animal(animal, self).place)
   @spotlight.step(target, @procession.now)
+  if target is none { @sandman.step(edit @procession) } else { @sandman.put_off() }
 }

@@ -35,3 +35,30 @@ test "the spotlight stays on one straggler, and a cheer goes up when it gets hom
   run_for(edit world, 12)
   expect world.spotlight.strength == 0 and world.spotlight.cheered_at is not none
 }
+
+test "a tap sends one animal to sleep, which fills the paddock to the brim until it's tapped again" {
+  var world = World()
+  world.tap(world.route_of(1).at(800))
+  [sleeper] = naps.sleepers(world.procession) else panic("one animal should be asleep")
+  expect sleeper.track == 1
+
+  world.procession.set_nap(sleeper.number, 60 * ticks_per_second)
+  run_for(edit world, 40)
+  expect world.straggler()?.number == sleeper.number and world.is_gate_holding()
+  expect world.procession.waiting() == usual_capacity - 1
+
+  world.tap(world.spotlight.place)
+  run_for(edit world, 6)
+  expect world.procession.rejoined > sleeper.number and not world.is_gate_holding()
+}
+
+test "left alone, the fair has a holdup now and then, and mostly flows" {
+  var world = World(), seconds_halted = 0, sleepers = Set<Int>()
+  for _ in 0..180 {
+    run_for(edit world, 1)
+    if world.straggler() is not none { seconds_halted += 1 }
+    for sleeper in naps.sleepers(world.procession) { sleepers.add(sleeper.number) }
+  }
+
+  expect 3 <= sleepers.size <= 4 and 25 < seconds_halted < 70
+}

@@ -4,6 +4,7 @@ import graphics { Frame, RenderPass, Texture }
 import shading { mix }
 import ../grounds
 import ../hand { Hand }
+import ../naps
 import ../paddock
 import ../poses
 import ../rules/gate { ticks_per_second }
@@ -64,6 +65,10 @@ fn draw_traffic(edit pass: RenderPass, stage: Stage, world: World, hand: Hand, c
 }
 
 fn draw_limelight(edit pass: RenderPass, stage: Stage, world: World, carved: Texture) {
+  sleepers = naps.sleepers(world.procession).map(animal => poses.of_animal(animal, world))
+  searchlight.draw_beds(edit pass, stage, sleepers.map(pose => pose.place))
+  herd.draw(edit pass, stage, carved, sleepers, pool_radius(world.camera))
+
   searchlight.draw(edit pass, stage, world.spotlight, world.paddock.fence())
   if world.straggler() is some(straggler) {
     size = mix(herd.animal_size, pool_radius(world.camera) * 1.7, world.spotlight.strength)

@@ -1,10 +1,11 @@
 // While everyone waits for one animal, the rest of the fair dims and a beam finds that one.
+import gpu
 import graphics { RenderPass }
-import shading { Rgba, Vec2, exp, fract, mix, saturate, smoothstep }
+import shading { Quad, Rgba, Vec2, exp, fract, mix, saturate, smoothstep }
 import ../grounds { Circle }
 import ../paddock
 import ../spotlight { Spotlight }
-import ./stage { Stage, cream, lamplight }
+import ./stage { Stage, cream, ink, lamplight }
 
 pub fn draw(edit pass: RenderPass, stage: Stage, lamp: Spotlight, fence: Circle) {
   (target, strength) = (lamp.place, lamp.strength)
@@ -33,4 +34,18 @@ fn light(place: Vec2, target: Vec2, fence: Circle, stage: Stage) -> Rgba {
   glow = lamplight * (beam * mix(0.45, 0.1, reach) * (1 - pool * 0.8) + rings)
     + cream * stage.line(past_pool, 2.5)
   glow.with_alpha(max(gloom, pool * 0.9))
+}
+
+// A sleeper that nobody is waiting for yet has a smaller pool of its own, with no light in it.
+pub fn draw_beds(edit pass: RenderPass, stage: Stage, places: List<Vec2>) {
+  radius = spotlight.pool_radius(stage.camera) * 0.62
+  pass.draw_quads(
+    gpu.Buffer.of(places),
+    :alpha,
+    place => Quad.square(stage.camera.turn(place), radius + 4),
+    (fragment, place) => {
+      past_edge = (stage.place_of(fragment) - place).length() - radius
+      ink.mix(cream, stage.cover(-past_edge - 2)).with_alpha(stage.cover(past_edge))
+    },
+  )
 }

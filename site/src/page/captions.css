@@ -27,3 +27,17 @@
 }
 
 @keyframes appear { from { opacity: 0; } }
+
+.snore {
+  position: absolute;
+  font: italic bold 1.25rem var(--font-heading);
+  text-shadow: 0 0 3px #000, 0 0 6px #000;
+  pointer-events: none;
+  animation: snore 1.8s ease-out infinite;
+}
+
+@keyframes snore {
+  from { translate: 16px -28px; }
+  70% { opacity: 1; }
+  to { translate: 42px -46px; opacity: 0; }
+}

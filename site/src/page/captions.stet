@@ -1,6 +1,8 @@
 // Words that are pinned to things on the ground.
 import shading { Vec2, vec2 }
 import ../coats
+import ../naps
+import ../poses
 import ../rules/animal { species_of }
 import ../spotlight { pool_radius }
 import ./session
@@ -23,5 +25,20 @@ pub view StragglerCard() {
   <div class="straggler" style.left="{F64(pixel.x)}px" style.top="{F64(pixel.y)}px">
     <strong>"{session.world.procession.waiting().with_commas()} waiting for"</strong>
     <span>"No. {number.with_commas()}, the {coats.name_of(number)} {species_of(number).name}"</span>
+    if straggler.is_asleep(session.world.procession.now) { <em>"Fast asleep. Tap to wake it."</em> }
   </div>
+}
+
+pub view Snores() {
+  for sleeper in naps.sleepers(session.world.procession) key sleeper.number {
+    pixel = session.world.camera.to_window(poses.of_animal(sleeper, session.world).place)
+    <span
+      class="snore"
+      aria-hidden="true"
+      style.left="{F64(pixel.x)}px"
+      style.top="{F64(pixel.y)}px"
+    >
+      "zZ"
+    </span>
+  }
 }

@@ -49,7 +49,7 @@ pub fn move(event: PointerEvent) {
 pub fn leave() { @hand.move_to(none) }
 
 pub fn lift(event: PointerEvent) {
-  @pointers.lift(event)
+  if @pointers.lift(event) { @world.tap(@world.camera.to_ground(pixel_of(event))) }
   @hand.lift(edit @world, :gallop)
 }
 
