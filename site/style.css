@@ -4,11 +4,13 @@
 
 :root {
   --cream: #fff1d6;
+  --gold: #f5c66b;
+  --faded: #c3c2d4;
   --font-heading: "Iowan Old Style", "Palatino Linotype", Palatino, Georgia, serif;
 }
 
 html, body { margin: 0; height: 100%; overflow: hidden; background: #111a33; }
-main { position: fixed; inset: 0; overflow: hidden; color: var(--cream); background: none; }
+main { position: fixed; inset: 0; overflow: clip; user-select: none; color: var(--cream); background: none; }
 canvas { position: absolute; inset: 0; width: 100%; height: 100%; touch-action: none; cursor: crosshair; }
 canvas.over-track { cursor: grab; }
 

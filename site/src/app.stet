@@ -3,10 +3,13 @@ import browser
 import gpu
 import graphics
 import shading { vec2 }
+import widgets/tooltips
 import ./draw/atlas
 import ./draw/scene
 import ./page/captions
+import ./page/heading { Heading }
 import ./page/session
+import ./page/toolbar { Toolbar }
 
 var screen: HTMLCanvasElement? = none
 var has_gpu: Bool? = none
@@ -55,8 +58,13 @@ view Page() {
       on.wheel.prevent={session.turn_wheel(event)}
       on.pointerleave={session.leave()}
     ></canvas>
-    <captions.Snores/>
-    <captions.StragglerCard/>
+    if @has_gpu == true {
+      <Heading/>
+      <captions.Snores/>
+      <captions.StragglerCard/>
+      <Toolbar/>
+      <tooltips.Tooltips/>
+    }
     if @has_gpu == false {
       <p class="alert notice">"This page needs a browser with WebGPU."</p>
     }

@@ -175,3 +175,26 @@ test "a tapped animal snores in a ring, and the gate turns red until it's woken"
   look(tab)
   expect tab.count(css(".snore")) == 0 and colors_round(tab, gatehouse, 0.6).any(is_green)
 }
+
+test "the figures are the procession's own, and the controls pause it, resize it and start it over" {
+  set_time_limit(180s)
+  tab = open_fair()
+  tab.click("Start over")
+  tab.click("Pause")
+  wait(2s)
+  world = World()
+  (rejoined, waiting) = (world.procession.rejoined.with_commas(), world.procession.waiting())
+  expect tab.texts(css("#rejoined dd")) == [rejoined, "and none missing"]
+  expect tab.texts(css("#waiting dd")) == ["{waiting}", "with room for 3,200"]
+  expect tab.texts(css("#flow dd"))[1] == "the tracks could carry 150"
+  expect 145 < looking.number_in(tab.texts(css("#flow dd"))[0]) < 155
+
+  tab.type("Paddock size", "2800")
+  tab.click("Play")
+  wait(4s)
+  expect tab.texts(css("#waiting dd"))[1] == "with room for 2,800"
+  expect looking.number_in(tab.texts(css("#rejoined dd"))[0]) > world.procession.rejoined + 500
+
+  tab.click("Start over")
+  expect tab.texts(css("#rejoined dd"))[0] == rejoined and tab.value("Paddock size") == "3200"
+}

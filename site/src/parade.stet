@@ -9,6 +9,8 @@ import ./trail { Trail }
 // This is in units a second.
 pub const speed: F32 = 165
 
+const flow_seconds = 6
+
 pub const avenue = Trail.through([
   exit,
   exit + vec2(0, 215),
@@ -31,4 +33,9 @@ pub fn Parade.step(edit self, newcomers: [Int], now: Int) {
   while @marchers.first() is some(leader) and leader.distance(now) > avenue.length {
     @marchers.pop_front()
   }
+}
+
+// How many animals have been joining in a second, lately.
+pub fn Parade.flow(self, now: Int) -> Int {
+  @marchers.count(marcher => now - marcher.left_at < flow_seconds * ticks_per_second) / flow_seconds
 }

@@ -9,7 +9,7 @@ import ./poses
 import ./routes
 import ./rules/animal { Animal }
 import ./rules/gate { Length, Pace, TrackId, most_tracks, ticks_per_second }
-import ./rules/procession { Procession }
+import ./rules/procession { Capacity, Procession }
 import ./spotlight { Spotlight }
 import ./trail { Trail }
 
@@ -34,6 +34,7 @@ pub type World {
   pub readonly paddock: Paddock = Paddock(),
   pub readonly parade: Parade = Parade(),
   pub readonly spotlight: Spotlight = Spotlight(),
+  pub wanted_capacity: Capacity = usual_capacity,
   pub camera: Camera = Camera(),
   sandman: Sandman = Sandman((head_start + 10) * ticks_per_second),
   last_release: Int = 0,
@@ -96,6 +97,11 @@ pub fn World.track_at(self, place: Vec2) -> TrackId? {
   topmost
 }
 
+// How many animals the open tracks could carry in a second, if order didn't matter.
+pub fn World.promised_flow(self) -> Int {
+  @procession.tracks.count(track => track.is_open) * ticks_per_second / gate.headway_ticks
+}
+
 // The fairground, and as much more as its tracks take.
 pub fn World.extent(self) -> Area {
   var area = grounds.fairground
@@ -124,6 +130,7 @@ pub fn World.step(edit self) {
   @procession.tick()
   leavers = @paddock.usher(edit @procession)
   @parade.step(leavers, @procession.now)
+  @procession.resize_paddock(@wanted_capacity)
   for _ in 0..most_per_tick {
     if @procession.release() { @last_release = @procession.now }
   }

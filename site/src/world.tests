@@ -62,3 +62,25 @@ test "left alone, the fair has a holdup now and then, and mostly flows" {
 
   expect 3 <= sleepers.size <= 4 and 25 < seconds_halted < 70
 }
+
+// How many leave in a second once the fair has settled, with no naps.
+fn steady_flow(take world: World) -> Int {
+  world.sandman = Sandman(1_000_000)
+  run_for(edit world, 60)
+  before = copy world.procession.rejoined
+  run_for(edit world, 60)
+  (world.procession.rejoined - before) / 60
+}
+
+test "a long extra track promises more, and delivers nothing" {
+  var world = World()
+  expect world.promised_flow() == 150 and 148 <= steady_flow(world) <= 150
+  world.add_track(:trot, routes.bowed(-800, 0))
+  expect world.promised_flow() == 180 and 148 <= steady_flow(world) <= 150
+}
+
+test "with a small paddock, five tracks carry less than three could" {
+  var world = World()
+  world.wanted_capacity = 1200
+  expect 60 <= steady_flow(world) < 90
+}

@@ -3,10 +3,12 @@ import shading { Vec2, vec2 }
 import extra/gestures { Motion }
 import ../hand { Hand }
 import ../rules/gate { ticks_per_second }
+import ../rules/procession { Capacity }
 import ../world { World }
 
 pub var world = World()
 pub var hand = Hand()
+pub var is_paused = false
 var pointers = gestures.Pointers.new()
 
 // Starting between two ticks keeps a frame's jitter from making some frames take two and some none.
@@ -18,12 +20,21 @@ pub fn advance(seconds: F64, window: Vec2) {
   @world.camera.take_in(@world.extent(), F32(seconds))
   @hand.work(edit @world)
 
+  if @is_paused { return }
   @unspent_ticks += seconds * F64(ticks_per_second)
   while @unspent_ticks >= 1.0 {
     @world.step()
     @unspent_ticks -= 1.0
   }
 }
+
+// ## Controls
+
+pub fn toggle_pause() { @is_paused = not @is_paused }
+
+pub fn start_over() { (@world, @hand, @is_paused) = (World(), Hand(), false) }
+
+pub fn resize_paddock(capacity: Capacity) { @world.wanted_capacity = capacity }
 
 // ## The pointer
 

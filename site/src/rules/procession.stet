@@ -3,7 +3,6 @@
 import ./animal { Animal, has_run }
 import ./gate { Length, Pace, Track, TrackId, is_earliest, most_tracks, ticks_per_second }
 
-pub const smallest_paddock = 500
 pub const largest_paddock = 4000
 
 // The queues ride on a carousel, which only has room for a wait of this many ticks.

@@ -1,0 +1,29 @@
+footer {
+  position: absolute;
+  inset: auto 0 0;
+  display: flex;
+  align-items: center;
+  justify-content: space-between;
+  gap: 0 1.5rem;
+  padding: 1.2rem 1.5rem 0.8rem;
+  background: linear-gradient(transparent, #0b1026a0 45%, #0b1026e0);
+  font-size: 0.9rem;
+  pointer-events: none;
+}
+
+p { display: flex; flex-wrap: wrap; gap: 0 1.2em; margin: 0; color: var(--faded); }
+b { color: var(--gold); }
+
+.controls { display: flex; align-items: center; gap: 0.2rem; pointer-events: auto; }
+label { display: flex; align-items: center; gap: 0.6rem; margin: 0 0.6rem 0 0; font: inherit; white-space: nowrap; }
+input { width: min(9rem, 22vw); }
+button[aria-pressed="true"] { color: var(--gold); }
+
+@media (width < 940px), (height < 560px) {
+  footer { padding: 0.3rem 0.75rem; font-size: 0.75rem; }
+}
+
+@media (width < 640px) {
+  footer { flex-direction: column; }
+  p { justify-content: center; column-gap: 0.6em; line-height: 1.3; }
+}

@@ -1,0 +1,45 @@
+// What to try, and the controls that aren't on the ground.
+import icons { Icon }
+import ../rules/gate { most_tracks }
+import ../rules/procession { largest_paddock }
+import ./session
+
+const smallest_paddock = 400
+
+pub view Toolbar() {
+  <footer>
+    <p>
+      <span><b>"Drag"</b>" a track longer."</span>
+      if session.world.routes.size < most_tracks {
+        <span><b>"Draw"</b>" another on the grass."</span>
+      } else {
+        <span><b>"Close"</b>" a track to draw another."</span>
+      }
+      <span><b>"Tap"</b>" an animal to make it nap."</span>
+      <span class="wide-only"><b>"Scroll"</b>" to look closer."</span>
+    </p>
+    <div class="controls">
+      <label>
+        "Paddock size"
+        <input
+          type="range"
+          min={smallest_paddock}
+          max={largest_paddock}
+          step="100"
+          value={session.world.wanted_capacity}
+          on.input={session.resize_paddock(value)}
+        />
+      </label>
+      <Tool
+        label={if session.is_paused { "Play" } else { "Pause" }}
+        icon={if session.is_paused { icons.play } else { icons.pause }}
+        on.click={session.toggle_pause()}
+      />
+      <Tool label="Start over" icon={icons.rotate_ccw} on.click={session.start_over()}/>
+    </div>
+  </footer>
+}
+
+view Tool(label: Str, icon: icons.Drawing, ...button) {
+  <button class="ghost icon" aria-label={label} data-tip={label} ...><Icon name={icon}/></button>
+}
