@@ -4,11 +4,11 @@ import gpu
 import graphics
 import shading { vec2 }
 import widgets/tooltips
-import ./draw/atlas
-import ./draw/scene
+import ./draw/scene { Scene }
 import ./page/captions
 import ./page/heading { Heading }
 import ./page/session
+import ./page/signs { Signs }
 import ./page/toolbar { Toolbar }
 
 var screen: HTMLCanvasElement? = none
@@ -30,7 +30,7 @@ task find_gpu {
 task play {
   run while @has_gpu == true and @screen is some(canvas)
 
-  carved = atlas.paint()
+  scene = Scene()
   var last_frame = await Window.next_frame()
   loop {
     now = await Window.next_frame()
@@ -40,7 +40,7 @@ task play {
     last_frame = now
     graphics.resize_to_display(canvas)
     session.advance(seconds, vec2(F32(canvas.client_width), F32(canvas.client_height)))
-    scene.draw(session.world, session.hand, carved, canvas)
+    scene.draw(session.world, session.hand, canvas)
   }
 }
 
@@ -59,6 +59,7 @@ view Page() {
       on.pointerleave={session.leave()}
     ></canvas>
     if @has_gpu == true {
+      <Signs/>
       <Heading/>
       <captions.Snores/>
       <captions.StragglerCard/>

@@ -198,3 +198,30 @@ test "the figures are the procession's own, and the controls pause it, resize it
   tab.click("Start over")
   expect tab.texts(css("#rejoined dd"))[0] == rejoined and tab.value("Paddock size") == "3200"
 }
+
+test "a track's sign gives its prediction, changes its pace, and closes it" {
+  set_time_limit(180s)
+  tab = open_fair()
+  expect tab.texts(css(".pace")) == ["Trot", "Gallop", "Walk", "Trot", "Gallop"]
+  expect tab.texts(css(".prediction"))[1].ends_with("queue + 9s")
+  expect tab.texts(css(".name")) == ["Starting gate", "Paddock"]
+
+  tab.click(css("[aria-label='Track 2'] .pace"))
+  expect tab.texts(css(".prediction"))[1].ends_with("queue + 13s")
+  tab.click("Close track 3")
+  expect tab.texts(css(".pace")) == ["Trot", "Trot", "Trot", "Gallop"]
+  expect tab.texts(css("#flow dd"))[1] == "the tracks could carry 120"
+}
+
+test "on a phone the procession runs down the screen, and the controls fit" {
+  set_time_limit(180s)
+  tab = open_fair()
+  tab.resize(390, 800)
+  look(tab)
+  [gate, paddock_name] = tab.bounding_boxes(css(".name")) else panic("there should be two names")
+  expect paddock_name.y > gate.y + 400.0
+  expect List.filled_by(20, i => tab.color_at(css("canvas"), 147.0 + F64(i), 168.0)).any(is_green)
+  for box in tab.bounding_boxes(css("button, input, dd")) {
+    expect box.x >= 0.0 and box.x + box.width <= 390.0 and box.y + box.height <= 800.0
+  }
+}

@@ -84,6 +84,16 @@ pub fn World.reroute(edit self, id: TrackId, take route: Trail) {
   @routes[id] = route
 }
 
+// Each pace leads to the next slower one, and a walk back to a gallop.
+pub fn World.change_pace(edit self, id: TrackId) {
+  slower = (Int(@procession.tracks[id].pace) - 1).floor_mod(Pace.all.size)
+  @sandman.put_off()
+  @procession.set_pace(id, Pace.all[slower])
+}
+
+// Its route stays until the animals that were dealt to it are home.
+pub fn World.close_track(edit self, id: TrackId) { @procession.close_track(id) }
+
 pub fn World.route_of(self, id: TrackId) -> read Trail {
   @routes.get(id) else panic("a track that's in use has a route")
 }
@@ -128,6 +138,7 @@ pub fn World.tap(edit self, place: Vec2) {
 
 pub fn World.step(edit self) {
   @procession.tick()
+  @routes.retain((id, _) => @procession.is_in_use(id))
   leavers = @paddock.usher(edit @procession)
   @parade.step(leavers, @procession.now)
   @procession.resize_paddock(@wanted_capacity)

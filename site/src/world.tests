@@ -84,3 +84,17 @@ test "with a small paddock, five tracks carry less than three could" {
   world.wanted_capacity = 1200
   expect 60 <= steady_flow(world) < 90
 }
+
+test "with every track closed, everyone gets home, and a new track starts things again" {
+  var world = World()
+  for id in 0..most_tracks { world.close_track(id) }
+
+  // This allows for the queues, the tracks, one nap and the length of the avenue.
+  run_for(edit world, 60)
+  expect world.routes.size == 0 and world.parade.marchers.is_empty() and world.straggler() is none
+  expect world.procession.rejoined == world.procession.released
+
+  world.add_track(:gallop, routes.bowed(0, 0))
+  run_for(edit world, 20)
+  expect not world.parade.marchers.is_empty()
+}

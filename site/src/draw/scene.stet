@@ -10,17 +10,24 @@ import ../poses
 import ../rules/gate { ticks_per_second }
 import ../spotlight { pool_radius }
 import ../world { World }
+import ./atlas
 import ./carousel
 import ./confetti
 import ./green
 import ./herd { Herd }
 import ./lawn
+import ./outskirts { Outskirts }
 import ./roads
 import ./searchlight
 import ./stage { Stage, crimson, ink }
 import ./tents
 
-pub fn draw(world: World, hand: Hand, carved: Texture, canvas: HTMLCanvasElement) {
+// What's made once and kept on the GPU.
+pub type Scene { carved: Texture, outskirts: Outskirts }
+
+pub fn Scene.new() -> Scene { Scene { carved: atlas.paint(), outskirts: Outskirts() } }
+
+pub fn Scene.draw(self, world: World, hand: Hand, canvas: HTMLCanvasElement) {
   frame = Frame.new(canvas)
   picture = world.camera.picture()
   stage = Stage {
@@ -31,15 +38,16 @@ pub fn draw(world: World, hand: Hand, carved: Texture, canvas: HTMLCanvasElement
 
   frame.render_to_screen(ink, (edit pass) => {
     pass.camera = picture
+    lawn.draw(edit pass, stage)
+    @outskirts.draw(edit pass, stage)
     draw_floors(edit pass, stage, world)
-    draw_traffic(edit pass, stage, world, hand, carved)
-    draw_limelight(edit pass, stage, world, carved)
+    draw_traffic(edit pass, stage, world, hand, @carved)
+    draw_limelight(edit pass, stage, world, @carved)
     if hand.sketch() is some(sketch) { roads.draw_sketch(edit pass, stage, sketch) }
   })
 }
 
 fn draw_floors(edit pass: RenderPass, stage: Stage, world: World) {
-  lawn.draw(edit pass, stage)
   carousel.draw_deck(edit pass, stage, world.is_gate_holding())
   green.draw(
     edit pass,
@@ -65,7 +73,9 @@ fn draw_traffic(edit pass: RenderPass, stage: Stage, world: World, hand: Hand, c
 }
 
 fn draw_limelight(edit pass: RenderPass, stage: Stage, world: World, carved: Texture) {
-  sleepers = naps.sleepers(world.procession).map(animal => poses.of_animal(animal, world))
+  sleepers = naps.sleepers(world.procession)
+    .filter(animal => animal != world.straggler())
+    .map(animal => poses.of_animal(animal, world))
   searchlight.draw_beds(edit pass, stage, sleepers.map(pose => pose.place))
   herd.draw(edit pass, stage, carved, sleepers, pool_radius(world.camera))
 

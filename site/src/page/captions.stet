@@ -14,7 +14,7 @@ const side_margin: F32 = 110
 fn above(place: Vec2, height: F32) -> Vec2 {
   camera = session.world.camera
   pixel = camera.to_window(place) - vec2(0, height * camera.scale())
-  vec2(max(min(pixel.x, camera.window.x - side_margin), side_margin), max(pixel.y, 70))
+  vec2(max(min(pixel.x, camera.window.x - side_margin), side_margin), max(pixel.y, 82))
 }
 
 pub view StragglerCard() {

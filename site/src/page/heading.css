@@ -13,8 +13,8 @@ header {
 h1 { margin: 0; font: italic 600 2.1rem/1.15 var(--font-heading); color: var(--gold); }
 p { margin: 0.15rem 0 0; font-size: 0.9rem; color: var(--faded); }
 
-dl { display: flex; margin: 0; text-align: right; }
-dl > div { width: 9.2rem; }
+dl { display: flex; gap: 1.8rem; margin: 0; text-align: right; }
+dl > div { min-width: 7rem; }
 dt, dd { margin: 0; font-size: 0.75rem; line-height: 1.25; color: var(--faded); }
 dt { color: var(--gold); }
 .amount { font: 600 1.7rem/1.1 var(--font-heading); font-variant-numeric: lining-nums tabular-nums; color: var(--cream); }
@@ -23,7 +23,7 @@ dt { color: var(--gold); }
   header { padding: 0.4rem 0.75rem; }
   h1 { font-size: 1.3rem; }
   p, dd:not(.amount) { display: none; }
-  dl { text-align: left; }
-  dl > div { width: min(7.5rem, 31vw); }
+  dl { gap: 0; text-align: left; }
+  dl > div { min-width: min(7.5rem, 31vw); }
   .amount { font-size: 1.15rem; }
 }

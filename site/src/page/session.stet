@@ -2,7 +2,7 @@
 import shading { Vec2, vec2 }
 import extra/gestures { Motion }
 import ../hand { Hand }
-import ../rules/gate { ticks_per_second }
+import ../rules/gate { TrackId, ticks_per_second }
 import ../rules/procession { Capacity }
 import ../world { World }
 
@@ -35,6 +35,10 @@ pub fn toggle_pause() { @is_paused = not @is_paused }
 pub fn start_over() { (@world, @hand, @is_paused) = (World(), Hand(), false) }
 
 pub fn resize_paddock(capacity: Capacity) { @world.wanted_capacity = capacity }
+
+pub fn change_pace(id: TrackId) { @world.change_pace(id) }
+
+pub fn close_track(id: TrackId) { @world.close_track(id) }
 
 // ## The pointer
 

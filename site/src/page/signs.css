@@ -1,0 +1,32 @@
+.name, .track { position: absolute; white-space: nowrap; pointer-events: none; }
+
+.name {
+  translate: -50% -100%;
+  font: italic 600 clamp(0.8rem, 1.3vw, 1.3rem)/1.5 var(--font-heading);
+  text-shadow: 0 1px 3px #000, 0 0 8px #000;
+}
+
+.track {
+  display: flex;
+  align-items: center;
+  translate: -50% -50%;
+  border: 1px solid color-mix(in srgb, var(--trim) 45%, transparent);
+  border-radius: 1rem;
+  color: var(--faded);
+  background: #0d1128d0;
+  font-size: 0.72rem;
+  line-height: 1;
+  font-variant-numeric: tabular-nums;
+}
+
+.walk { --trim: #7cc4ff; }
+.trot { --trim: #ffc45e; }
+.gallop { --trim: #ff8aa8; }
+
+button { display: flex; align-items: center; height: 1.35rem; min-height: 0; padding: 0 0.45rem; border-radius: 1rem; cursor: pointer; pointer-events: auto; }
+button:hover { color: white; }
+.pace { color: var(--trim); font-weight: 700; }
+
+@media (width < 940px), (height < 560px) {
+  .prediction { display: none; }
+}
