@@ -40,7 +40,7 @@ task play {
     last_frame = now
     graphics.resize_to_display(canvas)
     session.advance(seconds, vec2(F32(canvas.client_width), F32(canvas.client_height)))
-    scene.draw(session.world, session.hand, canvas)
+    scene.draw(session.world, session.hand, session.ride, canvas)
   }
 }
 
@@ -62,6 +62,7 @@ view Page() {
       <Signs/>
       <Heading/>
       <captions.Snores/>
+      <captions.MountCard/>
       <captions.StragglerCard/>
       <Toolbar/>
       <tooltips.Tooltips/>

@@ -225,3 +225,21 @@ test "on a phone the procession runs down the screen, and the controls fit" {
     expect box.x >= 0.0 and box.x + box.width <= 390.0 and box.y + box.height <= 800.0
   }
 }
+
+test "riding along names one animal, and is close enough to see its number" {
+  set_time_limit(180s)
+  tab = open_fair()
+  tab.click("Start over")
+  tab.click("Ride along")
+  wait(2s)
+  tab.click("Pause")
+  wait(4s)
+  look(tab)
+  number = World().procession.released
+  expect looking.number_in(tab.texts(css(".mount"))[0]) == number
+
+  // The animal is in the middle of the window, and this line crosses its flank.
+  flank = List.filled_by(60, i => tab.color_at(css("canvas"), 520.0 + F64(i), 349.0))
+  expect flank.count(is_pale) >= 3
+  expect shows_coat(tab, grounds.fairground.center(), coats.color_of(number), reach: 40)
+}

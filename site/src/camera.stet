@@ -6,6 +6,7 @@ import ./grounds { Area }
 const bars_height: F32 = 150
 
 const greatest_zoom: F32 = 14
+const close_scale: F32 = 4
 
 // `window` is in CSS pixels. At a `zoom` of 1 it shows all of `framed`. Closer in, its middle is
 // `offset` from the middle of that.
@@ -22,7 +23,7 @@ pub fn Camera.resize(edit self, window: Vec2) { @window = window.max(vec2(1, 1))
 
 // Eases toward showing all of an area. So a track that's held at the window's edge keeps growing.
 pub fn Camera.take_in(edit self, area: Area, seconds: F32) {
-  ease = 1 - exp(-3 * seconds)
+  ease = easing(3, seconds)
   @framed = Area { low: @framed.low.mix(area.low, ease), high: @framed.high.mix(area.high, ease) }
 }
 
@@ -33,6 +34,19 @@ pub fn Camera.move(edit self, from: Vec2, to: Vec2, factor: F32) {
   slack = @framed.size() / 2 * min(@zoom - 1, 1)
   @offset = (@offset + held - @to_ground(to)).max(-slack).min(slack)
 }
+
+pub fn Camera.close_in(edit self, place: Vec2, seconds: F32) {
+  @zoom *= (close_scale / @scale()).pow(easing(2, seconds))
+  @offset = @offset.mix(place - @framed.center(), easing(7, seconds))
+}
+
+pub fn Camera.pull_back(edit self, seconds: F32) {
+  @zoom = @zoom.pow(1 - easing(3, seconds))
+  @offset *= 1 - easing(2, seconds)
+}
+
+// How much of the way to go in this time.
+fn easing(rate: F32, seconds: F32) -> F32 { 1 - exp(-rate * seconds) }
 
 pub fn Camera.is_close(self) -> Bool { @zoom > 1.5 }
 

@@ -32,6 +32,16 @@ pub fn of_marcher(marcher: Marcher, now: Int) -> Pose {
   Pose { number, footing: :avenue, place, heading: avenue.heading(along), is_running: true }
 }
 
+// This is none before an animal has left the gate, and after it has reached the big top.
+pub fn of_number(number: Int, world: World) -> Pose? {
+  if world.procession.animals.get(number - world.procession.rejoined - 1) is some(animal) {
+    return of_animal(animal, world)
+  }
+
+  leader = try world.parade.marchers.first()
+  of_marcher(try world.parade.marchers.get(number - leader.number), world.procession.now)
+}
+
 // Each member of the troupe has its own lane, so no animal runs through a slower one.
 fn aside_on_route(animal: Animal) -> F32 {
   lane = F32(animal.number % troupe.size) / F32(troupe.size - 1)

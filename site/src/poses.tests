@@ -1,19 +1,10 @@
-fn find(world: World, number: Int) -> Pose? {
-  if world.procession.animals.get(number - world.procession.rejoined - 1) is some(animal) {
-    return of_animal(animal, world)
-  }
-
-  leader = try world.parade.marchers.first()
-  of_marcher(try world.parade.marchers.get(number - leader.number), world.procession.now)
-}
-
 test "an animal goes from the gate to the big top without a jump" {
   var world = World()
   number = world.procession.released + 1
-  while find(world, number) is none { world.step() }
+  while of_number(number, world) is none { world.step() }
 
   var last_place = grounds.gatehouse.center, footings = List<Footing>()
-  while find(world, number) is some(pose) {
+  while of_number(number, world) is some(pose) {
     longest_move: F32 = if footings.is_empty() { grounds.gatehouse.radius } else { 20 }
     expect (pose.place - last_place).length() < longest_move
     if footings.last() != pose.footing { footings.push(pose.footing) }

@@ -7,6 +7,7 @@ import ../hand { Hand }
 import ../naps
 import ../paddock
 import ../poses
+import ../ride { Ride }
 import ../rules/gate { ticks_per_second }
 import ../spotlight { pool_radius }
 import ../world { World }
@@ -27,7 +28,7 @@ pub type Scene { carved: Texture, outskirts: Outskirts }
 
 pub fn Scene.new() -> Scene { Scene { carved: atlas.paint(), outskirts: Outskirts() } }
 
-pub fn Scene.draw(self, world: World, hand: Hand, canvas: HTMLCanvasElement) {
+pub fn Scene.draw(self, world: World, hand: Hand, ride: Ride, canvas: HTMLCanvasElement) {
   frame = Frame.new(canvas)
   picture = world.camera.picture()
   stage = Stage {
@@ -42,6 +43,7 @@ pub fn Scene.draw(self, world: World, hand: Hand, canvas: HTMLCanvasElement) {
     @outskirts.draw(edit pass, stage)
     draw_floors(edit pass, stage, world)
     draw_traffic(edit pass, stage, world, hand, @carved)
+    draw_singled_out(edit pass, stage, world, ride, @carved)
     draw_limelight(edit pass, stage, world, @carved)
     if hand.sketch() is some(sketch) { roads.draw_sketch(edit pass, stage, sketch) }
   })
@@ -72,13 +74,24 @@ fn draw_traffic(edit pass: RenderPass, stage: Stage, world: World, hand: Hand, c
   carousel.draw_gate(edit pass, stage, world.is_gate_holding())
 }
 
-fn draw_limelight(edit pass: RenderPass, stage: Stage, world: World, carved: Texture) {
-  sleepers = naps.sleepers(world.procession)
-    .filter(animal => animal != world.straggler())
-    .map(animal => poses.of_animal(animal, world))
-  searchlight.draw_beds(edit pass, stage, sleepers.map(pose => pose.place))
-  herd.draw(edit pass, stage, carved, sleepers, pool_radius(world.camera))
+// Sleepers, and the animal that's being followed, would otherwise be lost in the crowd.
+fn draw_singled_out(
+  edit pass: RenderPass,
+  stage: Stage,
+  world: World,
+  ride: Ride,
+  carved: Texture,
+) {
+  var numbers = naps.sleepers(world.procession).map(animal => animal.number)
+  if ride is :following(number) { numbers.push(number) }
+  numbers.retain(number => number != world.straggler()?.number)
 
+  chosen = numbers.filter_map(number => poses.of_number(number, world))
+  searchlight.draw_rings(edit pass, stage, chosen.map(pose => pose.place))
+  herd.draw(edit pass, stage, carved, chosen, max(pool_radius(world.camera), herd.animal_size))
+}
+
+fn draw_limelight(edit pass: RenderPass, stage: Stage, world: World, carved: Texture) {
   searchlight.draw(edit pass, stage, world.spotlight, world.paddock.fence())
   if world.straggler() is some(straggler) {
     size = mix(herd.animal_size, pool_radius(world.camera) * 1.7, world.spotlight.strength)

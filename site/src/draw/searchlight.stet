@@ -36,9 +36,9 @@ fn light(place: Vec2, target: Vec2, fence: Circle, stage: Stage) -> Rgba {
   glow.with_alpha(max(gloom, pool * 0.9))
 }
 
-// A sleeper that nobody is waiting for yet has a smaller pool of its own, with no light in it.
-pub fn draw_beds(edit pass: RenderPass, stage: Stage, places: List<Vec2>) {
-  radius = spotlight.pool_radius(stage.camera) * 0.62
+// These are smaller pools, with no light in them.
+pub fn draw_rings(edit pass: RenderPass, stage: Stage, places: List<Vec2>) {
+  radius = max(spotlight.pool_radius(stage.camera) * 0.62, 14)
   pass.draw_quads(
     gpu.Buffer.of(places),
     :alpha,

@@ -1,4 +1,4 @@
-.straggler {
+.caption {
   position: absolute;
   display: grid;
   translate: -50% calc(-100% - 10px);
@@ -15,9 +15,9 @@
   animation: appear 0.5s;
 }
 
-.straggler strong { font: bold 1.1rem var(--font-heading); font-variant-numeric: lining-nums tabular-nums; }
+.caption strong { font: bold 1.1rem var(--font-heading); font-variant-numeric: lining-nums tabular-nums; }
 
-.straggler::after {
+.caption::after {
   content: "";
   position: absolute;
   top: 100%;

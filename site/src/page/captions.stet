@@ -17,16 +17,36 @@ fn above(place: Vec2, height: F32) -> Vec2 {
   vec2(max(min(pixel.x, camera.window.x - side_margin), side_margin), max(pixel.y, 82))
 }
 
+view Card(pixel: Vec2, children: view(), ...div) {
+  <div class="caption" style.left="{F64(pixel.x)}px" style.top="{F64(pixel.y)}px" ...>
+    children()
+  </div>
+}
+
+fn title_of(number: Int) -> Text {
+  "No. {number.with_commas()}, the {coats.name_of(number)} {species_of(number).name}"
+}
+
 pub view StragglerCard() {
   straggler = session.world.straggler() else return
-  number = straggler.number
-  pixel = above(session.world.spotlight.place, pool_radius(session.world.camera))
 
-  <div class="straggler" style.left="{F64(pixel.x)}px" style.top="{F64(pixel.y)}px">
+  <Card
+    class="straggler"
+    pixel={above(session.world.spotlight.place, pool_radius(session.world.camera))}
+  >
     <strong>"{session.world.procession.waiting().with_commas()} waiting for"</strong>
-    <span>"No. {number.with_commas()}, the {coats.name_of(number)} {species_of(number).name}"</span>
+    <span>{title_of(straggler.number)}</span>
     if straggler.is_asleep(session.world.procession.now) { <em>"Fast asleep. Tap to wake it."</em> }
-  </div>
+  </Card>
+}
+
+pub view MountCard() {
+  :following(number) = session.ride else return
+  pose = poses.of_number(number, session.world) else return
+
+  if session.world.straggler()?.number != number {
+    <Card class="mount" pixel={above(pose.place, 17)}>{title_of(number)}</Card>
+  }
 }
 
 pub view Snores() {

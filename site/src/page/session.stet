@@ -2,12 +2,14 @@
 import shading { Vec2, vec2 }
 import extra/gestures { Motion }
 import ../hand { Hand }
+import ../ride { Ride }
 import ../rules/gate { TrackId, ticks_per_second }
 import ../rules/procession { Capacity }
 import ../world { World }
 
 pub var world = World()
 pub var hand = Hand()
+pub var ride = Ride.off
 pub var is_paused = false
 var pointers = gestures.Pointers.new()
 
@@ -18,6 +20,7 @@ var unspent_ticks = 0.5
 pub fn advance(seconds: F64, window: Vec2) {
   @world.camera.resize(window)
   @world.camera.take_in(@world.extent(), F32(seconds))
+  @ride.steer(edit @world, F32(seconds))
   @hand.work(edit @world)
 
   if @is_paused { return }
@@ -32,7 +35,13 @@ pub fn advance(seconds: F64, window: Vec2) {
 
 pub fn toggle_pause() { @is_paused = not @is_paused }
 
-pub fn start_over() { (@world, @hand, @is_paused) = (World(), Hand(), false) }
+pub fn toggle_ride() {
+  @ride = if @ride is :following(_) { :pulling_back } else { Ride.begin(@world) }
+}
+
+pub fn start_over() {
+  (@world, @hand, @ride, @is_paused) = (World(), Hand(), :off, false)
+}
 
 pub fn resize_paddock(capacity: Capacity) { @world.wanted_capacity = capacity }
 
@@ -76,6 +85,7 @@ pub fn cancel(event: PointerEvent) {
 pub fn turn_wheel(event: PointerEvent) { move_view(gestures.wheel(event, always_zooms: true)) }
 
 fn move_view(motion: Motion) {
+  @ride = :off
   to = vec2(F32(motion.x), F32(motion.y))
   @world.camera.move(to - vec2(F32(motion.dx), F32(motion.dy)), to, F32(motion.scale))
 }

@@ -31,6 +31,12 @@ pub view Toolbar() {
         />
       </label>
       <Tool
+        label="Ride along"
+        icon={icons.binoculars}
+        aria-pressed={session.ride is :following(_)}
+        on.click={session.toggle_ride()}
+      />
+      <Tool
         label={if session.is_paused { "Play" } else { "Pause" }}
         icon={if session.is_paused { icons.play } else { icons.pause }}
         on.click={session.toggle_pause()}
