@@ -243,3 +243,14 @@ test "riding along names one animal, and is close enough to see its number" {
   expect flank.count(is_pale) >= 3
   expect shows_coat(tab, grounds.fairground.center(), coats.color_of(number), reach: 40)
 }
+
+test "the organ is off until it's asked for, and the fair goes on while it plays" {
+  set_time_limit(180s)
+  tab = open_fair()
+  expect tab.attribute("Barrel organ", "aria-pressed") == "false"
+  before = tab.texts(css("#rejoined dd"))
+  tab.click("Barrel organ")
+  wait(2s)
+  expect tab.attribute("Barrel organ", "aria-pressed") == "true"
+  expect tab.texts(css("#rejoined dd")) != before
+}

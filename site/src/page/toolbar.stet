@@ -2,6 +2,7 @@
 import icons { Icon }
 import ../rules/gate { most_tracks }
 import ../rules/procession { largest_paddock }
+import ./organ
 import ./session
 
 const smallest_paddock = 400
@@ -30,6 +31,12 @@ pub view Toolbar() {
           on.input={session.resize_paddock(value)}
         />
       </label>
+      <Tool
+        label="Barrel organ"
+        icon={icons.music}
+        aria-pressed={organ.is_playing}
+        on.click={organ.toggle()}
+      />
       <Tool
         label="Ride along"
         icon={icons.binoculars}
