@@ -16,15 +16,15 @@ data Held { id: TrackId, route: Trail, picked_up_at: Vec2, pull: Vec2 = Vec2.zer
 type Grip = nothing | track(Held) | stroke(List<Vec2>) | ground
 
 // The pointer is kept as a pixel, since the camera may move the ground under it.
-pub type Hand { pixel: Vec2? = none, grip: Grip = :nothing }
+pub type Hand { pixel: Vec2? = none, grip: Grip = :nothing, has_moved: Bool = false }
 
 pub fn Hand.new() -> Hand { Hand {} }
 
-pub fn Hand.move_to(edit self, pixel: Vec2?) { @pixel = pixel }
+pub fn Hand.move_to(edit self, pixel: Vec2?) { (@pixel, @has_moved) = (pixel, true) }
 
 pub fn Hand.press(edit self, pixel: Vec2, world: World) {
   place = world.camera.to_ground(pixel)
-  @pixel = pixel
+  (@pixel, @has_moved) = (pixel, false)
   @grip = if world.track_at(place) is some(id) {
     :track(Held { id, route: world.route_of(id), picked_up_at: place })
   } else if world.camera.is_close() {
@@ -34,8 +34,10 @@ pub fn Hand.press(edit self, pixel: Vec2, world: World) {
   }
 }
 
-// The page calls this on every frame.
+// The page calls this on every frame. A press that hasn't moved may yet be a tap, so it pulls
+// nothing even if the camera is moving.
 pub fn Hand.work(edit self, edit world: World) {
+  if not @has_moved { return }
   place = meadow.nearest(world.camera.to_ground(@pixel else return))
   match edit @grip {
     :nothing | :ground => {}

@@ -1,4 +1,5 @@
 import shading { vec2 }
+import ./poses
 
 fn drag(edit world: World, from: Vec2, to: Vec2) {
   var hand = Hand()
@@ -38,4 +39,42 @@ test "where two tracks cross, the one on top is picked up" {
   crossing = world.route_of(0).at(450)
   drag(edit world, crossing - vec2(100, 200), crossing + vec2(100, 200))
   expect world.track_at(crossing) == 5
+}
+
+test "a tap leaves its track alone, though the camera moves meanwhile" {
+  var world = World(), hand = Hand()
+  route = copy world.route_of(2)
+  hand.press(world.camera.to_window(route.at(400)), world)
+  world.camera.close_in(vec2(300, 300), 1)
+  hand.lift(edit world, :gallop)
+  expect world.route_of(2) == route
+}
+
+type Deed = drag(i8, i8, i8, i8) | tap(i8, i8) | change_pace(TrackId) | close(TrackId) | resize(u8)
+
+fn place_from(x: i8, y: i8, reach: F32) -> Vec2 { vec2(F32(x), F32(y)) * (reach / 128) }
+
+test "whatever a person does, the parade is in order and every animal has a place" (
+  deeds: [Deed; 8],
+) {
+  set_time_limit(180s)
+  var world = World()
+  for deed in deeds {
+    match deed {
+      :drag(x, y, to_x, to_y) =>
+        drag(edit world, place_from(x, y, 500), place_from(to_x, to_y, 1600))
+      :tap(x, y) => world.tap(place_from(x, y, 500))
+      :change_pace(id) => world.change_pace(id)
+      :close(id) => world.close_track(id)
+      :resize(size) => world.wanted_capacity = 400 + Int(size) * 14
+    }
+
+    for _ in 0..180 { world.step() }
+  }
+
+  (marchers, procession) = (world.parade.marchers, world.procession)
+  for number in procession.rejoined - marchers.size + 1..=procession.released {
+    pose = poses.of_number(number, world) else panic("an animal is missing")
+    expect pose.number == number and (meadow.nearest(pose.place) - pose.place).length() < 40
+  }
 }
