@@ -1,4 +1,4 @@
-// The page: it finds a GPU, steps the world 60 times a second, and draws it on each frame.
+// The page: it finds a GPU, steps the world 60 times a second, and draws it.
 import browser
 import gpu
 import graphics
@@ -10,6 +10,9 @@ import ./page/heading { Heading }
 import ./page/session
 import ./page/signs { Signs }
 import ./page/toolbar { Toolbar }
+import ./rules/gate { ticks_per_second }
+
+const tick_ms = 1000.0 / F64(ticks_per_second)
 
 var screen: HTMLCanvasElement? = none
 var has_gpu: Bool? = none
@@ -31,15 +34,21 @@ task play {
   run while @has_gpu == true and @screen is some(canvas)
 
   scene = Scene()
-  var last_frame = await Window.next_frame()
+
+  // Starting between two ticks keeps jitter from giving some frames two of them and others none.
+  var last_frame = await Window.next_frame(), unspent_ms = tick_ms / 2.0
   loop {
     now = await Window.next_frame()
 
     // A hidden tab gets no frames, so the gap is limited.
-    seconds = min(now - last_frame, 100.0) / 1000.0
+    unspent_ms += min(now - last_frame, 100.0)
     last_frame = now
+    ticks = (unspent_ms / tick_ms).to_int_clamped()
+    unspent_ms -= F64(ticks) * tick_ms
+    if ticks == 0 { continue }
+
     graphics.resize_to_display(canvas)
-    session.advance(seconds, vec2(F32(canvas.client_width), F32(canvas.client_height)))
+    session.advance(ticks, vec2(F32(canvas.client_width), F32(canvas.client_height)))
     scene.draw(session.world, session.hand, session.ride, canvas)
   }
 }

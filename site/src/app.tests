@@ -254,3 +254,13 @@ test "the organ is off until it's asked for, and the fair goes on while it plays
   expect tab.attribute("Barrel organ", "aria-pressed") == "true"
   expect tab.texts(css("#rejoined dd")) != before
 }
+
+test "the fair goes on from where it was after the GPU is lost" {
+  set_time_limit(180s)
+  tab = open_fair()
+  tab.click("Close track 1")
+  tab.lose_gpu()
+  wait(10s)
+  look(tab)
+  expect tab.count(css(".pace")) == 4 and colors_round(tab, big_top, 0.6).any(is_red)
+}

@@ -45,7 +45,8 @@ fn in_the_open(place: Vec2) -> Vec2 {
   meadow.nearest(place)
 }
 
-// The point at `grip` moves by all of `pull`, and the rest by less and less toward the ends.
+// The point at `grip` moves by all of `pull`, and the rest by less and less toward the ends. A
+// grip that's very near an end counts as being a little farther in, so that it makes no kink.
 pub fn pulled(route: Trail, grip: F32, pull: Vec2) -> Trail {
   held = grip.clamp(route.length * 0.15, route.length * 0.85)
   connected(List.filled_by(route.points.size, i => {

@@ -52,7 +52,9 @@ pub fn World.new() -> World {
   world
 }
 
-pub fn World.seconds(self) -> F32 { F32(@procession.now) / ticks_per_second }
+// This is the shaders' clock. An F32 gets coarse as it grows, so it starts again after 200 pi
+// seconds, when the carousel has made a whole number of turns.
+pub fn World.seconds(self) -> F32 { F32(@procession.now % 37_699) / ticks_per_second }
 
 // The gate often pauses for a tick or two, and that doesn't count.
 pub fn World.is_gate_holding(self) -> Bool {

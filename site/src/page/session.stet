@@ -13,22 +13,16 @@ pub var ride = Ride.off
 pub var is_paused = false
 var pointers = gestures.Pointers.new()
 
-// Starting between two ticks keeps a frame's jitter from making some frames take two and some none.
-var unspent_ticks = 0.5
-
-// Moves everything on by the time that one frame took.
-pub fn advance(seconds: F64, window: Vec2) {
+// The camera moves by the same ticks as the animals, so that one that it follows doesn't judder.
+pub fn advance(ticks: Int, window: Vec2) {
+  seconds = F32(ticks) / ticks_per_second
   @world.camera.resize(window)
-  @world.camera.take_in(@world.extent(), F32(seconds))
-  @ride.steer(edit @world, F32(seconds))
+  @world.camera.take_in(@world.extent(), seconds)
+  @ride.steer(edit @world, seconds)
   @hand.work(edit @world)
 
   if @is_paused { return }
-  @unspent_ticks += seconds * F64(ticks_per_second)
-  while @unspent_ticks >= 1.0 {
-    @world.step()
-    @unspent_ticks -= 1.0
-  }
+  for _ in 0..ticks { @world.step() }
 }
 
 // ## Controls

@@ -11,7 +11,9 @@ pub view Toolbar() {
   <footer>
     <p>
       <span><b>"Drag"</b>" a track longer."</span>
-      if session.world.routes.size < most_tracks {
+      if session.world.camera.is_close() {
+        <span><b>"Pull"</b>" the grass to look around."</span>
+      } else if session.world.routes.size < most_tracks {
         <span><b>"Draw"</b>" another on the grass."</span>
       } else {
         <span><b>"Close"</b>" a track to draw another."</span>
