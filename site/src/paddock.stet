@@ -23,6 +23,9 @@ pub fn Paddock.new() -> Paddock { Paddock {} }
 
 // Moves the crowd toward the exit as far as the order allows, and returns the numbers that left.
 pub fn Paddock.usher(edit self, edit procession: Procession) -> List<Int> {
+  claim result.size == procession.rejoined - old procession.rejoined
+  claim every i in 0..result.size { result[i] == old procession.rejoined + 1 + i }
+
   last_ready = F64(procession.rejoined + procession.ready())
   @front = min(@front + ((last_ready - @front) * 0.06).clamp(0.2, greatest_flow), last_ready)
 

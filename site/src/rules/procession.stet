@@ -54,6 +54,8 @@ pub fn Procession.release(edit self) -> Bool {
       and not dealt.is_in_paddock
   }
 
+  // The animal is never so far ahead of any other that the paddock couldn't hold all between them.
+  claim every other in @animals { @released - other.number < @capacity }
   claim @rejoined == old @rejoined and @capacity == old @capacity
 
   if not @has_room() { return false }
@@ -85,8 +87,15 @@ pub fn Procession.is_in_use(self, id: TrackId) -> Bool {
   @tracks[id].is_open or @animals.any(runner => runner.track == id and not runner.is_in_paddock)
 }
 
+spec fn differs_only_in_tracks(a: Procession, b: Procession) -> Bool {
+  identical(a, Procession { ..b, tracks: a.tracks })
+}
+
 // Returns none if every track is in use.
 pub fn Procession.open_track(edit self, pace: Pace, length: Length) -> TrackId? {
+  claim if result is some(id) { not old @is_in_use(id) }
+  claim differs_only_in_tracks(self, old self)
+
   for id in 0..most_tracks {
     if @is_in_use(id) { continue }
     @tracks[id] = Track { pace, length, is_open: true }
@@ -96,14 +105,31 @@ pub fn Procession.open_track(edit self, pace: Pace, length: Length) -> TrackId? 
   none
 }
 
-pub fn Procession.close_track(edit self, id: TrackId) { @tracks[id].is_open = false }
+pub fn Procession.close_track(edit self, id: TrackId) {
+  claim differs_only_in_tracks(self, old self)
 
-pub fn Procession.set_length(edit self, id: TrackId, length: Length) { @tracks[id].length = length }
+  @tracks[id].is_open = false
+}
 
-pub fn Procession.set_pace(edit self, id: TrackId, pace: Pace) { @tracks[id].pace = pace }
+pub fn Procession.set_length(edit self, id: TrackId, length: Length) {
+  claim differs_only_in_tracks(self, old self)
+
+  @tracks[id].length = length
+}
+
+pub fn Procession.set_pace(edit self, id: TrackId, pace: Pace) {
+  claim differs_only_in_tracks(self, old self)
+
+  @tracks[id].pace = pace
+}
 
 // Has an animal sleep for this many more ticks, if it's on a track. With 0, it wakes.
 pub fn Procession.set_nap(edit self, number: Int, ticks: Size) {
+  claim identical(self, Procession { ..old self, animals: @animals })
+  claim every i in 0..@animals.size {
+    @animals[i] == Animal { ..(old @animals)[i], wakes_at: @animals[i].wakes_at }
+  }
+
   if edit @animals.get(number - @rejoined - 1) is some(sleeper) and sleeper.is_on_track(@now) {
     sleeper.wakes_at = @now + ticks
   }
