@@ -7,7 +7,7 @@ A numbered procession of carousel animals, colored in one long gradient, splits 
 - **Drag a track** to make it longer. Hold it at the window's edge, and it keeps growing.
 - **Draw on the grass** to add a track, up to eight. Compare how many leave in a second with how many the tracks could carry.
 - **Tap an animal** to send it to sleep, or to wake it. Now and then one dozes off by itself.
-- **A track's sign** has buttons to change its pace or close it. In a large window it also gives the gate's prediction.
+- **A track's sign** gives the gate's prediction, and has buttons to change its pace or close it.
 - **Scroll or pinch** to get close enough to read the numbers, or **ride along** with one animal.
 - **Resize the paddock,** or turn on the barrel organ, which plays a beat for every 50 that leave.
 

@@ -221,6 +221,8 @@ test "on a phone the procession runs down the screen, and the controls fit" {
   [gate, paddock_name] = tab.bounding_boxes(css(".name")) else panic("there should be two names")
   expect paddock_name.y > gate.y + 400.0
   expect List.filled_by(20, i => tab.color_at(css("canvas"), 147.0 + F64(i), 168.0)).any(is_green)
+  signs = tab.bounding_boxes(css(".track"))
+  expect signs.all(sign => signs.count(other => other.overlaps(sign)) == 1)
   for box in tab.bounding_boxes(css("button, input, dd")) {
     expect box.x >= 0.0 and box.x + box.width <= 390.0 and box.y + box.height <= 800.0
   }

@@ -26,7 +26,3 @@
 button { display: flex; align-items: center; height: 1.35rem; min-height: 0; padding: 0 0.45rem; border-radius: 1rem; cursor: pointer; pointer-events: auto; }
 button:hover { color: white; }
 .pace { color: var(--trim); font-weight: 700; }
-
-@media (width < 940px), (height < 560px) {
-  .prediction { display: none; }
-}

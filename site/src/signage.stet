@@ -1,0 +1,41 @@
+// Where each track's sign goes in the window, and what it says.
+import shading { Vec2, vec2 }
+import ./rules/gate { TrackId, ticks_per_second }
+import ./world { World }
+
+pub data Spot { key id: TrackId, pixel: Vec2 }
+
+// Signs say less when the fair is drawn small, so that they don't hide it.
+fn are_brief(world: World) -> Bool { world.camera.scale() < 0.55 }
+
+// A sign takes the first place along its track that's clear of the signs before it, if any is.
+pub fn spots(world: World) -> List<Spot> {
+  room = vec2(if are_brief(world) { 108 } else { 175 }, 28)
+  var taken = List<Spot>()
+  for id, route in world.routes {
+    if not world.procession.tracks[id].is_open { continue }
+    choices = List.filled_by(
+      12,
+      i => world.camera.to_window(route.at(route.length * (0.22 + F32(i) * 0.06))),
+    )
+    clear = choices.first_where(pixel => taken.all(spot => are_apart(spot.pixel, pixel, room)))
+    taken.push(Spot { id, pixel: clear else choices[0] })
+  }
+
+  taken
+}
+
+fn are_apart(a: Vec2, b: Vec2, room: Vec2) -> Bool {
+  (a.x - b.x).abs() > room.x or (a.y - b.y).abs() > room.y
+}
+
+pub fn prediction(id: TrackId, world: World) -> Text {
+  (track, now) = (world.procession.tracks[id], world.procession.now)
+  total = seconds(track.predicted_arrival(now) - now)
+  if are_brief(world) { return "{total}s" }
+  if track.free_at < now and not world.is_gate_holding() { return "{total}s, passed over" }
+
+  "{seconds(track.next_start(now) - now)}s queue + {seconds(track.running_ticks())}s"
+}
+
+fn seconds(ticks: Int) -> Int { (ticks + ticks_per_second / 2) / ticks_per_second }
