@@ -8,6 +8,7 @@ import ./coats
 import ./draw/herd { Herd }
 import ./grounds { big_top, carousel, gatehouse, green }
 import ./paddock
+import ./parade
 import ./routes
 import ./world { World }
 
@@ -75,6 +76,24 @@ test "the paddock's fence stands around its crowd, with bare green beyond" {
     List.filled_by(30, i => color_of(tab, fence.center + vec2(fence.radius - 10 + F32(i), 0)))
   expect across.any(color => color.r > 200 and color.g > 160)
   expect brightness(color_of(tab, green.center + vec2(120, -120))) < 80
+}
+
+test "animals wait behind the exit, a chalk line marks their limit, and the avenue has an edge" {
+  set_time_limit(180s)
+  tab = open_fair()
+  look(tab)
+  world = World()
+  soon_out = world.procession.rejoined + 70
+  expect shows_coat(tab, paddock.exit + vec2(30, -25), coats.color_of(soon_out))
+  crowd = List.filled_by(30, i => color_of(tab, paddock.exit + vec2(F32(i) * 3 - 45, -25)))
+  expect crowd.count(color => color.b > color.r + 20) > 22
+
+  limit = paddock.circle_for(3200)
+  chalk = List.filled_by(12, i => limit.edge_toward(limit.center + vec2(F32(i) * 5, -200), 0))
+  expect chalk.any(place => color_of(tab, place).r > 110)
+
+  curb = parade.avenue.beside(703.5, -paddock.exit_half_width - 3)
+  expect color_of(tab, curb).r > 100
 }
 
 test "a stroke shows while it's drawn, and then becomes a track that can be dragged" {
@@ -243,6 +262,8 @@ test "riding along names one animal, and is close enough to see its number" {
   // The animal is in the middle of the window, and this line crosses its flank.
   flank = List.filled_by(60, i => tab.color_at(css("canvas"), 520.0 + F64(i), 349.0))
   expect flank.count(is_pale) >= 3
+  ring = [(498.0, 350.0), (602.0, 350.0), (550.0, 402.0)]
+  expect ring.all(((x, y)) => is_pale(tab.color_at(css("canvas"), x, y)))
   expect shows_coat(tab, grounds.fairground.center(), coats.color_of(number), reach: 40)
 }
 
