@@ -1,7 +1,7 @@
 // The shapes of tracks. Whatever someone draws or drags, a route runs smoothly from the carousel's
 // rim to the edge of the green, and goes around what's in its way.
 import math { pi }
-import shading { Vec2, sin, vec2 }
+import shading { Vec2, direction, sin, vec2 }
 import ./grounds { big_top, carousel, green, meadow }
 import ./trail { Trail }
 
@@ -29,12 +29,30 @@ fn connected(corners: [Vec2]) -> Trail {
   var middle = Trail.through(
     [carousel.edge_toward(first, clearance)] + corners + [green.edge_toward(last, clearance)]
   )
-  for _ in 0..6 {
-    middle = Trail.through(middle.smoothed(3).points.map(in_the_open))
-  }
+  for _ in 0..6 { middle = Trail.through(skirting(middle.smoothed(3).points)) }
 
   (start, end) = (carousel.edge_toward(first, 0), green.edge_toward(last, 0))
   Trail.through([start] + middle.points + [end]).smoothed(4)
+}
+
+// Points are pushed straight out of an obstacle. Where they went through its middle, that leaves
+// two neighbors on opposite sides of it, so a detour joins those.
+fn skirting(points: [Vec2]) -> List<Vec2> {
+  var open = List<Vec2>()
+  for point in points.map(in_the_open) {
+    open += detour(open.last() else point, point)
+    open.push(point)
+  }
+
+  open
+}
+
+fn detour(from: Vec2, to: Vec2) -> List<Vec2> {
+  obstacle =
+    obstacles.first_where(circle => circle.distance_to(from.mix(to, 0.5)) < 0) else return []
+  (start, end) = (from - obstacle.center, to - obstacle.center)
+  turn = start.cross(end).atan2(start.dot(end))
+  List.filled_by(15, i => obstacle.center + start.rotate(direction(turn * F32(i + 1) / 16)))
 }
 
 fn in_the_open(place: Vec2) -> Vec2 {

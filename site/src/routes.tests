@@ -32,3 +32,7 @@ test "a pulled route follows the hand, and keeps its ends" {
   expect (after.at(0) - before.at(0)).length() < 0.5
   expect (after.at(after.length) - before.at(before.length)).length() < 0.5
 }
+
+test "a stroke through the very middle of the green goes around it" {
+  expect is_sound(along([vec2(972, -60), vec2(0, -60)]))
+}
