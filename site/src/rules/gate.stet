@@ -52,6 +52,10 @@ pub fn choose(tracks: [Track], now: Int) -> TrackId? {
     chosen < tracks.size and is_earliest(tracks[chosen], tracks, now)
   }
 
+  claim if result is some(chosen) {
+    every id in 0..chosen { not is_earliest(tracks[id], tracks, now) }
+  }
+
   var best: TrackId? = none
   for id, track in tracks {
     if not track.is_open { continue }

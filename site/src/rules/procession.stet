@@ -1,7 +1,9 @@
 // The procession, from the starting gate to the paddock's exit. Other modules can only change it
 // through these methods, so the rules here hold whatever they do.
 import ./animal { Animal, has_run }
-import ./gate { Length, Pace, Track, TrackId, is_earliest, most_tracks, ticks_per_second }
+import ./gate {
+  Length, Pace, Track, TrackId, headway_ticks, is_earliest, most_tracks, ticks_per_second,
+}
 
 pub const largest_paddock = 4000
 
@@ -25,6 +27,19 @@ pub type Procession {
   claim every i in 0..@animals.size { @animals[i].number == @rejoined + 1 + i }
   // The paddock has room for every animal that's out, whatever order they arrive in.
   claim @animals.size <= @capacity
+  // No start is promised twice, so an animal never sets off on top of the one ahead of it.
+  claim every runner in @animals {
+    runner.is_in_paddock or runner.starts_at + headway_ticks <= @tracks[runner.track].free_at
+  }
+  claim every later in 0..@animals.size {
+    every earlier in 0..later { keeps_its_distance(@animals[later], @animals[earlier]) }
+  }
+
+spec fn keeps_its_distance(follower: Animal, leader: Animal) -> Bool {
+  if follower.track == leader.track and not follower.is_in_paddock and not leader.is_in_paddock {
+    follower.starts_at >= leader.starts_at + headway_ticks
+  }
+}
 
 pub fn Procession.new(capacity: Capacity) -> Procession {
   claim result.released == 0 and result.rejoined == 0 and result.capacity == capacity
@@ -36,34 +51,42 @@ pub fn Procession.new(capacity: Capacity) -> Procession {
 
 pub fn Procession.has_room(self) -> Bool { @animals.size < @capacity }
 
+pub spec fn Procession.can_release(self) -> Bool {
+  @released - @rejoined < @capacity
+    and gate.choose(@tracks, @now) is some(best)
+    and @tracks[best].next_start(@now) <= @now + longest_queue
+}
+
 // Deals the next animal to a track, and returns whether it could. If the best track's queue is full
 // the gate waits for it, since no other track would get the animal there sooner.
 pub fn Procession.release(edit self) -> Bool {
-  spec best = gate.choose(old @tracks, (old @now))
-  spec can_queue =
-    best is some(id) and (old @tracks)[id].next_start((old @now)) <= (old @now) + longest_queue
-  claim result == (old @released - @rejoined < @capacity and can_queue)
+  claim result == (old self).can_release()
   claim if not result { identical(self, old self) }
   claim if result {
     @released == old @released + 1 and @animals[..@animals.size - 1] == old @animals
   }
 
+  // The deal keeps the prediction that chose the track: the animal gets the very start that was
+  // predicted, and the track's next free start is the one after that.
   claim if result and @animals.last() is some(dealt) {
-    is_earliest((old @tracks)[dealt.track], old @tracks, @now)
-      and dealt.distance == 0
-      and not dealt.is_in_paddock
+    chosen = (old @tracks)[dealt.track]
+    starts_at = chosen.next_start(@now)
+    is_earliest(chosen, old @tracks, @now)
+      and dealt == Animal { number: @released, track: dealt.track, dealt_at: @now, starts_at }
+      and @tracks[dealt.track] == Track { ..chosen, free_at: starts_at + headway_ticks }
+      and every id in 0..most_tracks { id == dealt.track or @tracks[id] == (old @tracks)[id] }
   }
 
   // The animal is never so far ahead of any other that the paddock couldn't hold all between them.
   claim every other in @animals { @released - other.number < @capacity }
-  claim @rejoined == old @rejoined and @capacity == old @capacity
+  claim @rejoined == old @rejoined and @capacity == old @capacity and @now == old @now
 
   if not @has_room() { return false }
   track = gate.choose(@tracks, @now) else return false
   starts_at = @tracks[track].next_start(@now)
   if starts_at > @now + longest_queue { return false }
 
-  @tracks[track].free_at = starts_at + gate.headway_ticks
+  @tracks[track].free_at = starts_at + headway_ticks
   @released += 1
   @animals.push(Animal { number: @released, track, dealt_at: @now, starts_at })
   true

@@ -33,6 +33,19 @@ test "an animal that keeps its track's pace arrives just when the gate predicted
   expect procession.animals[5].is_in_paddock
 }
 
+test "each track starts its animals when the gate said that it would" {
+  wanted: TrackId = each(0..most_tracks)
+  var procession = Procession(3)
+  for _ in 0..most_tracks { _ = procession.open_track(:trot, usual_length) }
+  procession.set_pace(wanted, :gallop)
+  run_for(edit procession, 7)
+  release_all(edit procession)
+
+  expect procession.animals.all(runner => runner.track == wanted)
+  expect procession.animals.map(runner => runner.starts_at) == [97, 99, 101]
+  expect procession.tracks[wanted].predicted_arrival(7) == 103 + 70
+}
+
 test "the gate queues animals for a quick track until a slower one is as good" {
   var procession = with_one_track(8)
   _ = procession.open_track(:trot, usual_length + 6 * 140)
