@@ -50,15 +50,65 @@ pub fn Animal.run(edit self, track: Track, now: Int) {
   @is_in_paddock = @distance >= track.length
 }
 
-// An animal that's awake on its track gains ground, and is in the paddock just when it has covered
-// the whole track. Nothing else about any animal changes.
+// An animal that has started and is awake gains ground, at its own share of the track's pace, and
+// is in the paddock just when it has covered the whole track. Nothing else about any animal
+// changes. This uses none of the methods above, so that a slip in one of them can't hide here.
 pub spec fn has_run(before: Animal, after: Animal, track: Track, now: Int) -> Bool {
-  if not before.is_on_track(now) or before.is_asleep(now) { return after == before }
+  if before.is_in_paddock or now <= before.starts_at or now < before.wakes_at {
+    return after == before
+  }
 
   after.distance > before.distance
+    and after.distance - before.distance
+      == track.pace.speed * species_of(before.number).quickness / 100
     and after == Animal {
       ..before,
       distance: after.distance,
       is_in_paddock: after.distance >= track.length,
     }
+}
+
+// `journey` is one animal at each tick since the gate dealt it to a track. If it keeps the track's
+// pace and stays awake, and the track is left alone, it arrives at the very tick that was
+// predicted.
+pub proof fn prediction_comes_true(journey: [Animal], track: Track, dealt_at: Size) {
+  require journey.size > 0 and species_of(journey[0].number).quickness == 100
+  require track.predicted_arrival(dealt_at) returns _
+  require is_just_dealt(journey[0], track, dealt_at)
+  require every t in 1..journey.size { has_run(journey[t - 1], journey[t], track, dealt_at + t) }
+  claim every t in 0..journey.size {
+    journey[t].is_in_paddock == (dealt_at + t >= track.predicted_arrival(dealt_at))
+  }
+
+  prove every t in 0..journey.size {
+    is_on_schedule(journey[t], track, dealt_at, dealt_at + t)
+  } by {
+    keeps_to_schedule(journey, track, dealt_at, t)
+  }
+}
+
+proof fn keeps_to_schedule(journey: [Animal], track: Track, dealt_at: Size, ticks: Size) {
+  require ticks < journey.size and track.predicted_arrival(dealt_at) returns _
+  require is_on_schedule(journey[0], track, dealt_at, dealt_at)
+  require every t in 1..journey.size { has_run(journey[t - 1], journey[t], track, dealt_at + t) }
+  claim is_on_schedule(journey[ticks], track, dealt_at, dealt_at + ticks)
+
+  if ticks > 0 {
+    keeps_to_schedule(journey, track, dealt_at, ticks - 1)
+    prove has_run(journey[ticks - 1], journey[ticks], track, dealt_at + ticks)
+  }
+}
+
+spec fn is_on_schedule(animal: Animal, track: Track, dealt_at: Size, now: Int) -> Bool {
+  species_of(animal.number).quickness == 100
+    and animal.wakes_at == 0
+    and animal.starts_at == track.next_start(dealt_at)
+    and animal.is_in_paddock == (now >= track.predicted_arrival(dealt_at))
+    and (animal.is_in_paddock
+      or animal.distance == max(now - animal.starts_at, 0) * track.pace.speed)
+}
+
+pub spec fn is_just_dealt(animal: Animal, track: Track, now: Int) -> Bool {
+  starts_at = track.next_start(now)
+  animal == Animal { number: animal.number, track: animal.track, dealt_at: now, starts_at }
 }

@@ -1,6 +1,6 @@
 // The procession, from the starting gate to the paddock's exit. Other modules can only change it
 // through these methods, so the rules here hold whatever they do.
-import ./animal { Animal, has_run }
+import ./animal { Animal, has_run, is_just_dealt }
 import ./gate {
   Length, Pace, Track, TrackId, headway_ticks, is_earliest, most_tracks, ticks_per_second,
 }
@@ -70,10 +70,9 @@ pub fn Procession.release(edit self) -> Bool {
   // predicted, and the track's next free start is the one after that.
   claim if result and @animals.last() is some(dealt) {
     chosen = (old @tracks)[dealt.track]
-    starts_at = chosen.next_start(@now)
     is_earliest(chosen, old @tracks, @now)
-      and dealt == Animal { number: @released, track: dealt.track, dealt_at: @now, starts_at }
-      and @tracks[dealt.track] == Track { ..chosen, free_at: starts_at + headway_ticks }
+      and is_just_dealt(dealt, chosen, @now)
+      and @tracks[dealt.track] == Track { ..chosen, free_at: dealt.starts_at + headway_ticks }
       and every id in 0..most_tracks { id == dealt.track or @tracks[id] == (old @tracks)[id] }
   }
 
