@@ -43,6 +43,7 @@ spec fn keeps_its_distance(follower: Animal, leader: Animal) -> Bool {
 
 pub fn Procession.new(capacity: Capacity) -> Procession {
   claim result.released == 0 and result.rejoined == 0 and result.capacity == capacity
+  claim every id in 0..most_tracks { not result.is_in_use(id) }
 
   Procession { tracks: List.filled(most_tracks, Track {}), capacity }
 }
@@ -106,17 +107,28 @@ pub fn Procession.tick(edit self) {
 
 // A closed track stays in use until its last animal is home.
 pub fn Procession.is_in_use(self, id: TrackId) -> Bool {
+  claim if @tracks[id].is_open { result }
+  claim if not @tracks[id].is_open {
+    result == any runner in @animals { runner.track == id and not runner.is_in_paddock }
+  }
+
   @tracks[id].is_open or @animals.any(runner => runner.track == id and not runner.is_in_paddock)
 }
 
-spec fn differs_only_in_tracks(a: Procession, b: Procession) -> Bool {
-  identical(a, Procession { ..b, tracks: a.tracks })
+// Whether this is just as it was before, except that one track has become `track`.
+pub spec fn Procession.only_replaces(self, before: Procession, id: TrackId, track: Track) -> Bool {
+  identical(self, Procession { ..before, tracks: @tracks })
+    and @tracks[id] == track
+    and every other in 0..most_tracks { other == id or @tracks[other] == before.tracks[other] }
 }
 
 // Returns none if every track is in use.
 pub fn Procession.open_track(edit self, pace: Pace, length: Length) -> TrackId? {
-  claim if result is some(id) { not old @is_in_use(id) }
-  claim differs_only_in_tracks(self, old self)
+  claim if result is some(id) {
+    not old @is_in_use(id) and @only_replaces(old self, id, Track { pace, length, is_open: true })
+  } else {
+    identical(self, old self) and every id in 0..most_tracks { @is_in_use(id) }
+  }
 
   for id in 0..most_tracks {
     if @is_in_use(id) { continue }
@@ -128,19 +140,19 @@ pub fn Procession.open_track(edit self, pace: Pace, length: Length) -> TrackId? 
 }
 
 pub fn Procession.close_track(edit self, id: TrackId) {
-  claim differs_only_in_tracks(self, old self)
+  claim @only_replaces(old self, id, Track { ..(old @tracks)[id], is_open: false })
 
   @tracks[id].is_open = false
 }
 
 pub fn Procession.set_length(edit self, id: TrackId, length: Length) {
-  claim differs_only_in_tracks(self, old self)
+  claim @only_replaces(old self, id, Track { ..(old @tracks)[id], length })
 
   @tracks[id].length = length
 }
 
 pub fn Procession.set_pace(edit self, id: TrackId, pace: Pace) {
-  claim differs_only_in_tracks(self, old self)
+  claim @only_replaces(old self, id, Track { ..(old @tracks)[id], pace })
 
   @tracks[id].pace = pace
 }
@@ -149,7 +161,12 @@ pub fn Procession.set_pace(edit self, id: TrackId, pace: Pace) {
 pub fn Procession.set_nap(edit self, number: Int, ticks: Size) {
   claim identical(self, Procession { ..old self, animals: @animals })
   claim every i in 0..@animals.size {
-    @animals[i] == Animal { ..(old @animals)[i], wakes_at: @animals[i].wakes_at }
+    before = (old @animals)[i]
+    if before.number == number and before.starts_at < @now and not before.is_in_paddock {
+      @animals[i] == Animal { ..before, wakes_at: @now + ticks }
+    } else {
+      @animals[i] == before
+    }
   }
 
   if edit @animals.get(number - @rejoined - 1) is some(sleeper) and sleeper.is_on_track(@now) {
@@ -167,6 +184,9 @@ pub fn Procession.waiting(self) -> Int {
 
 // How many could leave now, one after another. The animal behind them is the oldest straggler.
 pub fn Procession.ready(self) -> Size {
+  claim result <= @animals.size and every i in 0..result { @animals[i].is_in_paddock }
+  claim result == @animals.size or not @animals[result].is_in_paddock
+
   @animals.find_where(runner => not runner.is_in_paddock) else @animals.size
 }
 
@@ -182,6 +202,8 @@ pub fn Procession.let_out(edit self) -> Animal? {
   } else {
     identical(self, old self)
   }
+
+  claim identical(self, Procession { ..old self, animals: @animals, rejoined: @rejoined })
 
   if @animals.first()?.is_in_paddock != true { return none }
   @rejoined += 1

@@ -90,6 +90,16 @@ test "a closed track takes nobody new, and isn't replaced until its animals are 
   expect let_all_out(edit procession) == [1]
 }
 
+test "a closed track stays closed, whatever else is changed about it" {
+  var procession = with_one_track(5)
+  expect procession.release()
+  procession.close_track(0)
+  procession.set_length(0, 2 * usual_length)
+  procession.set_pace(0, :gallop)
+  expect procession.tracks[0] == Track { pace: :gallop, length: 28_000, free_at: 92 }
+  expect not procession.release()
+}
+
 type Few = Int where 1 <= it <= 40
 
 type Meddling =
