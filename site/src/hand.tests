@@ -50,6 +50,18 @@ test "a tap leaves its track alone, though the camera moves meanwhile" {
   expect world.route_of(2) == route
 }
 
+test "a closed track that empties while it's held doesn't come back" {
+  var world = World(), hand = Hand()
+  world.close_track(2)
+  hand.press(world.camera.to_window(world.route_of(2).at(400)), world)
+  for _ in 0..30 * 60 { world.step() }
+  expect world.routes.keys() == [0, 1, 3, 4]
+
+  hand.move_to(vec2(600, 100))
+  hand.lift(edit world, :gallop)
+  expect world.routes.keys() == [0, 1, 3, 4]
+}
+
 type Deed = drag(i8, i8, i8, i8) | tap(i8, i8) | change_pace(TrackId) | close(TrackId) | resize(u8)
 
 fn place_from(x: i8, y: i8, reach: F32) -> Vec2 { vec2(F32(x), F32(y)) * (reach / 128) }

@@ -25,6 +25,11 @@ pub fn Paddock.new() -> Paddock { Paddock {} }
 pub fn Paddock.usher(edit self, edit procession: Procession) -> List<Int> {
   claim result.size == procession.rejoined - old procession.rejoined
   claim every i in 0..result.size { result[i] == old procession.rejoined + 1 + i }
+  claim procession.animals == (old procession.animals)[result.size..]
+  claim every i in 0..result.size { (old procession.animals)[i].is_in_paddock }
+  claim procession.tracks == old procession.tracks
+    and procession.now == old procession.now
+    and procession.capacity == old procession.capacity
 
   last_ready = F64(procession.rejoined + procession.ready())
   @front = min(@front + ((last_ready - @front) * 0.06).clamp(0.2, greatest_flow), last_ready)

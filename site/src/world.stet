@@ -8,7 +8,7 @@ import ./parade { Parade }
 import ./poses
 import ./routes
 import ./rules/animal { Animal }
-import ./rules/gate { Length, Pace, TrackId, most_tracks, ticks_per_second }
+import ./rules/gate { Length, Pace, Track, TrackId, most_tracks, ticks_per_second }
 import ./rules/procession { Capacity, Procession }
 import ./spotlight { Spotlight }
 import ./trail { Trail }
@@ -39,6 +39,11 @@ pub type World {
   sandman: Sandman = Sandman((head_start + 10) * ticks_per_second),
   last_release: Int = 0,
 }
+  // The tracks that are drawn are just those in use, and the gate knows the length of each.
+  claim every id in 0..most_tracks { @routes.has(id) == @procession.is_in_use(id) }
+  claim every id, route in @routes { @procession.tracks[id].length == length_of(route) }
+  // No animal is left with nothing to run on.
+  claim every animal in @procession.animals { animal.is_in_paddock or @routes.has(animal.track) }
 
 pub fn World.new() -> World {
   var world = World { procession: Procession(usual_capacity) }
@@ -73,14 +78,42 @@ fn length_of(route: Trail) -> Length {
   ((route.length + home_stretch) * steps_per_unit).to_int_clamped(low: 1)
 }
 
+// Whether one track has become `track`, and no animal and no other track or route has changed.
+pub spec fn World.only_changes(self, before: World, id: TrackId, track: Track) -> Bool {
+  @procession.only_replaces(before.procession, id, track) and every other in 0..most_tracks {
+    other == id or identical(@routes.get(other), before.routes.get(other))
+  }
+}
+
 // This does nothing if there's no room for another track.
 pub fn World.add_track(edit self, pace: Pace, take route: Trail) {
+  spec added = Track { pace, length: length_of(old route), is_open: true }
+  claim if every id in 0..most_tracks { (old @routes).has(id) } {
+    identical(self, old self)
+  } else {
+    @routes.keys().last() is some(id)
+      and not (old @routes).has(id)
+      and identical(@routes.get(id), some(old route))
+      and @only_changes(old self, id, added)
+  }
+
   id = @procession.open_track(pace, length_of(route)) else return
   @sandman.put_off()
   @routes[id] = route
 }
 
+// This does nothing if the track has gone, as a closed one may while it's held.
 pub fn World.reroute(edit self, id: TrackId, take route: Trail) {
+  claim if (old @routes).has(id) {
+    identical(@routes.get(id), some(old route)) and @only_changes(old self, id, Track {
+      ..(old @procession.tracks)[id],
+      length: length_of(old route),
+    })
+  } else {
+    identical(self, old self)
+  }
+
+  if not @routes.has(id) { return }
   @sandman.put_off()
   @procession.set_length(id, length_of(route))
   @routes[id] = route
@@ -88,13 +121,27 @@ pub fn World.reroute(edit self, id: TrackId, take route: Trail) {
 
 // Each pace leads to the next slower one, and a walk back to a gallop.
 pub fn World.change_pace(edit self, id: TrackId) {
+  spec before = (old @procession.tracks)[id]
+  spec pace = match before.pace {
+    :gallop => Pace.trot
+    :trot => Pace.walk
+    :walk => Pace.gallop
+  }
+
+  claim @only_changes(old self, id, Track { ..before, pace }) and identical(@routes, old @routes)
+
   slower = (Int(@procession.tracks[id].pace) - 1).floor_mod(Pace.all.size)
   @sandman.put_off()
   @procession.set_pace(id, Pace.all[slower])
 }
 
 // Its route stays until the animals that were dealt to it are home.
-pub fn World.close_track(edit self, id: TrackId) { @procession.close_track(id) }
+pub fn World.close_track(edit self, id: TrackId) {
+  claim @only_changes(old self, id, Track { ..(old @procession.tracks)[id], is_open: false })
+
+  @procession.close_track(id)
+  @routes.retain((other, _) => @procession.is_in_use(other))
+}
 
 pub fn World.route_of(self, id: TrackId) -> read Trail {
   @routes.get(id) else panic("a track that's in use has a route")
@@ -139,12 +186,18 @@ pub fn World.tap(edit self, place: Vec2) {
 // ## Time
 
 pub fn World.step(edit self) {
+  claim @procession.has_tracks_of(old @procession)
+
   @procession.tick()
   @routes.retain((id, _) => @procession.is_in_use(id))
   leavers = @paddock.usher(edit @procession)
   @parade.step(leavers, @procession.now)
   @procession.resize_paddock(@wanted_capacity)
+  spec before_deals = @procession
   for _ in 0..most_per_tick {
+    invariant @procession.has_tracks_of(before_deals)
+    invariant every id in 0..most_tracks { @procession.is_in_use(id) == before_deals.is_in_use(id) }
+
     if @procession.release() { @last_release = @procession.now }
   }
 

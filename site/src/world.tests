@@ -1,3 +1,5 @@
+import shading { vec2 }
+
 pub fn run_for(edit world: World, seconds: Int) {
   for _ in 0..seconds * ticks_per_second { world.step() }
 }
@@ -97,4 +99,26 @@ test "with every track closed, everyone gets home, and a new track starts things
   world.add_track(:gallop, routes.bowed(0, 0))
   run_for(edit world, 20)
   expect not world.parade.marchers.is_empty()
+}
+
+test "an empty track goes as soon as it's closed, so the next one is on top even during a pause" {
+  var world = World()
+  world.add_track(:walk, routes.bowed(-500, 0))
+  world.add_track(:walk, routes.bowed(-600, 0))
+  world.close_track(5)
+  expect world.routes.keys() == [0, 1, 2, 3, 4, 6]
+
+  world.add_track(:walk, routes.bowed(-600, 0))
+  expect world.track_at(world.route_of(6).at(500)) == 5
+}
+
+// The claims say that the rules have `length_of` each route. This says what that comes to.
+test "the gate predicts by the length that's drawn, whether that has grown or shrunk" {
+  var world = World()
+  for units in [3000, 500, 1200] {
+    world.reroute(1, Trail.through([vec2(0, 0), vec2(F32(units), 0)]))
+
+    // A gallop covers two units in a tick, and the home stretch is 220 long.
+    expect world.procession.tracks[1].running_ticks() == (units + 220) / 2
+  }
 }

@@ -115,6 +115,13 @@ pub fn Procession.is_in_use(self, id: TrackId) -> Bool {
   @tracks[id].is_open or @animals.any(runner => runner.track == id and not runner.is_in_paddock)
 }
 
+// Whether each track is as it was before, but for its queue.
+pub spec fn Procession.has_tracks_of(self, before: Procession) -> Bool {
+  every id in 0..most_tracks {
+    @tracks[id] == Track { ..before.tracks[id], free_at: @tracks[id].free_at }
+  }
+}
+
 // Whether this is just as it was before, except that one track has become `track`.
 pub spec fn Procession.only_replaces(self, before: Procession, id: TrackId, track: Track) -> Bool {
   identical(self, Procession { ..before, tracks: @tracks })
