@@ -30,6 +30,7 @@ pub fn Paddock.usher(edit self, edit procession: Procession) -> List<Int> {
   claim procession.tracks == old procession.tracks
     and procession.now == old procession.now
     and procession.capacity == old procession.capacity
+  claim @encloses(procession)
 
   last_ready = F64(procession.rejoined + procession.ready())
   @front = min(@front + ((last_ready - @front) * 0.06).clamp(0.2, greatest_flow), last_ready)
@@ -41,8 +42,19 @@ pub fn Paddock.usher(edit self, edit procession: Procession) -> List<Int> {
 
   hindmost = procession.animals.find_last_where(animal => animal.is_in_paddock)
   @ticks_halted = if leavers.is_empty() and hindmost is not none { @ticks_halted + 1 } else { 0 }
-  @span = mix(@span, F32(min((hindmost else 0) + 60, procession.capacity)), 0.1)
+
+  // The fence eases toward leaving some room, but gives way at once to an arrival beyond it.
+  eased = mix(@span, F32(min((hindmost else 0) + 60, procession.capacity)), 0.1)
+  needed = F32((hindmost else 0) + 1)
+  @span = if eased >= needed { eased } else { needed }
   leavers
+}
+
+// Whether the fence goes around the place of every animal that's waiting.
+pub spec fn Paddock.encloses(self, procession: Procession) -> Bool {
+  every i in 0..procession.animals.size {
+    if procession.animals[i].is_in_paddock { F32(i + 1) <= @span }
+  }
 }
 
 // Whether animals are waiting and none has left for long enough to notice.

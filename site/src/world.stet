@@ -44,6 +44,7 @@ pub type World {
   claim every id, route in @routes { @procession.tracks[id].length == length_of(route) }
   // No animal is left with nothing to run on.
   claim every animal in @procession.animals { animal.is_in_paddock or @routes.has(animal.track) }
+  claim @paddock.encloses(@procession)
 
 pub fn World.new() -> World {
   var world = World { procession: Procession(usual_capacity) }
