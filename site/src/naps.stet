@@ -50,5 +50,7 @@ pub fn tapped(world: World, place: Vec2, reach: F32) -> Animal? {
 }
 
 fn distance(animal: Animal, place: Vec2, world: World) -> F32 {
+  proved require world.procession.animals.has(animal)
+
   (poses.of_animal(animal, world).place - place).length()
 }

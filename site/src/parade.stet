@@ -28,7 +28,17 @@ pub fn Parade.new() -> Parade { Parade {} }
 
 pub fn Marcher.distance(self, now: Int) -> F32 { F32(now - @left_at) * speed / ticks_per_second }
 
+// Whether the marchers are every number in turn, with this one bringing up the rear.
+pub spec fn Parade.leads_up_to(self, last: Int) -> Bool {
+  every i, marcher in @marchers.items() { marcher.number == last - @marchers.size + 1 + i }
+}
+
+// The newcomers join at the back, and only those that have reached the big top leave at the front.
 pub fn Parade.step(edit self, newcomers: [Int], now: Int) {
+  spec all = (old @marchers).items() + newcomers.map(number => Marcher { number, left_at: now })
+  claim @marchers.size <= all.size and @marchers.items() == all[all.size - @marchers.size..]
+  claim every i in 0..all.size - @marchers.size { all[i].distance(now) > avenue.length }
+
   for number in newcomers { @marchers.push_back(Marcher { number, left_at: now }) }
   while @marchers.first() is some(leader) and leader.distance(now) > avenue.length {
     @marchers.pop_front()

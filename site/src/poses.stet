@@ -19,6 +19,9 @@ pub type Footing = carousel | route | green | avenue
 pub data Pose { number: Int, footing: Footing, place: Vec2, heading: Vec2, is_running: Bool }
 
 pub fn of_animal(animal: Animal, world: World) -> Pose {
+  proved require world.procession.animals.has(animal)
+  claim result.number == animal.number
+
   now = world.procession.now
   if animal.is_in_paddock { return waiting(animal.number, world) }
 
@@ -34,6 +37,10 @@ pub fn of_marcher(marcher: Marcher, now: Int) -> Pose {
 
 // This is none before an animal has left the gate, and after it has reached the big top.
 pub fn of_number(number: Int, world: World) -> Pose? {
+  spec last_in_big_top = world.procession.rejoined - world.parade.marchers.size
+  claim (result is not none) == (last_in_big_top < number <= world.procession.released)
+  claim if result is some(pose) { pose.number == number }
+
   if world.procession.animals.get(number - world.procession.rejoined - 1) is some(animal) {
     return of_animal(animal, world)
   }

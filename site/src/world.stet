@@ -45,6 +45,7 @@ pub type World {
   // No animal is left with nothing to run on.
   claim every animal in @procession.animals { animal.is_in_paddock or @routes.has(animal.track) }
   claim @paddock.encloses(@procession)
+  claim @parade.leads_up_to(@procession.rejoined)
 
 pub fn World.new() -> World {
   var world = World { procession: Procession(usual_capacity) }
@@ -69,6 +70,12 @@ pub fn World.is_gate_holding(self) -> Bool {
 
 // The animal that the paddock has halted for.
 pub fn World.straggler(self) -> Animal? {
+  claim if result is some(animal) {
+    @procession.animals.has(animal)
+      and animal.number == @procession.rejoined + 1
+      and not animal.is_in_paddock
+  }
+
   oldest = try @procession.animals.first()
   if @paddock.is_halted() and not oldest.is_in_paddock { oldest } else { none }
 }
@@ -145,6 +152,8 @@ pub fn World.close_track(edit self, id: TrackId) {
 }
 
 pub fn World.route_of(self, id: TrackId) -> read Trail {
+  proved require @routes.has(id)
+
   @routes.get(id) else panic("a track that's in use has a route")
 }
 
@@ -187,15 +196,27 @@ pub fn World.tap(edit self, place: Vec2) {
 // ## Time
 
 pub fn World.step(edit self) {
-  claim @procession.has_tracks_of(old @procession)
+  claim @procession.now == old @procession.now + 1 and @procession.has_tracks_of(old @procession)
+
+  // The gate deals as many as all the tracks could take in a tick, unless it has a reason to
+  // refuse.
+  claim (@procession.released - old @procession.released) * gate.headway_ticks >= most_tracks
+    or not @procession.can_release()
 
   @procession.tick()
   @routes.retain((id, _) => @procession.is_in_use(id))
   leavers = @paddock.usher(edit @procession)
   @parade.step(leavers, @procession.now)
+  prove every i, marcher in @parade.marchers.items() {
+    marcher.number == @procession.rejoined - @parade.marchers.size + 1 + i
+  } by {
+    cases i < @parade.marchers.size - leavers.size
+  }
+
   @procession.resize_paddock(@wanted_capacity)
   spec before_deals = @procession
-  for _ in 0..most_per_tick {
+  for tries in 0..most_per_tick {
+    invariant @procession.released == before_deals.released + tries or not @procession.can_release()
     invariant @procession.has_tracks_of(before_deals)
     invariant every id in 0..most_tracks { @procession.is_in_use(id) == before_deals.is_in_use(id) }
 

@@ -51,7 +51,8 @@ pub view MountCard() {
 
 pub view Snores() {
   for sleeper in naps.sleepers(session.world.procession) key sleeper.number {
-    pixel = session.world.camera.to_window(poses.of_animal(sleeper, session.world).place)
+    pose = poses.of_number(sleeper.number, session.world) else continue
+    pixel = session.world.camera.to_window(pose.place)
     <span
       class="snore"
       aria-hidden="true"
