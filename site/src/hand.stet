@@ -3,7 +3,7 @@
 import shading { Vec2 }
 import ./grounds { meadow }
 import ./routes
-import ./rules/gate { Pace, TrackId }
+import ./rules/gate { Pace, Track, TrackId }
 import ./trail { Trail }
 import ./world { World }
 
@@ -37,6 +37,14 @@ pub fn Hand.press(edit self, pixel: Vec2, world: World) {
 // The page calls this on every frame. A press that hasn't moved may yet be a tap, so it pulls
 // nothing even if the camera is moving.
 pub fn Hand.work(edit self, edit world: World) {
+  // Only the track that's held can change, and only in its length.
+  claim if (old @grip) is :track(held) {
+    track = (old world.procession.tracks)[held.id]
+    world.only_changes(old world, held.id, Track { ..track, length: world.procession.tracks[held.id].length })
+  } else {
+    identical(world, old world)
+  }
+
   if not @has_moved { return }
   place = meadow.nearest(world.camera.to_ground(@pixel else return))
   match edit @grip {

@@ -185,6 +185,12 @@ pub fn World.extent(self) -> Area {
 
 // Sends the animal at a place to sleep, or wakes it.
 pub fn World.tap(edit self, place: Vec2) {
+  claim @procession.tracks == old @procession.tracks and identical(@routes, old @routes)
+  claim @procession.animals.size == old @procession.animals.size
+  claim every i, before in old @procession.animals {
+    @procession.animals[i] == Animal { ..before, wakes_at: @procession.animals[i].wakes_at }
+  }
+
   animal = naps.tapped(self, place, spotlight.pool_radius(@camera)) else return
   @sandman.put_off()
   @procession.set_nap(

@@ -4,6 +4,15 @@ pub fn run_for(edit world: World, seconds: Int) {
   for _ in 0..seconds * ticks_per_second { world.step() }
 }
 
+// A fair with two tracks and few animals, which is quick enough to check at every tick.
+pub fn small_world() -> World {
+  var world = World { procession: Procession(60), wanted_capacity: 60 }
+  world.add_track(:gallop, routes.bowed(-140, 30))
+  world.add_track(:gallop, routes.bowed(140, 30))
+  run_for(edit world, 10)
+  world
+}
+
 test "the gate finds a use for each of the first five tracks" {
   var world = World()
   run_for(edit world, 10)

@@ -1,0 +1,159 @@
+// Draws what a person might do to the world, with a press, its moves and its lift as separate
+// deeds, so that time can pass and a track can go while it's held. No time passes between the
+// others, which is how it is during a pause.
+import shading { Vec2, vec2 }
+import ./draw/herd { Herd }
+import ./grounds { carousel, green, meadow }
+import ./hand { Hand }
+import ./poses
+import ./ride { Ride }
+import ./rules/gate { Pace, TrackId, most_tracks, ticks_per_second }
+import ./trail { Trail }
+import ./world { World, small_world }
+
+// Most deeds are aimed at the first few tracks, so that they often meet on the same one.
+type Nth = Int where 0 <= it <= 2
+type Seconds = Int where 0 <= it <= 12
+type Few = Int where 1 <= it <= 120
+
+type Deed =
+  | pick_up(Nth, u8)
+  | press(i8, i8)
+  | move(i8, i8)
+  | lift(Pace)
+  | cancel
+  | leave
+  | draw(i8, Pace)
+  | tap(u8)
+  | change_pace(TrackId)
+  | close(Nth)
+  | resize(Few)
+  | zoom(i8, i8, u8)
+  | ride_along
+  | wait(Seconds)
+
+// `seen` is the number of the last animal that was seen to join the parade.
+data Play { world: World, hand: Hand = Hand(), ride: Ride = :off, seen: Int = 0 }
+
+// These reach a little way past every edge of the meadow.
+fn Play.pixel_at(self, x: i8, y: i8) -> Vec2 { @world.camera.to_window(vec2(F32(x), F32(y)) * 12) }
+
+fn Play.nth_track(self, nth: Nth) -> TrackId? { @world.routes.keys().get(nth) }
+
+fn Play.act(edit self, deed: Deed) {
+  match deed {
+    :pick_up(nth, along) => if @nth_track(nth) is some(id) {
+      route = @world.route_of(id)
+      @hand.press(@world.camera.to_window(route.at(route.length * F32(along) / 255)), @world)
+    }
+    :press(x, y) => @hand.press(@pixel_at(x, y), @world)
+    :move(x, y) => @hand.move_to(@pixel_at(x, y))
+    :lift(pace) => @hand.lift(edit @world, pace)
+    :cancel => @hand.drop()
+    :leave => @hand.move_to(none)
+    :draw(y, pace) => {
+      @act(:press(-30, -80))
+      @act(:move(0, y))
+      @act(:lift(pace))
+    }
+    :tap(nth) => if poses.of_number(@world.procession.rejoined + 1 + Int(nth), @world)
+        is some(pose) {
+      @world.tap(pose.place)
+    }
+    :change_pace(id) => @world.change_pace(id)
+    :close(nth) => if @nth_track(nth) is some(id) { @world.close_track(id) }
+    :resize(capacity) => @world.wanted_capacity = capacity
+    :zoom(x, y, factor) =>
+      @world.camera.move(@pixel_at(x, y), @pixel_at(x, y), (F32(factor) + 1) / 32)
+    :ride_along => @ride = Ride.begin(@world)
+    :wait(seconds) => for _ in 0..seconds * 2 { @frame(ticks_per_second / 2) }
+  }
+
+  @frame(0)
+  expect_routes_fit(@world)
+}
+
+// This does what `session.advance` does for the page, and watches the exit at every tick.
+fn Play.frame(edit self, ticks: Int) {
+  @world.camera.take_in(@world.extent(), 0.5)
+  @ride.steer(edit @world, 0.5)
+  @hand.work(edit @world)
+  for _ in 0..ticks { @tick() }
+  expect_all_placed(@world)
+}
+
+fn Play.tick(edit self) {
+  @world.step()
+  for marcher in @world.parade.marchers {
+    if marcher.left_at < @world.procession.now { continue }
+    @seen += 1
+    expect marcher.number == @seen
+  }
+
+  expect @seen == @world.procession.rejoined
+}
+
+// The points are evenly spaced, but a side cuts the corner at a hairpin, so this goes by the
+// longest.
+fn drawn_length(route: Trail) -> F32 {
+  sides =
+    List.filled_by(route.points.size - 1, i => (route.points[i + 1] - route.points[i]).length())
+  (sides.max() else 0) * F32(sides.size)
+}
+
+fn expect_routes_fit(world: World) {
+  for id, track in world.procession.tracks {
+    has_runners =
+      world.procession.animals.any(animal => animal.track == id and not animal.is_in_paddock)
+    expect world.routes.has(id) == (track.is_open or has_runners)
+  }
+
+  for id, route in world.routes {
+    expect carousel.distance_to(route.at(0)).abs() < 0.5
+    expect green.distance_to(route.at(route.length)).abs() < 0.5
+
+    // The rules count hundredths of a unit, and a home stretch of 220.
+    known = F32(world.procession.tracks[id].length) / 100 - 220
+    expect (known - route.length).abs() < 0.02 and (known / drawn_length(route) - 1).abs() < 0.001
+  }
+}
+
+// Every animal that's out is handed to the GPU once, at a place that suits it.
+fn expect_all_placed(world: World) {
+  (herd, procession) = (Herd.of(world), world.procession)
+  drawn = herd.on_avenue + herd.at_either_end + herd.on_routes.flat_map(group => group)
+  first = procession.released - drawn.size + 1
+  expect drawn.size == procession.animals.size + world.parade.marchers.size
+  expect drawn.map(pose => pose.number).sorted() == List.filled_by(drawn.size, i => first + i)
+  expect drawn.all(pose => (meadow.nearest(pose.place) - pose.place).length() < 40)
+
+  for animal in procession.animals {
+    place = poses.of_animal(animal, world).place
+    if animal.is_in_paddock {
+      expect world.paddock.fence().distance_to(place) < 0.5
+    } else if procession.now <= animal.starts_at {
+      expect carousel.distance_to(place) < 0.5
+    } else if F32(animal.distance) / 100 <= world.route_of(animal.track).length {
+      expect (place - world.route_of(animal.track).at(F32(animal.distance) / 100)).length() < 32
+    }
+  }
+}
+
+test "whatever a person does, each animal has a place, and all get to the big top in order" (
+  deeds: [Deed; 24],
+) {
+  set_time_limit(180s)
+  var play = Play { world: small_world() }
+  play.seen = play.world.procession.rejoined
+  for deed in deeds { play.act(deed) }
+
+  play.act(:cancel)
+  for id in 0..most_tracks { play.world.close_track(id) }
+  deadline = play.world.procession.now + 300 * ticks_per_second
+  while not play.world.procession.animals.is_empty() or not play.world.parade.marchers.is_empty() {
+    expect play.world.procession.now < deadline
+    play.frame(ticks_per_second)
+  }
+
+  expect play.seen == play.world.procession.released and play.world.routes.size == 0
+}
