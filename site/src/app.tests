@@ -74,9 +74,33 @@ test "the paddock's fence stands around its crowd, with bare green beyond" {
   fence = World().paddock.fence()
   across =
     List.filled_by(30, i => color_of(tab, fence.center + vec2(fence.radius - 10 + F32(i), 0)))
-  expect across.any(color => color.r > 200 and color.g > 160)
+  expect across.any(is_gold)
   expect brightness(color_of(tab, green.center + vec2(120, -120))) < 80
 }
+
+test "the fence that's drawn swells around thousands" {
+  set_time_limit(180s)
+  tab = open_fair()
+  var twin = World()
+  bed = twin.route_of(1).at(780)
+  twin.tap(bed)
+  for _ in 0..18 * 60 { twin.step() }
+  expect twin.procession.waiting() > 2000
+
+  fence = twin.paddock.fence()
+  across = List.filled_by(24, i => fence.edge_toward(fence.center + vec2(1, 0), F32(i) - 10))
+  look(tab)
+  expect not across.any(place => is_gold(color_of(tab, place)))
+
+  point_at(tab, bed)
+  tab.pointer_down()
+  tab.pointer_up()
+  wait(18s)
+  look(tab)
+  expect across.any(place => is_gold(color_of(tab, place)))
+}
+
+fn is_gold(color: test_tabs.TestColor) -> Bool { color.r > 200 and color.g > 160 }
 
 test "animals wait behind the exit, a chalk line marks their limit, and the avenue has an edge" {
   set_time_limit(180s)
@@ -116,6 +140,20 @@ test "a stroke shows while it's drawn, and then becomes a track that can be drag
   tab.pointer_up()
   look(tab)
   expect not is_boards(color_of(tab, middle))
+}
+
+test "a stroke that's interrupted is forgotten" {
+  set_time_limit(180s)
+  tab = open_fair()
+  (from, to) = (looking.pixel_of(vec2(-300, 300)), looking.pixel_of(vec2(300, 285)))
+  tab.finger_down(css("canvas"), from.0, from.1)
+  tab.finger_move(css("canvas"), to.0, to.1)
+  look(tab)
+  expect is_pale(color_of(tab, vec2(100, 290)))
+
+  tab.cancel_touch()
+  look(tab)
+  expect not is_pale(color_of(tab, vec2(100, 290))) and tab.count(css(".pace")) == 5
 }
 
 fn is_boards(color: test_tabs.TestColor) -> Bool { color.b > color.r > color.g }

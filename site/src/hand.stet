@@ -40,7 +40,10 @@ pub fn Hand.work(edit self, edit world: World) {
   // Only the track that's held can change, and only in its length.
   claim if (old @grip) is :track(held) {
     track = (old world.procession.tracks)[held.id]
-    world.only_changes(old world, held.id, Track { ..track, length: world.procession.tracks[held.id].length })
+    world.only_changes(old world, held.id, Track {
+      ..track,
+      length: world.procession.tracks[held.id].length,
+    })
   } else {
     identical(world, old world)
   }

@@ -11,8 +11,9 @@ import ./rules/gate { Pace, TrackId, most_tracks, ticks_per_second }
 import ./trail { Trail }
 import ./world { World, small_world }
 
-// Most deeds are aimed at the first few tracks, so that they often meet on the same one.
+// Most deeds are aimed at the top few tracks, so that they often meet on the same one.
 type Nth = Int where 0 <= it <= 2
+type TrackCount = Int where 1 <= it <= most_tracks
 type Seconds = Int where 0 <= it <= 12
 type Few = Int where 1 <= it <= 120
 
@@ -38,7 +39,7 @@ data Play { world: World, hand: Hand = Hand(), ride: Ride = :off, seen: Int = 0 
 // These reach a little way past every edge of the meadow.
 fn Play.pixel_at(self, x: i8, y: i8) -> Vec2 { @world.camera.to_window(vec2(F32(x), F32(y)) * 12) }
 
-fn Play.nth_track(self, nth: Nth) -> TrackId? { @world.routes.keys().get(nth) }
+fn Play.nth_track(self, nth: Nth) -> TrackId? { @world.routes.keys().reversed().get(nth) }
 
 fn Play.act(edit self, deed: Deed) {
   match deed {
@@ -140,10 +141,11 @@ fn expect_all_placed(world: World) {
 }
 
 test "whatever a person does, each animal has a place, and all get to the big top in order" (
+  tracks: TrackCount,
   deeds: [Deed; 24],
 ) {
   set_time_limit(180s)
-  var play = Play { world: small_world() }
+  var play = Play { world: small_world(tracks) }
   play.seen = play.world.procession.rejoined
   for deed in deeds { play.act(deed) }
 

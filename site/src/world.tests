@@ -4,12 +4,12 @@ pub fn run_for(edit world: World, seconds: Int) {
   for _ in 0..seconds * ticks_per_second { world.step() }
 }
 
-// A fair with two tracks and few animals, which is quick enough to check at every tick.
-pub fn small_world() -> World {
+// A fair with few animals, which is quick to check. Its tracks are nearly alike, so all get used.
+pub fn small_world(tracks: Int) -> World {
   var world = World { procession: Procession(60), wanted_capacity: 60 }
-  world.add_track(:gallop, routes.bowed(-140, 30))
-  world.add_track(:gallop, routes.bowed(140, 30))
+  for i in 0..tracks { world.add_track(:gallop, routes.bowed(F32(i) * 10 - 35, 0)) }
   run_for(edit world, 10)
+  expect Set.of(world.procession.animals.map(animal => animal.track)).size == tracks
   world
 }
 
@@ -28,6 +28,9 @@ test "the parade is every number in turn, up to the last that left the paddock" 
   expect marchers.size > 1000
   expect marchers.map(marcher => marcher.number).reversed()
     == List.filled_by(marchers.size, i => world.procession.rejoined - i)
+
+  // The leader is within a tick of the big top, and hasn't passed it.
+  expect 0 <= parade.avenue.length - marchers[0].distance(world.procession.now) < 6
 }
 
 test "the spotlight stays on one straggler, and a cheer goes up when it gets home" {
@@ -130,4 +133,17 @@ test "the gate predicts by the length that's drawn, whether that has grown or sh
     // A gallop covers two units in a tick, and the home stretch is 220 long.
     expect world.procession.tracks[1].running_ticks() == (units + 220) / 2
   }
+}
+
+test "the largest paddock fills, with its crowd spread from the exit to the fence" {
+  var world = World()
+  world.wanted_capacity = procession.largest_paddock
+  world.procession.set_nap(world.procession.released - 2000, 90 * ticks_per_second)
+  run_for(edit world, 60)
+  expect world.procession.waiting() == 3999
+
+  fence = world.paddock.fence()
+  crowd = world.procession.animals[1..].map(animal => poses.of_animal(animal, world).place)
+  expect fence.radius > 280 and crowd.all(place => fence.distance_to(place) < 0.5)
+  expect 1900 < crowd.count(place => place.y < fence.center.y) < 2200
 }
