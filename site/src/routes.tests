@@ -16,6 +16,15 @@ test "so does any pull" (grip: u8, x: i8, y: i8) {
   expect is_sound(pulled(bowed(-100, 20), F32(grip) * 4, place_from(x, y)))
 }
 
+test "and so does one pull after another" (pulls: [(u8, i8, i8); 5]) {
+  var route = bowed(-100, 20)
+  for (along, x, y) in pulls {
+    grip = route.length * F32(along) / 255
+    route = pulled(route, grip, meadow.nearest(place_from(x, y)) - route.at(grip))
+    expect is_sound(route)
+  }
+}
+
 test "a route follows its stroke, whichever way that was drawn" {
   stroke: List<Vec2> = [vec2(-300, -300), vec2(0, -300), vec2(200, -300)]
   route = along(each(stroke, stroke.reversed()))
