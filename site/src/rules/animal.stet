@@ -93,10 +93,7 @@ proof fn keeps_to_schedule(journey: [Animal], track: Track, dealt_at: Size, tick
   require every t in 1..journey.size { has_run(journey[t - 1], journey[t], track, dealt_at + t) }
   claim is_on_schedule(journey[ticks], track, dealt_at, dealt_at + ticks)
 
-  if ticks > 0 {
-    keeps_to_schedule(journey, track, dealt_at, ticks - 1)
-    prove has_run(journey[ticks - 1], journey[ticks], track, dealt_at + ticks)
-  }
+  if ticks > 0 { keeps_to_schedule(journey, track, dealt_at, ticks - 1) }
 }
 
 spec fn is_on_schedule(animal: Animal, track: Track, dealt_at: Size, now: Int) -> Bool {
