@@ -13,20 +13,37 @@ A numbered procession of carousel animals, colored in one long gradient, splits 
 
 ## Its rules
 
-These are proved, of the whole-number model in site/src/rules and of `Paddock.usher`:
+These are proved of the whole-number model in site/src/rules:
 
 - **Animals leave the paddock in exactly their starting order, and none is missing.** Every animal that has been released and hasn't left is there exactly once. The next in order can be let out exactly when it has reached the paddock, which it does only by covering its whole track.
-- **The gate picks the open track with the earliest predicted arrival.** A prediction is the wait for the track's next free start, plus its length at its pace.
+- **The gate picks the open track with the earliest predicted arrival,** or the first of those that tie. A prediction is the wait for the track's next free start, plus its length at its pace.
+- **A deal keeps its prediction.** The animal gets the start that was predicted, only that track's queue grows, and no two that are on their way share a start on one track.
+- **A prediction comes true, to the tick,** for an animal that keeps the track's pace and stays awake, if the track is left alone. Most don't keep it: the gate can't tell a rabbit from an elephant, so a few hundred wait even when nothing's wrong.
 - **The paddock can't overflow.** The gate never releases an animal so far ahead of the oldest one that's out that the paddock couldn't hold them all. A paddock that's asked to shrink keeps room for those already out.
 - **The gate refuses an animal only** for that reason, or because no track is open, or because the best track's queue is over ten seconds long.
-- **An animal that's awake on a track gains ground at every tick.**
+- **An animal that's awake on a track gains ground at every tick,** by its own share of the track's pace.
+- **Changing a track's length or pace, or closing it, changes nothing else.** A new track never replaces one that's in use, and is refused only when all eight are. A nap touches only its own animal.
 
-These are only tested:
+These are proved of the `World` that the page shows, so no handler can break them. Each stops short of the geometry:
 
-- Each animal that's dealt lengthens its track's queue, and a prediction comes true for an animal that keeps the track's pace. Most don't: the gate can't tell a rabbit from an elephant, so a few hundred wait even when nothing's wrong.
-- Every animal gets out in the end, and the parade is made of those that left, in their order.
+- **The tracks that have routes are just those in use,** which are open or still have animals on their way. So a closed track goes with its last animal, even if it's being held.
+- **The gate knows each route's length,** as `length_of` gives it. That this matches the curve on the ground is only tested.
+- **The fence goes around the place of every animal that's waiting,** counted from the exit. It eases in and out, but gives way at once to an arrival beyond it. Turning those counts into a circle and into spots inside it is only tested.
+- **The parade is every number in turn, up to the last that left,** and an animal drops out of it only past the end of the avenue. How far it has marched is only tested.
+- **Every animal between the gate and the big top has a pose,** and nothing asks for a route that isn't there. Where the pose puts it is only tested.
+- **A step of the world is one tick,** in which the gate deals as many as eight tracks could take, unless it refuses. It changes no track but for its queue.
+- **A straggler that's named is the oldest animal out, and isn't home.** When one is named is only tested.
+- **A pull can change only the held track's route and length, and a tap only who's asleep.** That they do change those, and pick the right track or animal, is only tested.
+
+The proofs are about calls that return. Some indexes, sums and conversions are checked at run time instead, such as that the clock doesn't overflow.
+
+These are only tested too:
+
+- Every animal gets out in the end, and how quickly the exit lets a crowd through.
 - A drag leaves thousands waiting for one straggler, a long extra track adds nothing, and a small paddock slows everything.
-- All that has to do with places and pictures: the shapes of routes, where animals stand, the pointer, the camera, what's drawn, and the page's words. The pictures have only been checked on a software GPU.
+- The shapes of routes, the pointer, the camera, what's drawn, and the page's words. The pictures have only been checked on a software GPU.
+
+meddling.tests draws presses, pulls, strokes, taps, closings and waits for a small world of up to eight tracks. Throughout, it checks the order, the routes, and that each animal is drawn once and in a fitting place. It drives `World` and `Hand` directly, so the page's own handlers have only the examples in app.tests.
 
 The organ's tune has a test, but nothing checks how it sounds.
 

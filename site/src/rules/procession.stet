@@ -185,6 +185,7 @@ pub fn Procession.set_nap(edit self, number: Int, ticks: Size) {
 
 pub fn Procession.waiting(self) -> Int {
   claim result <= @capacity
+  claim result == @animals.size - @animals.count(runner => not runner.is_in_paddock)
 
   @animals.count(runner => runner.is_in_paddock)
 }
