@@ -33,11 +33,18 @@ pub spec fn Parade.leads_up_to(self, last: Int) -> Bool {
   every i, marcher in @marchers.items() { marcher.number == last - @marchers.size + 1 + i }
 }
 
-// The newcomers join at the back, and only those that have reached the big top leave at the front.
+// Whether the newcomers have joined at the back, and only those that have reached the big top have
+// left at the front.
+pub spec fn Parade.follows(self, before: Parade, newcomers: [Int], now: Int) -> Bool {
+  all = before.marchers.items() + newcomers.map(number => Marcher { number, left_at: now })
+  gone = all.size - @marchers.size
+  gone >= 0
+    and @marchers.items() == all[gone..]
+    and every i in 0..gone { all[i].distance(now) > avenue.length }
+}
+
 pub fn Parade.step(edit self, newcomers: [Int], now: Int) {
-  spec all = (old @marchers).items() + newcomers.map(number => Marcher { number, left_at: now })
-  claim @marchers.size <= all.size and @marchers.items() == all[all.size - @marchers.size..]
-  claim every i in 0..all.size - @marchers.size { all[i].distance(now) > avenue.length }
+  claim @follows(old self, newcomers, now)
 
   for number in newcomers { @marchers.push_back(Marcher { number, left_at: now }) }
   while @marchers.first() is some(leader) and leader.distance(now) > avenue.length {

@@ -186,6 +186,7 @@ pub fn World.extent(self) -> Area {
 // Sends the animal at a place to sleep, or wakes it.
 pub fn World.tap(edit self, place: Vec2) {
   claim @procession.tracks == old @procession.tracks and identical(@routes, old @routes)
+  claim @procession.now == old @procession.now and @procession.capacity == old @procession.capacity
   claim @procession.animals.size == old @procession.animals.size
   claim every i, before in old @procession.animals {
     @procession.animals[i] == Animal { ..before, wakes_at: @procession.animals[i].wakes_at }
@@ -203,6 +204,11 @@ pub fn World.tap(edit self, place: Vec2) {
 
 pub fn World.step(edit self) {
   claim @procession.now == old @procession.now + 1 and @procession.has_tracks_of(old @procession)
+  claim @parade.follows(
+    old @parade,
+    numbers_up_to(@procession.rejoined, old @procession),
+    @procession.now,
+  )
 
   // The gate deals as many as all the tracks could take in a tick, unless it has a reason to
   // refuse.
@@ -212,6 +218,7 @@ pub fn World.step(edit self) {
   @procession.tick()
   @routes.retain((id, _) => @procession.is_in_use(id))
   leavers = @paddock.usher(edit @procession)
+  prove leavers == numbers_up_to(@procession.rejoined, old @procession)
   @parade.step(leavers, @procession.now)
   prove every i, marcher in @parade.marchers.items() {
     marcher.number == @procession.rejoined - @parade.marchers.size + 1 + i
@@ -232,4 +239,9 @@ pub fn World.step(edit self) {
   target = @straggler().map(animal => poses.of_animal(animal, self).place)
   @spotlight.step(target, @procession.now)
   if target is none { @sandman.step(edit @procession) } else { @sandman.put_off() }
+}
+
+// The numbers of the animals that are out, as far as this one.
+spec fn numbers_up_to(last: Int, out: Procession) -> [Int] {
+  out.animals[..(last - out.rejoined).clamp(0, out.animals.size)].map(animal => animal.number)
 }
