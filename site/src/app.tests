@@ -256,6 +256,19 @@ test "the figures are the procession's own, and the controls pause it, resize it
   expect tab.texts(css("#rejoined dd"))[0] == rejoined and tab.value("Paddock size") == "3200"
 }
 
+test "the paddock is resized during a pause too, as far as those that are out allow" {
+  set_time_limit(180s)
+  tab = open_fair()
+  tab.click("Start over")
+  tab.click("Pause")
+  tab.type("Paddock size", "4000")
+  expect tab.texts(css("#waiting dd"))[1] == "with room for 4,000"
+
+  tab.type("Paddock size", "400")
+  out = World().procession.animals.size
+  expect tab.texts(css("#waiting dd"))[1] == "with room for {out.with_commas()}"
+}
+
 test "a track's sign gives its prediction, changes its pace, and closes it" {
   set_time_limit(180s)
   tab = open_fair()
