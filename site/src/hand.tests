@@ -78,7 +78,7 @@ test "whatever a person does, the parade is in order and every animal has a plac
       :tap(x, y) => world.tap(place_from(x, y, 500))
       :change_pace(id) => world.change_pace(id)
       :close(id) => world.close_track(id)
-      :resize(size) => world.wanted_capacity = 400 + Int(size) * 14
+      :resize(size) => world.resize_paddock(400 + Int(size) * 14)
     }
 
     for _ in 0..180 { world.step() }

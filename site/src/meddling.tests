@@ -63,7 +63,7 @@ fn Play.act(edit self, deed: Deed) {
     }
     :change_pace(id) => @world.change_pace(id)
     :close(nth) => if @nth_track(nth) is some(id) { @world.close_track(id) }
-    :resize(capacity) => @world.wanted_capacity = capacity
+    :resize(capacity) => @world.resize_paddock(capacity)
     :zoom(x, y, factor) =>
       @world.camera.move(@pixel_at(x, y), @pixel_at(x, y), (F32(factor) + 1) / 32)
     :ride_along => @ride = Ride.begin(@world)

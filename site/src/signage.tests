@@ -12,7 +12,7 @@ test "a sign gives the queue and the run, or says that the gate is passing its t
 
 test "no track is said to be passed over while the gate is holding everyone back" {
   var world = World()
-  world.wanted_capacity = 400
+  world.resize_paddock(400)
   for _ in 0..12 * ticks_per_second { world.step() }
   expect prediction(1, world) == "2s queue + 9s"
 }

@@ -34,7 +34,7 @@ pub type World {
   pub readonly paddock: Paddock = Paddock(),
   pub readonly parade: Parade = Parade(),
   pub readonly spotlight: Spotlight = Spotlight(),
-  pub wanted_capacity: Capacity = usual_capacity,
+  pub readonly wanted_capacity: Capacity = usual_capacity,
   pub camera: Camera = Camera(),
   sandman: Sandman = Sandman((head_start + 10) * ticks_per_second),
   last_release: Int = 0,
@@ -44,6 +44,8 @@ pub type World {
   claim every id, route in @routes { @procession.tracks[id].length == length_of(route) }
   // No animal is left with nothing to run on.
   claim every animal in @procession.animals { animal.is_in_paddock or @routes.has(animal.track) }
+  // The paddock is the size that was asked for, unless more than that are already out.
+  claim @procession.capacity == max(@wanted_capacity, @procession.animals.size)
   claim @paddock.encloses(@procession)
   claim @parade.leads_up_to(@procession.rejoined)
 
@@ -179,6 +181,14 @@ pub fn World.extent(self) -> Area {
   }
 
   area
+}
+
+// ## The paddock
+
+pub fn World.resize_paddock(edit self, wanted: Capacity) {
+  claim @wanted_capacity == wanted
+
+  @wanted_capacity = wanted
 }
 
 // ## Animals

@@ -95,7 +95,7 @@ test "a long extra track promises more, and delivers nothing" {
 
 test "with a small paddock, five tracks carry less than three could" {
   var world = World()
-  world.wanted_capacity = 1200
+  world.resize_paddock(1200)
   expect 60 <= steady_flow(world) < 90
 }
 
@@ -137,7 +137,7 @@ test "the gate predicts by the length that's drawn, whether that has grown or sh
 
 test "the largest paddock fills, with its crowd spread from the exit to the fence" {
   var world = World()
-  world.wanted_capacity = procession.largest_paddock
+  world.resize_paddock(procession.largest_paddock)
   world.procession.set_nap(world.procession.released - 2000, 90 * ticks_per_second)
   run_for(edit world, 60)
   expect world.procession.waiting() == 3999

@@ -37,7 +37,7 @@ pub fn start_over() {
   (@world, @hand, @ride, @is_paused) = (World(), Hand(), :off, false)
 }
 
-pub fn resize_paddock(capacity: Capacity) { @world.wanted_capacity = capacity }
+pub fn resize_paddock(capacity: Capacity) { @world.resize_paddock(capacity) }
 
 pub fn change_pace(id: TrackId) { @world.change_pace(id) }
 
