@@ -187,8 +187,11 @@ pub fn World.extent(self) -> Area {
 
 pub fn World.resize_paddock(edit self, wanted: Capacity) {
   claim @wanted_capacity == wanted
+  claim @procession.animals == old @procession.animals
+  claim @procession.tracks == old @procession.tracks
 
   @wanted_capacity = wanted
+  @procession.resize_paddock(wanted)
 }
 
 // ## Animals
