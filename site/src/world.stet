@@ -228,6 +228,10 @@ pub fn World.step(edit self) {
   claim (@procession.released - old @procession.released) * gate.headway_ticks >= most_tracks
     or not @procession.can_release()
 
+  // It deals none beyond the size that was asked for, so a paddock that's too large only shrinks.
+  claim @wanted_capacity == old @wanted_capacity
+  claim @procession.released == old @procession.released or @procession.capacity == @wanted_capacity
+
   @procession.tick()
   @routes.retain((id, _) => @procession.is_in_use(id))
   leavers = @paddock.usher(edit @procession)
