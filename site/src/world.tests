@@ -50,6 +50,18 @@ test "the spotlight stays on one straggler, and a cheer goes up when it gets hom
   expect world.spotlight.strength == 0 and world.spotlight.cheered_at is not none
 }
 
+test "the spotlight goes with a straggler whose track is pulled during a pause" {
+  var world = World()
+  world.tap(world.route_of(1).at(500))
+  run_for(edit world, 12)
+  sleeper = world.straggler() else panic("the paddock should have halted")
+  bed = poses.of_animal(sleeper, world).place
+
+  world.reroute(1, routes.pulled(world.route_of(1), 500, vec2(0, -400)))
+  moved = poses.of_animal(sleeper, world).place
+  expect (moved - bed).length() > 300 and (world.spotlight.place - moved).length() < 10
+}
+
 test "a tap sends one animal to sleep, which fills the paddock to the brim until it's tapped again" {
   var world = World()
   world.tap(world.route_of(1).at(800))
