@@ -42,6 +42,7 @@ fn Play.pixel_at(self, x: i8, y: i8) -> Vec2 { @world.camera.to_window(vec2(F32(
 fn Play.nth_track(self, nth: Nth) -> TrackId? { @world.routes.keys().reversed().get(nth) }
 
 fn Play.act(edit self, deed: Deed) {
+  lag = light_lag(@world)
   match deed {
     :pick_up(nth, along) => if @nth_track(nth) is some(id) {
       route = @world.route_of(id)
@@ -72,6 +73,14 @@ fn Play.act(edit self, deed: Deed) {
 
   @frame(0)
   expect_routes_fit(@world)
+
+  // The light may be on its way when the fair is paused, but no deed leaves it farther behind.
+  if deed is not :wait(_) { expect light_lag(@world) <= lag + 0.01 }
+}
+
+fn light_lag(world: World) -> F32 {
+  straggler = world.straggler() else return 0
+  (poses.of_animal(straggler, world).place - world.spotlight.place).length()
 }
 
 // This does what `session.advance` does for the page, and watches the exit at every tick.
