@@ -19,6 +19,9 @@ pub fn Spotlight.new() -> Spotlight { Spotlight {} }
 // The pool of light keeps its size in the window, unless an animal would then outgrow it.
 pub fn pool_radius(camera: Camera) -> F32 { (38 / camera.scale()).clamp(16, 100) }
 
+// The straggler has been carried off, perhaps during a pause, when no step would follow it.
+pub fn Spotlight.jump_to(edit self, straggler: Vec2) { @place = straggler }
+
 pub fn Spotlight.step(edit self, straggler: Vec2?, now: Int) {
   if straggler is some(place) {
     @place = @place.mix(place, 0.25)

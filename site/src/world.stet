@@ -82,6 +82,8 @@ pub fn World.straggler(self) -> Animal? {
   if @paddock.is_halted() and not oldest.is_in_paddock { oldest } else { none }
 }
 
+fn World.straggler_place(self) -> Vec2? { poses.of_animal(try @straggler(), self).place }
+
 // ## Tracks
 
 fn length_of(route: Trail) -> Length {
@@ -127,6 +129,7 @@ pub fn World.reroute(edit self, id: TrackId, take route: Trail) {
   @sandman.put_off()
   @procession.set_length(id, length_of(route))
   @routes[id] = route
+  if @straggler_place() is some(place) { @spotlight.jump_to(place) }
 }
 
 // Each pace leads to the next slower one, and a walk back to a gallop.
@@ -253,7 +256,7 @@ pub fn World.step(edit self) {
     if @procession.release() { @last_release = @procession.now }
   }
 
-  target = @straggler().map(animal => poses.of_animal(animal, self).place)
+  target = @straggler_place()
   @spotlight.step(target, @procession.now)
   if target is none { @sandman.step(edit @procession) } else { @sandman.put_off() }
 }
