@@ -16,3 +16,10 @@ test "no track is said to be passed over while the gate is holding everyone back
   for _ in 0..12 * ticks_per_second { world.step() }
   expect prediction(1, world) == "2s queue + 9s"
 }
+
+test "new tracks that beat all the busy ones aren't said to be passed over, even during a pause" {
+  var world = World()
+  world.add_track(:gallop, routes.bowed(0, 0))
+  world.add_track(:trot, routes.bowed(0, 0))
+  expect prediction(5, world) == "2s queue + 9s" and prediction(6, world) == "2s queue + 12s"
+}
