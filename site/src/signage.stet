@@ -33,9 +33,19 @@ pub fn prediction(id: TrackId, world: World) -> Text {
   (track, now) = (world.procession.tracks[id], world.procession.now)
   total = seconds(track.predicted_arrival(now) - now)
   if are_brief(world) { return "{total}s" }
-  if track.free_at < now and not world.is_gate_holding() { return "{total}s, passed over" }
+  if is_passed_over(id, world) { return "{total}s, passed over" }
 
   "{seconds(track.next_start(now) - now)}s queue + {seconds(track.running_ticks())}s"
+}
+
+fn is_passed_over(id: TrackId, world: World) -> Bool {
+  // A sign never says that the gate is passing over a track that no other would beat.
+  claim if result {
+    not gate.is_earliest(world.procession.tracks[id], world.procession.tracks, world.procession.now)
+  }
+
+  (track, now) = (world.procession.tracks[id], world.procession.now)
+  track.free_at < now and not world.is_gate_holding()
 }
 
 fn seconds(ticks: Int) -> Int { (ticks + ticks_per_second / 2) / ticks_per_second }
