@@ -38,6 +38,7 @@ pub fn prediction(id: TrackId, world: World) -> Text {
   "{seconds(track.next_start(now) - now)}s queue + {seconds(track.running_ticks())}s"
 }
 
+// Whether a track is idle because the gate is dealing to a quicker one.
 fn is_passed_over(id: TrackId, world: World) -> Bool {
   // A sign never says that the gate is passing over a track that no other would beat.
   claim if result {
@@ -45,7 +46,13 @@ fn is_passed_over(id: TrackId, world: World) -> Bool {
   }
 
   (track, now) = (world.procession.tracks[id], world.procession.now)
-  track.free_at < now and not world.is_gate_holding()
+  if track.free_at >= now or world.is_gate_holding() { return false }
+
+  world.procession.tracks.any(
+    rival => rival.is_open
+      and rival.free_at >= now
+      and rival.predicted_arrival(now) < track.predicted_arrival(now)
+  )
 }
 
 fn seconds(ticks: Int) -> Int { (ticks + ticks_per_second / 2) / ticks_per_second }
