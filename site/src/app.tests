@@ -142,6 +142,22 @@ test "a stroke shows while it's drawn, and then becomes a track that can be drag
   expect not is_boards(color_of(tab, middle))
 }
 
+test "with eight tracks, the hint says to close one, then to wait for it, and then to draw" {
+  set_time_limit(180s)
+  tab = open_fair()
+  looking.drag(tab, vec2(-300, 300), vec2(300, 290))
+  looking.drag(tab, vec2(-400, 480), vec2(300, 480))
+  looking.drag(tab, vec2(-400, -420), vec2(300, -420))
+  expect tab.texts(css("footer span"))[1] == "Close a track to draw another."
+
+  tab.click("Close track 1")
+  expect tab.texts(css("footer span"))[1] == "Wait for a closed track to empty."
+  expect test_tabs.becomes_true(
+    45s,
+    () => tab.texts(css("footer span"))[1] == "Draw another on the grass.",
+  )
+}
+
 test "a stroke that's interrupted is forgotten" {
   set_time_limit(180s)
   tab = open_fair()

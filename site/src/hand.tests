@@ -34,6 +34,16 @@ test "a stroke on the grass makes a track, and a slip doesn't" {
   expect world.track_at(vec2(0, -450)) == 5 and world.procession.tracks[5].pace == :gallop
 }
 
+test "no stroke is begun until there's room for its track, which a closed one keeps for a while" {
+  var world = World(), hand = Hand()
+  for _ in 0..3 { world.add_track(:walk, routes.bowed(-800, 0)) }
+  world.close_track(0)
+  hand.press(world.camera.to_window(vec2(-900, -400)), world)
+  hand.move_to(world.camera.to_window(vec2(-600, -400)))
+  hand.work(edit world)
+  expect world.routes.size == 8 and hand.sketch() is none
+}
+
 test "where two tracks cross, the one on top is picked up" {
   var world = World()
   crossing = world.route_of(0).at(450)
