@@ -3,7 +3,7 @@
 import shading { Vec2 }
 import ./grounds { meadow }
 import ./routes
-import ./rules/gate { Pace, Track, TrackId }
+import ./rules/gate { Pace, Track, TrackId, most_tracks }
 import ./trail { Trail }
 import ./world { World }
 
@@ -23,6 +23,11 @@ pub fn Hand.new() -> Hand { Hand {} }
 pub fn Hand.move_to(edit self, pixel: Vec2?) { (@pixel, @has_moved) = (pixel, true) }
 
 pub fn Hand.press(edit self, pixel: Vec2, world: World) {
+  // Nobody is left to draw a track that there's no room for.
+  claim if @grip is :stroke(_) {
+    any id in 0..most_tracks { not world.routes.has(id) }
+  }
+
   place = world.camera.to_ground(pixel)
   (@pixel, @has_moved) = (pixel, false)
   @grip = if world.track_at(place) is some(id) {
