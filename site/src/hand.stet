@@ -1,5 +1,6 @@
 // What a person's pointer does to the world. A drag that starts on a track pulls it, and one that
-// starts anywhere else draws a new track, or moves the view if that's zoomed in.
+// starts anywhere else draws a new track. It moves the view instead if that's zoomed in, or if
+// there's no room for a track.
 import shading { Vec2 }
 import ./grounds { meadow }
 import ./routes
@@ -32,7 +33,7 @@ pub fn Hand.press(edit self, pixel: Vec2, world: World) {
   (@pixel, @has_moved) = (pixel, false)
   @grip = if world.track_at(place) is some(id) {
     :track(Held { id, route: world.route_of(id), picked_up_at: place })
-  } else if world.camera.is_close() {
+  } else if world.camera.is_close() or not world.has_room_for_track() {
     :ground
   } else {
     :stroke([place])

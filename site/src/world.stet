@@ -97,6 +97,14 @@ pub spec fn World.only_changes(self, before: World, id: TrackId, track: Track) -
   }
 }
 
+pub fn World.has_room_for_track(self) -> Bool {
+  for id in 0..most_tracks {
+    if not @routes.has(id) { return true }
+  }
+
+  false
+}
+
 // This does nothing if there's no room for another track.
 pub fn World.add_track(edit self, pace: Pace, take route: Trail) {
   spec added = Track { pace, length: length_of(old route), is_open: true }

@@ -1,6 +1,5 @@
 // What to try, and the controls that aren't on the ground.
 import icons { Icon }
-import ../rules/gate { most_tracks }
 import ../rules/procession { largest_paddock }
 import ./organ
 import ./session
@@ -13,8 +12,10 @@ pub view Toolbar() {
       <span><b>"Drag"</b>" a track longer."</span>
       if session.world.camera.is_close() {
         <span><b>"Pull"</b>" the grass to look around."</span>
-      } else if session.world.routes.size < most_tracks {
+      } else if session.world.has_room_for_track() {
         <span><b>"Draw"</b>" another on the grass."</span>
+      } else if session.world.procession.tracks.any(track => not track.is_open) {
+        <span><b>"Wait"</b>" for a closed track to empty."</span>
       } else {
         <span><b>"Close"</b>" a track to draw another."</span>
       }
