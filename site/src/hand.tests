@@ -34,6 +34,19 @@ test "a stroke on the grass makes a track, and a slip doesn't" {
   expect world.track_at(vec2(0, -450)) == 5 and world.procession.tracks[5].pace == :gallop
 }
 
+test "a drag across the paddock or the carousel makes no track somewhere else" {
+  var world = World()
+  middle = each(grounds.green.center, grounds.carousel.center)
+  drag(edit world, middle + vec2(0, 100), middle - vec2(0, 100))
+  expect world.routes.size == 5
+}
+
+test "a slip makes no track beyond the meadow either, where a wide window reaches" {
+  var world = World()
+  drag(edit world, vec2(-1700, 0), vec2(-1700, 12))
+  expect world.routes.size == 5
+}
+
 test "no stroke is begun until there's room for its track, which a closed one keeps for a while" {
   var world = World(), hand = Hand()
   for _ in 0..3 { world.add_track(:walk, routes.bowed(-800, 0)) }
