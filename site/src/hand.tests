@@ -1,5 +1,6 @@
 import shading { vec2 }
 import ./poses
+import ./world { small_world }
 
 fn drag(edit world: World, from: Vec2, to: Vec2) {
   var hand = Hand()
@@ -112,4 +113,29 @@ test "whatever a person does, the parade is in order and every animal has a plac
     pose = poses.of_number(number, world) else panic("an animal is missing")
     expect pose.number == number and (meadow.nearest(pose.place) - pose.place).length() < 40
   }
+}
+
+test "a stroke makes a track where it was drawn, or none, and a long one on the grass always does" (
+  x: i8,
+  y: i8,
+  across: i8,
+  down: i8,
+) {
+  var world = small_world(1)
+  from = place_from(x, y, each(F32(1000), 2000))
+  to = from + place_from(across, down, 300)
+  if world.track_at(from) is not none { return }
+  drag(edit world, from, to)
+
+  (length, stroke) = ((to - from).length(), List.filled_by(101, i => from.mix(to, F32(i) / 100)))
+  if world.routes.size == 2 {
+    expect length > 149 and stroke.any(place => world.track_at(meadow.nearest(place)) == 1)
+  } else {
+    expect length < 151 or not stroke.all(is_open_grass)
+  }
+}
+
+fn is_open_grass(place: Vec2) -> Bool {
+  buildings = [grounds.carousel, grounds.green, grounds.big_top]
+  meadow.nearest(place) == place and buildings.all(circle => circle.distance_to(place) > 51)
 }
