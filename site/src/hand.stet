@@ -8,9 +8,6 @@ import ./rules/gate { Pace, Track, TrackId, most_tracks }
 import ./trail { Trail }
 import ./world { World }
 
-// A stroke that's shorter than this was a slip, and not a track.
-const shortest_stroke: F32 = 150
-
 // The route is kept as it was when it was picked up, so that a pull can be taken back.
 data Held { id: TrackId, route: Trail, picked_up_at: Vec2, pull: Vec2 = Vec2.zero() }
 
@@ -36,7 +33,7 @@ pub fn Hand.press(edit self, pixel: Vec2, world: World) {
   } else if world.camera.is_close() or not world.has_room_for_track() {
     :ground
   } else {
-    :stroke([place])
+    :stroke([meadow.nearest(place)])
   }
 }
 
@@ -73,8 +70,8 @@ pub fn Hand.work(edit self, edit world: World) {
 // If a stroke was being drawn, it becomes a track with this pace.
 pub fn Hand.lift(edit self, edit world: World, pace: Pace) {
   @work(edit world)
-  if @sketch() is some(sketch) and sketch.length >= shortest_stroke {
-    world.add_track(pace, routes.along(sketch.points))
+  if @sketch() is some(sketch) and routes.drawn(sketch) is some(route) {
+    world.add_track(pace, route)
   }
 
   @drop()

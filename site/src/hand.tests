@@ -42,6 +42,12 @@ test "a drag across the paddock or the carousel makes no track somewhere else" {
   expect world.routes.size == 5
 }
 
+test "nor does one that barely reaches the grass, which is too little for a route to follow" {
+  var world = World()
+  drag(edit world, vec2(-844, 289), vec2(-690, 289))
+  expect world.routes.size == 5
+}
+
 test "a slip makes no track beyond the meadow either, where a wide window reaches" {
   var world = World()
   drag(edit world, vec2(-1700, 0), vec2(-1700, 12))

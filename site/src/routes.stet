@@ -11,11 +11,23 @@ pub const half_width: F32 = 32
 const clearance: F32 = 50
 const obstacles = [carousel, green, big_top]
 
+// A stroke that has less than this on the open grass was a slip, and not a track.
+const shortest_stroke: F32 = 150
+
+pub fn drawn(sketch: Trail) -> Trail? {
+  share_on_grass = F32(sketch.points.count(is_on_grass)) / F32(sketch.points.size)
+  if sketch.length * share_on_grass >= shortest_stroke { along(sketch.points) } else { none }
+}
+
+fn is_on_grass(place: Vec2) -> Bool {
+  obstacles.all(circle => circle.distance_to(place) > clearance)
+}
+
 // A stroke can be drawn in either direction, and needn't reach either end.
-pub fn along(stroke: [Vec2]) -> Trail {
-  var corners =
-    stroke.filter(place => obstacles.all(circle => circle.distance_to(place) > clearance))
-  if corners.is_empty() { corners.push(carousel.center.mix(green.center, 0.5)) }
+fn along(stroke: [Vec2]) -> Trail {
+  require stroke.any(is_on_grass)
+
+  var corners = stroke.filter(is_on_grass)
   if progress(corners[0]) > progress(corners[corners.size - 1]) { corners.reverse() }
 
   connected(corners)

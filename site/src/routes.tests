@@ -8,8 +8,11 @@ fn is_sound(route: Trail) -> Bool {
 // These reach a little way past every edge of the meadow.
 fn place_from(x: i8, y: i8) -> Vec2 { vec2(F32(x), F32(y)) * 12 }
 
-test "any scribble makes a route from the carousel to the green" (scribble: List<(i8, i8)>) {
-  expect is_sound(along(scribble.map(((x, y)) => place_from(x, y))))
+test "any scribble on the grass makes a route from the carousel to the green" (
+  scribble: List<(i8, i8)>,
+) {
+  stroke = scribble.map(((x, y)) => place_from(x, y))
+  if stroke.any(is_on_grass) { expect is_sound(along(stroke)) }
 }
 
 test "so does any pull" (grip: u8, x: i8, y: i8) {
