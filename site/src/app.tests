@@ -314,6 +314,20 @@ test "on a phone the procession runs down the screen, and the controls fit" {
   }
 }
 
+test "on a phone, a track that's drawn down the very edge can still be closed" {
+  set_time_limit(180s)
+  tab = open_fair()
+  tab.resize(390, 800)
+  wait(200ms)
+  tab.point_at(css("canvas"), 385.0, 170.0)
+  tab.pointer_down()
+  tab.point_at(css("canvas"), 385.0, 650.0)
+  tab.pointer_up()
+  wait(3s)
+  button = tab.bounding_box("Close track 6")
+  expect button.x + button.width <= 390.0
+}
+
 test "riding along names one animal, and is close enough to see its number" {
   set_time_limit(180s)
   tab = open_fair()
