@@ -14,15 +14,25 @@ pub fn spots(world: World) -> List<Spot> {
   var taken = List<Spot>()
   for id, route in world.routes {
     if not world.procession.tracks[id].is_open { continue }
-    choices = List.filled_by(
-      12,
-      i => world.camera.to_window(route.at(route.length * (0.22 + F32(i) * 0.06))),
-    )
+    choices = List.filled_by(12, i => {
+      pixel = world.camera.to_window(route.at(route.length * (0.22 + F32(i) * 0.06)))
+      away_from_sides(pixel, room.x / 2, world.camera.window.x)
+    })
+
     clear = choices.first_where(pixel => taken.all(spot => are_apart(spot.pixel, pixel, room)))
     taken.push(Spot { id, pixel: clear else choices[0] })
   }
 
   taken
+}
+
+// A place that's out of sight stays there, so that a sign leaves the window with its track.
+fn away_from_sides(pixel: Vec2, margin: F32, width: F32) -> Vec2 {
+  if 0 <= pixel.x <= width {
+    vec2(max(min(pixel.x, width - margin), margin), pixel.y)
+  } else {
+    pixel
+  }
 }
 
 fn are_apart(a: Vec2, b: Vec2, room: Vec2) -> Bool {
