@@ -30,7 +30,10 @@ pub fn Camera.take_in(edit self, area: Area, seconds: F32) {
 // Zooms by a factor, and brings the ground that was under one pixel to another.
 pub fn Camera.move(edit self, from: Vec2, to: Vec2, factor: F32) {
   held = @to_ground(from)
-  @zoom = (@zoom * factor).clamp(1, greatest_zoom)
+
+  // However small the fair is drawn, it can be brought as close as a ride brings it.
+  limit = max(greatest_zoom, @zoom * close_scale / @scale())
+  @zoom = (@zoom * factor).clamp(1, limit)
   slack = @framed.size() / 2 * min(@zoom - 1, 1)
   @offset = (@offset + held - @to_ground(to)).max(-slack).min(slack)
 }
