@@ -35,3 +35,76 @@ test "the keys alone can draw a track, and put an animal to sleep" {
   tab.press("tab")
   expect tab.count(css(".crosshair")) == 0 and tab.has_text(css("footer p"), "Scroll")
 }
+
+// A place is so many arrows across and down from the middle of the window.
+type Gesture = tap(Int, Int) | drag(Int, Int, Int, Int)
+
+fn point_at(tab: BrowserTab, across: Int, down: Int) {
+  tab.point_at(css("canvas"), 550.0 + F64(across) * 20.0, 350.0 + F64(down) * 20.0)
+}
+
+fn by_mouse(tab: BrowserTab, gesture: Gesture) {
+  match gesture {
+    :tap(x, y) => {
+      point_at(tab, x, y)
+      tab.pointer_down()
+    }
+    :drag(x, y, to_x, to_y) => {
+      point_at(tab, x, y)
+      tab.pointer_down()
+      point_at(tab, to_x, to_y)
+    }
+  }
+
+  tab.pointer_up()
+}
+
+fn by_keys(tab: BrowserTab, gesture: Gesture) {
+  match gesture {
+    :tap(x, y) => {
+      arrows(tab, x, y)
+      tab.press("enter")
+    }
+    :drag(x, y, to_x, to_y) => {
+      arrows(tab, x, y)
+      tab.press("space")
+      arrows(tab, to_x - x, to_y - y)
+      tab.press("space")
+    }
+  }
+}
+
+fn start_paused(tab: BrowserTab, is_zoomed: Bool) {
+  tab.click("Start over")
+  tab.click("Pause")
+  wait(200ms)
+  tab.focus(css("canvas"))
+  if is_zoomed {
+    for _ in 0..3 { tab.press("+") }
+  }
+}
+
+// What the signs say, and where they and the sleepers are.
+fn outcome(tab: BrowserTab) -> (List<Text>, List<Text?>) {
+  wait(200ms)
+  pinned = ["[aria-label='Track 4']", ".snore"].filter(what => tab.count(css(what)) == 1)
+  (tab.texts(css(".prediction")), pinned.map(what => tab.attribute(css(what), "style")))
+}
+
+test "each gesture does the same by keys as by mouse, far off or zoomed in" {
+  set_time_limit(180s)
+  is_zoomed = each(false, true)
+  tab = open_fair()
+  gestures: List<Gesture> = [:tap(0, 2), :drag(0, 2, 1, 9), :drag(0, 8, 8, 8)]
+  for gesture in gestures {
+    start_paused(tab, is_zoomed)
+    before = outcome(tab)
+    by_keys(tab, gesture)
+    after = outcome(tab)
+    expect after != before
+
+    start_paused(tab, is_zoomed)
+    by_mouse(tab, gesture)
+    expect outcome(tab) == after
+  }
+}
