@@ -12,6 +12,8 @@
 html, body { margin: 0; height: 100%; overflow: hidden; background: #111a33; }
 main { position: fixed; inset: 0; overflow: clip; user-select: none; color: var(--cream); background: none; }
 canvas { position: absolute; inset: 0; width: 100%; height: 100%; touch-action: none; cursor: crosshair; }
+/* The crosshair shows that it has the focus. */
+canvas:focus { outline: none; }
 canvas.over-track { cursor: grab; }
 
 .notice { position: absolute; top: 50%; left: 50%; translate: -50% -50%; }

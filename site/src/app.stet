@@ -56,7 +56,8 @@ task play {
 view Page() {
   <main class="dark">
     <canvas
-      role="img"
+      role="application"
+      tabindex={if @has_gpu == true { 0 } else { -1 }}
       aria-label="A procession of carousel animals splits over several tracks, waits in a paddock, and leaves it in order."
       on.mount={@screen = element}
       class.over-track={session.hand.track(session.world) is not none}
@@ -66,6 +67,9 @@ view Page() {
       on.pointercancel={session.cancel(event)}
       on.wheel.prevent={session.turn_wheel(event)}
       on.pointerleave={session.leave()}
+      on.keydown={session.press_key(event)}
+      on.keyup={session.lift_key(event)}
+      on.blur={session.hide_crosshair()}
     ></canvas>
     if @has_gpu == true {
       <Signs/>
@@ -73,6 +77,7 @@ view Page() {
       <captions.Snores/>
       <captions.MountCard/>
       <captions.StragglerCard/>
+      <captions.Crosshair/>
       <Toolbar/>
       <tooltips.Tooltips/>
     }

@@ -79,6 +79,8 @@ pub fn Hand.lift(edit self, edit world: World, pace: Pace) {
 
 pub fn Hand.drop(edit self) { @grip = :nothing }
 
+pub fn Hand.is_pressing(self) -> Bool { @grip is not :nothing }
+
 pub fn Hand.is_moving_view(self) -> Bool { @grip is :ground }
 
 pub fn Hand.sketch(self) -> Trail? {

@@ -95,16 +95,32 @@ test "each gesture does the same by keys as by mouse, far off or zoomed in" {
   set_time_limit(180s)
   is_zoomed = each(false, true)
   tab = open_fair()
-  gestures: List<Gesture> = [:tap(0, 2), :drag(0, 2, 1, 9), :drag(0, 8, 8, 8)]
-  for gesture in gestures {
+  (pull, on_grass) = (Gesture.drag(0, 1, 1, 9), Gesture.drag(0, 8, 8, 8))
+  for gesture in [Gesture.tap(0, 1), pull, on_grass] {
     start_paused(tab, is_zoomed)
     before = outcome(tab)
     by_keys(tab, gesture)
     after = outcome(tab)
-    expect after != before
+    expect after != before and (after.0.size == 6) == (gesture == on_grass and not is_zoomed)
 
     start_paused(tab, is_zoomed)
     by_mouse(tab, gesture)
     expect outcome(tab) == after
   }
+}
+
+test "a stroke by keys outlasts a nudge of the mouse, and is kept if a click or a Tab ends it" {
+  set_time_limit(180s)
+  tab = open_fair()
+  tab.press("tab")
+  arrows(tab, 0, 8)
+  tab.press("space")
+  arrows(tab, 8, 0)
+  point_at(tab, -20, -12)
+  wait(200ms)
+  expect tab.count(css(".crosshair.pressing")) == 1
+
+  if each(true, false) { by_mouse(tab, :tap(-20, -12)) } else { tab.press("tab") }
+  expect tab.count(css(".crosshair")) == 0 and tab.count(css(".pace")) == 6
+  expect tab.texts(css(".prediction"))[5].ends_with("queue + 11s")
 }

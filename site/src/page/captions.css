@@ -41,3 +41,14 @@
   70% { opacity: 1; }
   to { translate: 42px -46px; opacity: 0; }
 }
+
+.crosshair {
+  position: absolute;
+  display: flex;
+  translate: -50% -50%;
+  font-size: 2rem;
+  filter: drop-shadow(0 0 2px #000) drop-shadow(0 0 2px #000);
+  pointer-events: none;
+}
+
+.crosshair.pressing { color: var(--gold); scale: 0.8; }

@@ -1,4 +1,5 @@
 // Words that are pinned to things on the ground.
+import icons { Icon }
 import shading { Vec2, vec2 }
 import ../coats
 import ../naps
@@ -62,4 +63,18 @@ pub view Snores() {
       "zZ"
     </span>
   }
+}
+
+pub view Crosshair() {
+  pixel = session.crosshair else return
+
+  <span
+    class="crosshair"
+    class.pressing={session.hand.is_pressing()}
+    aria-hidden="true"
+    style.left="{F64(pixel.x)}px"
+    style.top="{F64(pixel.y)}px"
+  >
+    <Icon name={icons.crosshair}/>
+  </span>
 }

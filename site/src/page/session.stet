@@ -3,15 +3,21 @@ import shading { Vec2, vec2 }
 import extra/gestures { Motion }
 import ../hand { Hand }
 import ../ride { Ride }
-import ../rules/gate { TrackId, ticks_per_second }
+import ../rules/gate { Pace, TrackId, ticks_per_second }
 import ../rules/procession { Capacity }
 import ../world { World }
+
+// A track that's drawn starts at this pace.
+const new_pace = Pace.gallop
 
 pub var world = World()
 pub var hand = Hand()
 pub var ride = Ride.off
 pub var is_paused = false
 var pointers = gestures.Pointers.new()
+
+// The pixel that the keys point at, while they have the hand.
+pub var crosshair: Vec2? = none
 
 // The camera moves by the same ticks as the animals, so that one that it follows doesn't judder.
 pub fn advance(ticks: Int, window: Vec2) {
@@ -50,11 +56,13 @@ fn pixel_of(event: PointerEvent) -> Vec2 { vec2(F32(event.x), F32(event.y)) }
 // A second finger makes it a pinch, so the first lets go of whatever it had.
 pub fn press(event: PointerEvent) {
   if event.button != 0 { return }
+  hide_crosshair()
   @pointers.press(event)
   if @pointers.count() == 1 { @hand.press(pixel_of(event), @world) } else { @hand.drop() }
 }
 
 pub fn move(event: PointerEvent) {
+  if @crosshair is not none { return }
   if @pointers.count() == 0 { @hand.move_to(pixel_of(event)) }
   motion = @pointers.move(event) else return
   if motion.pointer_count > 1 or @hand.is_moving_view() {
@@ -64,11 +72,13 @@ pub fn move(event: PointerEvent) {
   }
 }
 
-pub fn leave() { @hand.move_to(none) }
+pub fn leave() {
+  if @crosshair is none { @hand.move_to(none) }
+}
 
 pub fn lift(event: PointerEvent) {
   if @pointers.lift(event) { @world.tap(@world.camera.to_ground(pixel_of(event))) }
-  @hand.lift(edit @world, :gallop)
+  @hand.lift(edit @world, new_pace)
 }
 
 pub fn cancel(event: PointerEvent) {
@@ -79,7 +89,67 @@ pub fn cancel(event: PointerEvent) {
 pub fn turn_wheel(event: PointerEvent) { move_view(gestures.wheel(event, always_zooms: true)) }
 
 fn move_view(motion: Motion) {
-  @ride = :off
   to = vec2(F32(motion.x), F32(motion.y))
-  @world.camera.move(to - vec2(F32(motion.dx), F32(motion.dy)), to, F32(motion.scale))
+  move_camera(to - vec2(F32(motion.dx), F32(motion.dy)), to, F32(motion.scale))
+}
+
+fn move_camera(from: Vec2, to: Vec2, factor: F32) {
+  @ride = :off
+  @world.camera.move(from, to, factor)
+}
+
+// ## The keys
+
+// An arrow moves by a tenth of this many pixels, which is less than a track's width.
+const key_frame = 200.0
+
+pub fn press_key(event: KeyEvent) {
+  if @pointers.count() > 0 or event.ctrl or event.alt or event.meta { return }
+  if gestures.key(event, key_frame, key_frame) is some(motion) {
+    move_crosshair(motion)
+  } else if event.key is " " | "Enter" {
+    if not event.repeat { press_at_crosshair(is_tap: event.key == "Enter") }
+  } else {
+    return
+  }
+
+  event.prevent_default()
+}
+
+// A click gives the canvas the focus too, so this waits for the key that brought it.
+pub fn lift_key(event: KeyEvent) {
+  if event.key == "Tab" and @pointers.count() == 0 { point_keys_at(aim()) }
+}
+
+// A stroke that's under way is finished, so that it isn't lost.
+pub fn hide_crosshair() {
+  if @crosshair is none { return }
+  @crosshair = none
+  @hand.lift(edit @world, new_pace)
+  @hand.move_to(none)
+}
+
+fn aim() -> Vec2 { @crosshair else @world.camera.window / 2 }
+
+fn point_keys_at(pixel: Vec2) {
+  @crosshair = pixel.max(Vec2.zero()).min(@world.camera.window)
+  @hand.move_to(@crosshair)
+}
+
+// The motion is that of a picture, so the crosshair goes the other way.
+fn move_crosshair(motion: Motion) {
+  from = aim()
+  point_keys_at(from - vec2(F32(motion.dx), F32(motion.dy)))
+  if motion.scale != 1.0 or @hand.is_moving_view() { move_camera(from, aim(), F32(motion.scale)) }
+}
+
+fn press_at_crosshair(is_tap: Bool) {
+  point_keys_at(aim())
+  if @hand.is_pressing() {
+    @hand.lift(edit @world, new_pace)
+  } else if is_tap {
+    @world.tap(@world.camera.to_ground(aim()))
+  } else {
+    @hand.press(aim(), @world)
+  }
 }

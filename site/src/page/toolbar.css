@@ -12,6 +12,7 @@ footer {
 }
 
 p { display: flex; flex-wrap: wrap; gap: 0 1.2em; margin: 0; color: var(--faded); }
+.keys { flex-basis: 100%; }
 b { color: var(--gold); }
 
 .controls { display: flex; align-items: center; gap: 0.2rem; pointer-events: auto; }

@@ -20,7 +20,20 @@ pub view Toolbar() {
         <span><b>"Close"</b>" a track to draw another."</span>
       }
       <span><b>"Tap"</b>" an animal to make it nap."</span>
-      <span class="wide-only"><b>"Scroll"</b>" to look closer."</span>
+      if session.crosshair is none {
+        <span class="wide-only"><b>"Scroll"</b>" to look closer."</span>
+      } else {
+        <span class="keys">
+          <b>"Arrows"</b>
+          " point, "
+          <b>"Space"</b>
+          " grips and lets go, "
+          <b>"Enter"</b>
+          " taps, and "
+          <b>"+ −"</b>
+          " zoom."
+        </span>
+      }
     </p>
     <div class="controls">
       <label>
