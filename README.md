@@ -5,11 +5,23 @@ A numbered procession of carousel animals, colored in one long gradient, splits 
     stet run    # serves it at http://127.0.0.1:8080, for a browser that has WebGPU
 
 - **Drag a track** to make it longer. Hold it at the window's edge, and it keeps growing.
-- **Draw on the grass** to add a track, up to eight. Compare how many leave in a second with how many the tracks could carry.
-- **Tap an animal** to send it to sleep, or to wake it. Now and then one dozes off by itself.
+- **Draw on the grass** to add a track, up to eight. A closed track counts until its animals are home, and a stroke with only a little on the open grass makes none. Compare how many leave in a second with how many the tracks could carry.
+- **Tap an animal** on a track to send it to sleep, or to wake it. Now and then one dozes off by itself.
 - **A track's sign** gives the gate's prediction, and has buttons to change its pace or close it.
 - **Scroll or pinch** to get close enough to read the numbers, or **ride along** with one animal.
 - **Resize the paddock,** or turn on the barrel organ, which plays a beat for every 50 that leave.
+- **With a keyboard,** Tab brings up a crosshair. The arrows move it, Space grips and lets go, Enter taps, and + and − zoom.
+
+## Questions for the owner
+
+The spec doesn't settle these.
+
+- **Should drawn tracks be kept?** A reload or one press of Start over loses them, and a closed track can't be reopened. They could be saved in the browser, with an Undo.
+- **Should the gate hold back when the best track's queue is ten seconds long?** That's all that the carousel has room for, but it's a second reason why an extra track goes unused. With the largest paddock, an extra track that takes 20 seconds adds nothing, and without this limit it would raise the flow from 150 a second to 166.
+- **Should the gate know how quick each animal is?** It predicts by the track's pace alone, so an elephant is a second or two late.
+- **Should animals keep their distance from the gate when a track is shortened?** Those past its new end jump into the paddock. A sleeper jumps to its place there too, but holds everyone up until it wakes. They could keep their share of the way instead, though a longer track would then leave no single straggler.
+- **May the fence jump?** It gives way at once to an early arrival, which can widen it by a quarter of the green in one tick. If it eased out, that animal would stand outside it for a moment.
+- **May signs overlap?** On a phone, with tracks pulled far out, some find no clear place along their track, and it takes a zoom to part them. They could stand off their tracks instead.
 
 ## Its rules
 
@@ -24,15 +36,18 @@ These are proved of the whole-number model in site/src/rules:
 - **An animal that's awake on a track gains ground at every tick,** by its own share of the track's pace.
 - **Changing a track's length or pace, or closing it, changes nothing else.** A new track never replaces one that's in use, and is refused only when all eight are. A nap touches only its own animal.
 
-These are proved of the `World` that the page shows, so no handler can break them. Each stops short of the geometry:
+These are proved of the `World` that the page shows. Each stops short of the geometry, and of the handlers that turn events into calls:
 
 - **The tracks that have routes are just those in use,** which are open or still have animals on their way. So a closed track goes with its last animal, even if it's being held.
 - **The gate knows each route's length,** as `length_of` gives it. That this matches the curve on the ground is only tested.
+- **The paddock is the size that was asked for,** even during a pause, unless more than that are already out. Then the gate deals none until they fit.
 - **The fence goes around the place of every animal that's waiting,** counted from the exit. It eases in and out, but gives way at once to an arrival beyond it. Turning those counts into a circle and into spots inside it is only tested.
 - **The parade is every number in turn, up to the last that left,** and an animal drops out of it only past the end of the avenue. How far it has marched is only tested.
 - **Every animal between the gate and the big top has a pose,** and nothing asks for a route that isn't there. Where the pose puts it is only tested.
 - **A step of the world is one tick,** in which the gate deals as many as eight tracks could take, unless it refuses. It changes no track but for its queue.
-- **A straggler that's named is the oldest animal out, and isn't home.** When one is named is only tested.
+- **A straggler that's named is the oldest animal out, and isn't home.** When one is named, and that the searchlight is on it, is only tested.
+- **No sign says that the track with the earliest prediction is passed over.** When the others say so is only tested.
+- **A stroke is begun only if there's room for its track.** That it then makes one, where it was drawn, is only tested.
 - **A pull can change only the held track's route and length, and a tap only who's asleep.** That they do change those, and pick the right track or animal, is only tested.
 
 The proofs are about calls that return. Some indexes, sums and conversions are checked at run time instead, such as that the clock doesn't overflow.
@@ -41,9 +56,9 @@ These are only tested too:
 
 - Every animal gets out in the end, and how quickly the exit lets a crowd through.
 - A drag leaves thousands waiting for one straggler, a long extra track adds nothing, and a small paddock slows everything.
-- The shapes of routes, the pointer, the camera, what's drawn, and the page's words. The pictures have only been checked on a software GPU.
+- The shapes of routes, the pointer, the keys, the camera, what's drawn, and the page's words. The pictures have only been checked on a software GPU.
 
-meddling.tests draws presses, pulls, strokes, taps, closings and waits for a small world of up to eight tracks. Throughout, it checks the order, the routes, and that each animal is drawn once and in a fitting place. It drives `World` and `Hand` directly, so the page's own handlers have only the examples in app.tests.
+meddling.tests draws presses, pulls, strokes, taps, closings and waits for a small world of up to eight tracks. Throughout, it checks the order, the routes, the searchlight, and that each animal is drawn once and in a fitting place. It drives `World` and `Hand` directly, so the page's own handlers have only the examples in app.tests and keyboard.tests.
 
 The organ's tune has a test, but nothing checks how it sounds.
 
@@ -51,4 +66,4 @@ The organ's tune has a test, but nothing checks how it sounds.
 
 It's all in site/src. Start with rules/procession.stet, and then world.stet, which puts the procession on the ground. poses.stet says where each animal stands, draw/scene.stet draws it all, and page/ has the controls and the words. There are no image files: the animals are strokes in draw/carvings.stet, which are painted into one texture when the page loads.
 
-The page uses Stet's look, icons, tooltips and extra/gestures. It leaves out extra/zoomable, which scales a finished picture, because here the camera draws the scene afresh at each scale and a drag usually moves a track. It leaves out widgets/shortcuts because its few commands are all buttons that are in sight.
+The page uses Stet's look, icons, tooltips and extra/gestures. It leaves out extra/zoomable, which scales a finished picture, because here the camera draws the scene afresh at each scale and a drag usually moves a track. It leaves out widgets/shortcuts because its commands are all buttons that are in sight, and the canvas's keys stand in for a pointer.
