@@ -19,7 +19,7 @@ The spec doesn't settle these.
 - **Should drawn tracks be kept?** A reload or one press of Start over loses them, and a closed track can't be reopened. They could be saved in the browser, with an Undo.
 - **Should the gate hold back when the best track's queue is ten seconds long?** That's all that the carousel has room for, but it's a second reason why an extra track goes unused. With the largest paddock, an extra track that takes 20 seconds adds nothing, and without this limit it would raise the flow from 150 a second to 166.
 - **Should the gate know how quick each animal is?** It predicts by the track's pace alone, so an elephant is a second or two late.
-- **Should animals keep their distance from the gate when a track is shortened?** Those past its new end jump into the paddock. A sleeper jumps to its place there too, but holds everyone up until it wakes. They could keep their share of the way instead, though a longer track would then leave no single straggler.
+- **Should animals keep their distance from the gate when a track is shortened?** Those past its new end jump into the paddock. A sleeper jumps to its place there too, but holds everyone up until it wakes. They could keep their share of the way instead, but then a longer track would open no gap ahead of its straggler.
 - **May the fence jump?** It gives way at once to an early arrival, which can widen it by a quarter of the green in one tick. If it eased out, that animal would stand outside it for a moment.
 - **May signs overlap?** On a phone, with tracks pulled far out, some find no clear place along their track, and it takes a zoom to part them. They could stand off their tracks instead.
 
@@ -48,7 +48,7 @@ These are proved of the `World` that the page shows. Each stops short of the geo
 - **A straggler that's named is the oldest animal out, and isn't home.** When one is named, and that the searchlight is on it, is only tested.
 - **No sign says that the track with the earliest prediction is passed over.** When the others say so is only tested.
 - **A stroke is begun only if there's room for its track.** That it then makes one, where it was drawn, is only tested.
-- **A pull can change only the held track's route and length, and a tap only who's asleep.** That they do change those, and pick the right track or animal, is only tested.
+- **Of the tracks and animals, a pull can change only the held track's route and length, and a tap only who's asleep.** That they do change those, and pick the right track or animal, is only tested.
 
 The proofs are about calls that return. Some indexes, sums and conversions are checked at run time instead, such as that the clock doesn't overflow.
 
