@@ -100,6 +100,37 @@ test "a closed track stays closed, whatever else is changed about it" {
   expect not procession.release()
 }
 
+// No. 1 is a rabbit, which covers 162 steps of a trot in a tick.
+fn with_sleeper_at_64_800() -> Procession {
+  var procession = Procession(1)
+  _ = procession.open_track(:trot, 100_000)
+  expect procession.release()
+  run_for(edit procession, 490)
+  expect procession.animals[0].distance == 64_800
+  procession.set_nap(1, 1200)
+  procession
+}
+
+test "a sleeper at or past the end of a shortened track is in the paddock at the next tick, awake" {
+  var procession = with_sleeper_at_64_800()
+  procession.set_length(0, each(64_800, 1))
+  procession.tick()
+  expect procession.now == 491 and procession.animals[0].is_in_paddock
+  expect not procession.animals[0].is_asleep(491)
+  expect let_all_out(edit procession) == [1]
+}
+
+test "a sleeper that's one step short of the end sleeps on where it is" {
+  var procession = with_sleeper_at_64_800()
+  procession.set_length(0, 64_801)
+  run_for(edit procession, 1199)
+  expect procession.animals[0].distance == 64_800 and procession.animals[0].is_asleep(1689)
+  expect let_all_out(edit procession) == []
+
+  procession.tick()
+  expect procession.now == 1690 and let_all_out(edit procession) == [1]
+}
+
 type Few = Int where 1 <= it <= 40
 
 type Meddling =
