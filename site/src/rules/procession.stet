@@ -27,6 +27,9 @@ pub type Procession {
   claim every i in 0..@animals.size { @animals[i].number == @rejoined + 1 + i }
   // The paddock has room for every animal that's out, whatever order they arrive in.
   claim @animals.size <= @capacity
+  // An animal covers none of its track before its start, and none sleeps in the paddock.
+  claim every runner in @animals { runner.starts_at < @now or runner.distance == 0 }
+  claim every runner in @animals { not runner.is_in_paddock or runner.wakes_at <= @now }
   // No start is promised twice, so an animal never sets off on top of the one ahead of it.
   claim every runner in @animals {
     runner.is_in_paddock or runner.starts_at + headway_ticks <= @tracks[runner.track].free_at
@@ -99,6 +102,12 @@ pub fn Procession.tick(edit self) {
   claim @now == old @now + 1
   claim every i in 0..@animals.size {
     has_run((old @animals)[i], @animals[i], @tracks[(old @animals)[i].track], @now)
+  }
+
+  // The paddock never waits for an animal that has covered its whole track, and no other gets in.
+  claim every i, before in old @animals {
+    @animals[i].is_in_paddock
+      == (before.is_in_paddock or @animals[i].distance >= @tracks[before.track].length)
   }
 
   @now += 1
