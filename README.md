@@ -19,7 +19,6 @@ The spec doesn't settle these.
 - **Should drawn tracks be kept?** A reload or one press of Start over loses them, and a closed track can't be reopened. They could be saved in the browser, with an Undo.
 - **Should the gate hold back when the best track's queue is ten seconds long?** That's all that the carousel has room for, but it's a second reason why an extra track goes unused. With the largest paddock, an extra track that takes 20 seconds adds nothing, and without this limit it would raise the flow from 150 a second to 166.
 - **Should the gate know how quick each animal is?** It predicts by the track's pace alone, so an elephant is a second or two late.
-- **Should animals keep their distance from the gate when a track is shortened?** Those past its new end jump into the paddock. A sleeper jumps to its place there too, but holds everyone up until it wakes. They could keep their share of the way instead, but then a longer track would open no gap ahead of its straggler.
 - **May the fence jump?** It gives way at once to an early arrival, which can widen it by a quarter of the green in one tick. If it eased out, that animal would stand outside it for a moment.
 - **May signs overlap?** On a phone, with tracks pulled far out, some find no clear place along their track, and it takes a zoom to part them. They could stand off their tracks instead.
 
@@ -34,6 +33,7 @@ These are proved of the whole-number model in site/src/rules:
 - **The paddock can't overflow.** The gate never releases an animal so far ahead of the oldest one that's out that the paddock couldn't hold them all. A paddock that's asked to shrink keeps room for those already out.
 - **The gate refuses an animal only** for that reason, or because no track is open, or because the best track's queue is over ten seconds long.
 - **An animal that's awake on a track gains ground at every tick,** by its own share of the track's pace.
+- **An animal that has covered its whole track is in the paddock by the next tick,** asleep or not, and no animal gets there any other way. Animals keep their distance from the gate when a track changes length, so a shorter one brings home those at or past its end, and their naps are over. A sleeper that's short of the end sleeps on where it is.
 - **Changing a track's length or pace, or closing it, changes nothing else.** A new track never replaces one that's in use, and is refused only when all eight are. A nap touches only its own animal.
 
 These are proved of the `World` that the page shows. Each stops short of the geometry, and of the handlers that turn events into calls:

@@ -234,6 +234,11 @@ pub fn World.step(edit self) {
     @procession.now,
   )
 
+  // Nobody is left on a track that they've covered.
+  claim every animal in @procession.animals {
+    animal.is_in_paddock or animal.distance < @procession.tracks[animal.track].length
+  }
+
   // The gate deals as many as all the tracks could take in a tick, unless it has a reason to
   // refuse.
   claim (@procession.released - old @procession.released) * gate.headway_ticks >= most_tracks

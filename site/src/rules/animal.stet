@@ -41,21 +41,26 @@ pub fn Animal.is_on_track(self, now: Int) -> Bool { now > @starts_at and not @is
 fn Animal.stride(self, speed: Speed) -> Int { speed * species_of(@number).quickness / 100 }
 
 // A track that changes length leaves each animal as far from the gate as it was. So a longer track
-// opens a gap ahead of its first runner, who becomes the straggler.
+// opens a gap ahead of its first runner, who becomes the straggler, and a shorter one brings home
+// any that are past its end, even from a nap.
 pub fn Animal.run(edit self, track: Track, now: Int) {
   claim has_run(old self, self, track, now)
 
-  if not @is_on_track(now) or @is_asleep(now) { return }
-  @distance += @stride(track.pace.speed)
+  if not @is_on_track(now) { return }
+  if not @is_asleep(now) { @distance += @stride(track.pace.speed) }
   @is_in_paddock = @distance >= track.length
+  if @is_in_paddock and @is_asleep(now) { @wakes_at = now }
 }
 
-// An animal that has started and is awake gains ground, at its own share of the track's pace, and
-// is in the paddock just when it has covered the whole track. Nothing else about any animal
-// changes. This uses none of the methods above, so that a slip in one of them can't hide here.
+// An animal that has started and is awake gains ground, at its own share of the track's pace. Awake
+// or not, it's in the paddock just when it has covered the whole track, which ends a nap. Nothing
+// else about any animal changes. This uses none of the methods above, so that a slip in one of them
+// can't hide here.
 pub spec fn has_run(before: Animal, after: Animal, track: Track, now: Int) -> Bool {
-  if before.is_in_paddock or now <= before.starts_at or now < before.wakes_at {
-    return after == before
+  if before.is_in_paddock or now <= before.starts_at { return after == before }
+  if now < before.wakes_at {
+    if before.distance < track.length { return after == before }
+    return after == Animal { ..before, is_in_paddock: true, wakes_at: now }
   }
 
   after.distance > before.distance
