@@ -8,10 +8,10 @@ const window_width = 1100
 const window_height = 700
 
 // Drawing in software is slow, so this tab only draws when it's told to `look`.
-pub fn open_fair() -> BrowserTab {
+pub fn open_fair(width: Int = window_width, height: Int = window_height) -> BrowserTab {
   tab = open_blank_tab()
   tab.add_gpu()
-  tab.resize(window_width, window_height)
+  tab.resize(width, height)
   tab.visit("/")
   tab.set_frame_rate(10)
   tab.set_gpu_drawing(false)
@@ -42,6 +42,15 @@ pub fn drag(tab: BrowserTab, from: Vec2, to: Vec2) {
   point_at(tab, from)
   tab.pointer_down()
   point_at(tab, to)
+  tab.pointer_up()
+}
+
+// Presses at one pixel, and holds the pointer at another for a while before letting go.
+pub fn hold(tab: BrowserTab, from: (F64, F64), to: (F64, F64), time: Duration) {
+  tab.point_at(css("canvas"), from.0, from.1)
+  tab.pointer_down()
+  tab.point_at(css("canvas"), to.0, to.1)
+  wait(time)
   tab.pointer_up()
 }
 
