@@ -19,6 +19,11 @@ pub fn Spotlight.new() -> Spotlight { Spotlight {} }
 // The pool of light keeps its size in the window, unless an animal would then outgrow it.
 pub fn pool_radius(camera: Camera) -> F32 { (38 / camera.scale()).clamp(16, 100) }
 
+// Whether a place is inside the ring that's drawn around the pool.
+pub fn Spotlight.rings(self, place: Vec2, camera: Camera) -> Bool {
+  (place - @place).length() <= pool_radius(camera)
+}
+
 // The straggler has been carried off, perhaps during a pause, when no step would follow it.
 pub fn Spotlight.jump_to(edit self, straggler: Vec2) { @place = straggler }
 

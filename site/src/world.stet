@@ -216,6 +216,19 @@ pub fn World.tap(edit self, place: Vec2) {
     @procession.animals[i] == Animal { ..before, wakes_at: @procession.animals[i].wakes_at }
   }
 
+  // A tap inside the straggler's ring never changes another animal. It always sends the straggler
+  // to sleep or wakes it, once that has left the carousel.
+  claim if old @straggler() is some(straggler) and old @spotlight.rings(place, @camera) {
+    every i, before in old @procession.animals {
+      (after, now) = (@procession.animals[i], @procession.now)
+      if before.number == straggler.number and before.starts_at < now {
+        after.is_asleep(now) != before.is_asleep(now)
+      } else {
+        after == before
+      }
+    }
+  }
+
   animal = naps.tapped(self, place, spotlight.pool_radius(@camera)) else return
   @sandman.put_off()
   @procession.set_nap(

@@ -1,4 +1,4 @@
-import shading { vec2 }
+import shading { direction, vec2 }
 
 pub fn run_for(edit world: World, seconds: Int) {
   for _ in 0..seconds * ticks_per_second { world.step() }
@@ -76,6 +76,37 @@ test "a tap sends one animal to sleep, which fills the paddock to the brim until
   world.tap(world.spotlight.place)
   run_for(edit world, 6)
   expect world.procession.rejoined > sleeper.number and not world.is_gate_holding()
+}
+
+fn numbers_asleep(world: World) -> List<Int> {
+  naps.sleepers(world.procession).map(animal => animal.number)
+}
+
+test "at any zoom, all of the ring is the straggler's, and just outside it a sleeper comes first" {
+  var world = World()
+  world.reroute(0, routes.bowed(-800, 0))
+  run_for(edit world, 4)
+  straggler = world.straggler() else panic("the paddock should have halted")
+  world.camera.move(vec2(0, 0), vec2(0, 0), each(F32(1), 2, 6))
+  (middle, radius) = (world.spotlight.place, spotlight.pool_radius(world.camera))
+
+  // This one sleeps under the straggler's picture.
+  neighbor = world.procession.animals[1..].min_by(
+    animal => (poses.of_animal(animal, world).place - middle).length()
+  ) else panic("others should be out")
+  world.procession.set_nap(neighbor.number, 600)
+
+  for i in 0..60 {
+    place = middle + direction(F32(i) * 2.4) * (radius * F32(i) / 59.1)
+    world.tap(place)
+    expect numbers_asleep(world) == [straggler.number, neighbor.number]
+    world.tap(place)
+    expect numbers_asleep(world) == [neighbor.number]
+  }
+
+  to_neighbor = (poses.of_animal(neighbor, world).place - middle).normalize_or_zero()
+  world.tap(middle + to_neighbor * (radius * 1.01))
+  expect numbers_asleep(world) == []
 }
 
 test "left alone, the fair has a holdup now and then, and mostly flows" {
