@@ -6,7 +6,7 @@ A numbered procession of carousel animals, colored in one long gradient, splits 
 
 - **Drag a track** to make it longer. Hold it at the window's edge, and it keeps growing.
 - **Draw on the grass** to add a track, up to eight. A closed track counts until its animals are home, and a stroke with only a little on the open grass makes none. Compare how many leave in a second with how many the tracks could carry.
-- **Tap an animal** on a track to send it to sleep, or to wake it. Now and then one dozes off by itself.
+- **Tap an animal** on a track to send it to sleep, or to wake it. While a straggler is named, a tap inside its ring is for it alone. Now and then one dozes off by itself.
 - **A track's sign** gives the gate's prediction, and has buttons to change its pace or close it.
 - **Scroll or pinch** to get close enough to read the numbers, or **ride along** with one animal.
 - **Resize the paddock,** or turn on the barrel organ, which plays a beat for every 50 that leave.
@@ -46,9 +46,10 @@ These are proved of the `World` that the page shows. Each stops short of the geo
 - **Every animal between the gate and the big top has a pose,** and nothing asks for a route that isn't there. Where the pose puts it is only tested.
 - **A step of the world is one tick,** in which the gate deals as many as eight tracks could take, unless it refuses. It changes no track but for its queue.
 - **A straggler that's named is the oldest animal out, and isn't home.** When one is named, and that the searchlight is on it, is only tested.
+- **A tap inside the straggler's ring never changes another animal.** It sends the straggler to sleep or wakes it, and does nothing if that hasn't left the carousel. Which places are inside the ring is only tested.
 - **No sign says that the track with the earliest prediction is passed over.** When the others say so is only tested.
 - **A stroke is begun only if there's room for its track.** That it then makes one, where it was drawn, is only tested.
-- **Of the tracks and animals, a pull can change only the held track's route and length, and a tap only who's asleep.** That they do change those, and pick the right track or animal, is only tested.
+- **Of the tracks and animals, a pull can change only the held track's route and length, and a tap only who's asleep.** That a pull, or a tap outside the ring, does change those and picks the right track or animal is only tested.
 
 The proofs are about calls that return. Some indexes, sums and conversions are checked at run time instead, such as that the clock doesn't overflow.
 
@@ -58,7 +59,7 @@ These are only tested too:
 - A drag leaves thousands waiting for one straggler, a long extra track adds nothing, and a small paddock slows everything.
 - The shapes of routes, the pointer, the keys, the camera, what's drawn, and the page's words. The pictures have only been checked on a software GPU.
 
-meddling.tests draws presses, pulls, strokes, taps, closings and waits for a small world of up to eight tracks. Throughout, it checks the order, the routes, the searchlight, and that each animal is drawn once and in a fitting place. It drives `World` and `Hand` directly, so the page's own handlers have only the examples in app.tests and keyboard.tests.
+meddling.tests draws presses, pulls, strokes, taps, closings and waits for a small world of up to eight tracks. Throughout, it checks the order, the routes, the searchlight, and that each animal is drawn once and in a fitting place. It drives `World` and `Hand` directly, so the page's own handlers have only the examples in app.tests, keyboard.tests and straggler.tests.
 
 The organ's tune has a test, but nothing checks how it sounds.
 

@@ -38,8 +38,13 @@ pub fn sleepers(procession: Procession) -> List<Animal> {
   procession.animals.filter(animal => animal.is_asleep(procession.now))
 }
 
-// The animal that a tap is meant for. A sleeper comes first, however many are running past it.
+// The animal that a tap is meant for. In the straggler's ring, no other can be seen. Elsewhere a
+// sleeper comes first, however many are running past it.
 pub fn tapped(world: World, place: Vec2, reach: F32) -> Animal? {
+  if world.straggler() is some(straggler) and world.spotlight.rings(place, world.camera) {
+    return straggler
+  }
+
   within_reach = world.procession.animals.filter(
     animal => animal.is_on_track(world.procession.now) and distance(animal, place, world) < reach
   )
