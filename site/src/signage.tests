@@ -1,5 +1,7 @@
+import ./grounds { Area, carousel, green }
 import ./routes
-import ./world { small_world }
+import ./rules/gate { most_tracks }
+import ./world { run_for, small_world }
 
 test "a sign gives the queue and the run, or says that the gate is passing its track over" {
   var world = World()
@@ -47,5 +49,86 @@ test "in any window, and wherever a track is pulled, all of its sign is in sight
     // In a browser, a sign is about this many pixels from its middle to its end.
     reach: F32 = if prediction(spot.id, world).has(' ') { 85 } else { 50 }
     expect reach <= spot.pixel.x <= F32(width) - reach and 12 <= spot.pixel.y <= F32(height) - 12
+  }
+}
+
+type TrackCount = Int where 1 <= it <= most_tracks
+data Pull { id: TrackId, grip: u8, x: i8, y: i8 }
+
+// Its tracks start in a bunch, which is the worst for their signs.
+fn pulled_fair(tracks: TrackCount, pulls: [Pull]) -> World {
+  var world = small_world(tracks)
+  for pull in pulls {
+    if pull.id >= tracks { continue }
+    route = copy world.route_of(pull.id)
+    (along, to) = (route.length * F32(pull.grip) / 255, vec2(F32(pull.x), F32(pull.y)) * 12)
+    world.reroute(pull.id, routes.pulled(route, along, to - route.at(along)))
+  }
+
+  world.camera.take_in(world.extent(), 10)
+  world
+}
+
+// These sizes, and those of the names and the controls below, were measured in a browser.
+fn sign_box(spot: Spot, world: World) -> Area {
+  reach = vec2(if prediction(spot.id, world).has(' ') { 86 } else { 52 }, 12)
+  Area { low: spot.pixel - reach, high: spot.pixel + reach }
+}
+
+fn names_and_controls(world: World) -> List<Area> {
+  (camera, window) = (world.camera, world.camera.window)
+  em = (window.x * 0.013).clamp(12.8, 20.8)
+  gate_name = camera.to_window(carousel.center) - vec2(0, 218 * camera.scale())
+  paddock_name = camera.to_window(green.center - vec2(0, 264)) + vec2(0, 20 * camera.scale())
+  controls: F32 = if window.x < 940 or window.y < 560 { 49 } else { 57 }
+  [
+    Area { low: gate_name - vec2(5.6, 1.5) * em, high: gate_name + vec2(5.6, 0) * em },
+    Area { low: paddock_name - vec2(1.8, 1.5) * em, high: paddock_name + vec2(1.8, 0) * em },
+    Area { low: vec2(0, window.y - controls), high: window },
+  ]
+}
+
+fn meet(a: Area, b: Area) -> Bool {
+  shared = a.high.min(b.high) - a.low.max(b.low)
+  shared.x > 0 and shared.y > 0
+}
+
+const small_windows: List<Vec2> = [
+  vec2(320, 320), vec2(320, 321), vec2(423, 345), vec2(640, 320), vec2(390, 800),
+]
+
+test "in any window and any fair, every sign is in sight, and clear of all else" (
+  width: Width,
+  height: Height,
+  tracks: TrackCount,
+  pulls: [Pull; 5],
+) {
+  set_time_limit(180s)
+  var world = pulled_fair(each(tracks, most_tracks), pulls)
+  for window in [vec2(F32(width), F32(height))] + small_windows {
+    world.camera.resize(window)
+    expect spots(world).map(spot => spot.id) == world.routes.keys()
+    signs = spots(world).map(spot => sign_box(spot, world))
+    for sign in signs {
+      expect sign.low.max(Vec2.zero()) == sign.low and sign.high.min(window) == sign.high
+      expect (signs + names_and_controls(world)).count(other => meet(sign, other)) == 1
+    }
+  }
+}
+
+test "no sign moves for a new prediction, a new pace or the gate's other wording" (
+  width: Width,
+  height: Height,
+  pulls: [Pull; 5],
+) {
+  set_time_limit(180s)
+  var world = pulled_fair(most_tracks, pulls)
+  world.camera.resize(vec2(F32(width), F32(height)))
+  before = spots(world)
+  world.change_pace(pulls[0].id)
+  for capacity in [1, 400] {
+    world.resize_paddock(capacity)
+    run_for(edit world, 1)
+    expect world.is_gate_holding() == (capacity == 1) and spots(world) == before
   }
 }
