@@ -7,7 +7,7 @@ A numbered procession of carousel animals, colored in one long gradient, splits 
 - **Drag a track** to make it longer. Hold it at the window's edge, and it keeps growing.
 - **Draw on the grass** to add a track, up to eight. A closed track counts until its animals are home, and a stroke with only a little on the open grass makes none. Compare how many leave in a second with how many the tracks could carry.
 - **Tap an animal** on a track to send it to sleep, or to wake it. While a straggler is named, a tap inside its ring is for it alone. Now and then one dozes off by itself.
-- **A track's sign** gives the gate's prediction, and has buttons to change its pace or close it.
+- **A track's sign** gives the gate's prediction, and has buttons to change its pace or close it. One with no clear place on its track stands off it, joined to it by a line in its pace's color.
 - **Scroll or pinch** to get close enough to read the numbers, or **ride along** with one animal.
 - **Resize the paddock,** or turn on the barrel organ, which plays a beat for every 50 that leave.
 - **With a keyboard,** Tab brings up a crosshair. The arrows move it, Space grips and lets go, Enter taps, and + and − zoom.
@@ -20,7 +20,6 @@ The spec doesn't settle these.
 - **Should the gate hold back when the best track's queue is ten seconds long?** That's all that the carousel has room for, but it's a second reason why an extra track goes unused. With the largest paddock, an extra track that takes 20 seconds adds nothing, and without this limit it would raise the flow from 150 a second to 166.
 - **Should the gate know how quick each animal is?** It predicts by the track's pace alone, so an elephant is a second or two late.
 - **May the fence jump?** It gives way at once to an early arrival, which can widen it by a quarter of the green in one tick. If it eased out, that animal would stand outside it for a moment.
-- **May signs overlap?** On a phone, with tracks pulled far out, some find no clear place along their track, and it takes a zoom to part them. They could stand off their tracks instead.
 
 ## Its rules
 
@@ -56,15 +55,16 @@ The proofs are about calls that return. Some indexes, sums and conversions are c
 These are only tested too:
 
 - Every animal gets out in the end, and how quickly the exit lets a crowd through.
+- With the whole fair in sight, in any window from 320 by 320 up, no track's sign overlaps another, the gate's name in either wording, the paddock's name or a control. Signs stay wholly in the window, and don't move while the tracks and the view are still. The straggler's card may pass over them. One part of this is proved, in board.stet: the rooms that signs are given never overlap each other, or what's set aside for the rest. That each sign gets a room, and that everything fits its own in a browser, is not.
 - A drag leaves thousands waiting for one straggler, a long extra track adds nothing, and a small paddock slows everything.
 - The shapes of routes, the pointer, the keys, the camera, what's drawn, and the page's words. The pictures have only been checked on a software GPU.
 
-meddling.tests draws presses, pulls, strokes, taps, closings and waits for a small world of up to eight tracks. Throughout, it checks the order, the routes, the searchlight, and that each animal is drawn once and in a fitting place. It drives `World` and `Hand` directly, so the page's own handlers have only the examples in app.tests, keyboard.tests and straggler.tests.
+meddling.tests draws presses, pulls, strokes, taps, closings and waits for a small world of up to eight tracks. Throughout, it checks the order, the routes, the searchlight, and that each animal is drawn once and in a fitting place. It drives `World` and `Hand` directly, so the page's own handlers have only the examples in app.tests, keyboard.tests, straggler.tests and page/signs.tests.
 
 The organ's tune has a test, but nothing checks how it sounds.
 
 ## The code
 
-It's all in site/src. Start with rules/procession.stet, and then world.stet, which puts the procession on the ground. poses.stet says where each animal stands, draw/scene.stet draws it all, and page/ has the controls and the words. There are no image files: the animals are strokes in draw/carvings.stet, which are painted into one texture when the page loads.
+It's all in site/src. Start with rules/procession.stet, and then world.stet, which puts the procession on the ground. poses.stet says where each animal stands, signage.stet where each sign goes, draw/scene.stet draws it all, and page/ has the controls and the words. There are no image files: the animals are strokes in draw/carvings.stet, which are painted into one texture when the page loads.
 
-The page uses Stet's look, icons, tooltips and extra/gestures. It leaves out extra/zoomable, which scales a finished picture, because here the camera draws the scene afresh at each scale and a drag usually moves a track. It leaves out widgets/shortcuts because its commands are all buttons that are in sight, and the canvas's keys stand in for a pointer.
+The page uses Stet's look, icons, tooltips and extra/gestures. It leaves out extra/zoomable, which scales a finished picture, because here the camera draws the scene afresh at each scale and a drag usually moves a track. It leaves out widgets/shortcuts because its commands are all buttons that are in sight, and the canvas's keys stand in for a pointer. It leaves out widgets/floating, which keeps one box in the window, because the signs also have to keep clear of one another.

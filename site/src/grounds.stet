@@ -24,6 +24,18 @@ pub fn Circle.edge_toward(self, place: Vec2, margin: F32) -> Vec2 {
   @center + ((place - @center).normalize() else vec2(1, 0)) * (@radius + margin)
 }
 
+pub fn Area.around(center: Vec2, size: Vec2) -> Area {
+  Area { low: center - size / 2, high: center + size / 2 }
+}
+
+// Areas that only touch don't overlap.
+pub fn Area.overlaps(self, other: Area) -> Bool {
+  @low.x < other.high.x
+    and other.low.x < @high.x
+    and @low.y < other.high.y
+    and other.low.y < @high.y
+}
+
 pub fn Area.nearest(self, place: Vec2) -> Vec2 { place.max(@low).min(@high) }
 
 pub fn Area.including(self, place: Vec2, margin: F32) -> Area {

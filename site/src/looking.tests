@@ -8,9 +8,14 @@ const window_width = 1100
 const window_height = 700
 
 // Drawing in software is slow, so this tab only draws when it's told to `look`.
-pub fn open_fair(width: Int = window_width, height: Int = window_height) -> BrowserTab {
+pub fn open_fair(
+  width: Int = window_width,
+  height: Int = window_height,
+  is_touch: Bool = false,
+) -> BrowserTab {
   tab = open_blank_tab()
   tab.add_gpu()
+  if is_touch { tab.add_touch_screen() }
   tab.resize(width, height)
   tab.visit("/")
   tab.set_frame_rate(10)

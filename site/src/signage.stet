@@ -1,29 +1,112 @@
 // Where each track's sign goes in the window, and what it says.
 import shading { Vec2, vec2 }
+import ./board { Board }
+import ./camera { Camera }
+import ./grounds { Area, carousel, green }
 import ./rules/gate { TrackId, ticks_per_second }
+import ./trail { Trail }
 import ./world { World }
 
-pub data Spot { key id: TrackId, pixel: Vec2 }
+// A sign that stands off its track has a line, from its own edge to the track.
+pub data Spot { key id: TrackId, pixel: Vec2, line: (Vec2, Vec2)? = none }
 
 // Signs say less when the fair is drawn small, so that they don't hide it.
 fn are_brief(world: World) -> Bool { world.camera.scale() < 0.55 }
 
-// A sign takes the first place along its track that's clear of the signs before it, if any is.
-pub fn spots(world: World) -> List<Spot> {
-  room = vec2(if are_brief(world) { 108 } else { 175 }, 28)
-  var taken = List<Spot>()
-  for id, route in world.routes {
-    if not world.procession.tracks[id].is_open { continue }
-    choices = List.filled_by(12, i => {
-      pixel = world.camera.to_window(route.at(route.length * (0.22 + F32(i) * 0.06)))
-      away_from_sides(pixel, room.x / 2, world.camera.window.x)
-    })
+// Every sign has the same width whatever it says, so that none moves when its words change.
+pub fn sign_width(world: World) -> F32 {
+  if are_brief(world) { 104 } else { 173 }
+}
 
-    clear = choices.first_where(pixel => taken.all(spot => are_apart(spot.pixel, pixel, room)))
-    taken.push(Spot { id, pixel: clear else choices[0] })
+// A sign takes the first clear place along its track. Those that find none then stand near theirs.
+pub fn spots(world: World) -> List<Spot> {
+  (camera, size) = (world.camera, vec2(sign_width(world) + 2, 28))
+  open = world.routes.keys().filter(id => world.procession.tracks[id].is_open)
+  places = Map.of(open, id => (id, places_along(world.route_of(id), camera)))
+
+  var board = Board(if camera.is_close() { [] } else { obstacles(camera) }, grid(camera, size))
+  for id, pixels in places {
+    choices = pixels.map(pixel => away_from_sides(pixel, size.x / 2, camera.window.x))
+    others = open.size - board.rooms.size - 1
+    board.pin_in_first(id, choices.map(pixel => Area.around(pixel, size)), others)
   }
 
-  taken
+  on_track = board.rooms.keys()
+  for id, pixels in places {
+    if not on_track.has(id) {
+      board.pin_in_spare(id, room => remoteness(room, pixels, camera))
+    }
+  }
+
+  places.map((id, pixels) => match board.rooms.get(id) {
+    some(room) if on_track.has(id) => Spot { id, pixel: room.center() }
+    some(room) => Spot { id, pixel: room.center(), line: line(room, pixels, board) }
+    // Only a window that's under 320 by 320 can run out of rooms.
+    none => Spot { id, pixel: away_from_sides(pixels[0], size.x / 2, camera.window.x) }
+  })
+}
+
+// The best places come first. They're past where the tracks are bunched at the gate.
+fn places_along(route: Trail, camera: Camera) -> List<Vec2> {
+  shares = List.filled_by(12, i => 0.22 + F32(i) * 0.06)
+    + List.filled_by(100, i => F32((22 + i) % 100) / 100)
+  shares.map(share => camera.to_window(route.at(route.length * share)))
+}
+
+// How far a room is from a track. One that hides the paddock counts as being a sign's width
+// farther.
+fn remoteness(room: Area, track: [Vec2], camera: Camera) -> F32 {
+  distance =
+    track.map(pixel => (pixel - room.center()).length()).min() else panic("a track has places")
+  paddock = Area.around(camera.to_window(green.center), vec2(2, 2) * green.radius * camera.scale())
+  if room.overlaps(paddock) { distance + room.size().x } else { distance }
+}
+
+// It goes to the nearest part of the track that nothing hides, if there is one.
+fn line(room: Area, track: [Vec2], board: Board) -> (Vec2, Vec2)? {
+  end = try track.min_by(
+    pixel => (not board.is_clear(Area.around(pixel, vec2(8, 8))), (pixel - room.center()).length())
+  )
+  (Area.around(room.center(), room.size() - 12).nearest(end), end)
+}
+
+// The middle of the bottom of each name.
+pub fn gate_name_at(camera: Camera) -> Vec2 {
+  camera.to_window(carousel.center) - vec2(0, (carousel.radius + 8) * camera.scale())
+}
+
+pub fn paddock_name_at(camera: Camera) -> Vec2 {
+  camera.to_window(green.center - vec2(0, green.radius - 36)) + vec2(0, 20 * camera.scale())
+}
+
+// The heading and the toolbar each take about this many pixels, which is more than the controls do.
+fn bar_height(camera: Camera) -> F32 {
+  if camera.window.x >= 640 and camera.window.y < 560 { 50 } else { 75 }
+}
+
+// The names' sizes follow signs.css. They allow for a wide font, and for the gate's longer wording.
+fn obstacles(camera: Camera) -> List<Area> {
+  (window, bar) = (camera.window, bar_height(camera))
+  em = (window.x * 0.013).clamp(12.8, 20.8)
+  [
+    Area.around(gate_name_at(camera) - vec2(0, 0.75) * em, vec2(14, 1.5) * em),
+    Area.around(paddock_name_at(camera) - vec2(0, 0.75) * em, vec2(4.6, 1.5) * em),
+    Area { low: Vec2.zero(), high: vec2(window.x, bar) },
+    Area { low: vec2(0, window.y - bar), high: window },
+  ]
+}
+
+// Rooms that fill the window between its bars. At 320 by 320 there are six rows of three. The
+// gate's name can spoil six of those and the paddock's four, which leaves one for each of eight
+// tracks.
+fn grid(camera: Camera, size: Vec2) -> List<Area> {
+  fit = (camera.window - vec2(0, bar_height(camera) * 2)) / size
+  (columns, rows) = (fit.x.to_int_clamped(low: 0), fit.y.to_int_clamped(low: 0))
+  first = (camera.window - vec2(F32(columns - 1), F32(rows - 1)) * size) / 2
+  List.filled_by(
+    columns * rows,
+    i => Area.around(first + vec2(F32(i % columns), F32(i / columns)) * size, size),
+  )
 }
 
 // A place that's out of sight stays there, so that a sign leaves the window with its track.
@@ -33,10 +116,6 @@ fn away_from_sides(pixel: Vec2, margin: F32, width: F32) -> Vec2 {
   } else {
     pixel
   }
-}
-
-fn are_apart(a: Vec2, b: Vec2, room: Vec2) -> Bool {
-  (a.x - b.x).abs() > room.x or (a.y - b.y).abs() > room.y
 }
 
 pub fn prediction(id: TrackId, world: World) -> Text {

@@ -93,11 +93,26 @@ fn meet(a: Area, b: Area) -> Bool {
   shared.x > 0 and shared.y > 0
 }
 
+// Whether a sign lies over its own track, or else has a line that goes from it to that track.
+fn is_tied_to_track(spot: Spot, world: World) -> Bool {
+  (sign, route, camera) = (sign_box(spot, world), world.route_of(spot.id), world.camera)
+
+  // A route's points are 12 apart, and a sign that's been moved in from the side may just miss
+  // them.
+  slack = 7 * camera.scale() + 2
+  track = route.points.map(point => camera.to_window(point))
+  if spot.line is some((from, to)) {
+    sign.nearest(from) == from and track.any(pixel => (pixel - to).length() < slack)
+  } else {
+    track.any(pixel => (sign.nearest(pixel) - pixel).length() < slack)
+  }
+}
+
 const small_windows: List<Vec2> = [
   vec2(320, 320), vec2(320, 321), vec2(423, 345), vec2(640, 320), vec2(390, 800),
 ]
 
-test "in any window and any fair, every sign is in sight, and clear of all else" (
+test "in any window and any fair, every sign is in sight, clear of all else, and tied to its track" (
   width: Width,
   height: Height,
   tracks: TrackCount,
@@ -113,6 +128,8 @@ test "in any window and any fair, every sign is in sight, and clear of all else"
       expect sign.low.max(Vec2.zero()) == sign.low and sign.high.min(window) == sign.high
       expect (signs + names_and_controls(world)).count(other => meet(sign, other)) == 1
     }
+
+    for spot in spots(world) { expect is_tied_to_track(spot, world) }
   }
 }
 
@@ -131,4 +148,21 @@ test "no sign moves for a new prediction, a new pace or the gate's other wording
     run_for(edit world, 1)
     expect world.is_gate_holding() == (capacity == 1) and spots(world) == before
   }
+}
+
+test "a sign stays on its track where that has room, and leaves the window with it" {
+  var world = World()
+  world.camera.resize(each(vec2(1280, 720), vec2(800, 360), vec2(390, 800)))
+  expect spots(world).all(spot => spot.line is none)
+
+  pixel = world.camera.to_window(grounds.big_top.center)
+  world.camera.move(pixel, pixel, 12)
+  window = Area { low: Vec2.zero(), high: world.camera.window }
+  expect spots(world).all(spot => spot.line is none and not meet(sign_box(spot, world), window))
+}
+
+test "a window that's too small to part the signs still has them all" {
+  var world = small_world(most_tracks)
+  world.camera.resize(each(vec2(1, 1), vec2(200, 200)))
+  expect spots(world).map(spot => spot.id) == world.routes.keys()
 }

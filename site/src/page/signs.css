@@ -1,5 +1,6 @@
 .name, .track { position: absolute; white-space: nowrap; pointer-events: none; }
 
+/* signage.stet keeps the signs clear of names of this size. */
 .name {
   translate: -50% -100%;
   font: italic 600 clamp(0.8rem, 1.3vw, 1.3rem)/1.5 var(--font-heading);
@@ -18,6 +19,13 @@
   line-height: 1;
   font-variant-numeric: tabular-nums;
 }
+
+/* A long prediction may use the buttons' padding, so that its sign needn't grow. */
+.prediction { flex: 1; margin: 0 -0.3rem; text-align: center; }
+
+.lines { position: absolute; inset: 0; width: 100%; height: 100%; pointer-events: none; }
+line { stroke: var(--trim); stroke-width: 2; }
+circle { fill: var(--trim); }
 
 .walk { --trim: #7cc4ff; }
 .trot { --trim: #ffc45e; }

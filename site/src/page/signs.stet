@@ -1,7 +1,6 @@
 // Signs that name the gate and the paddock, and one on each track that gives the gate's prediction.
 import icons { Icon }
-import shading { Vec2, vec2 }
-import ../grounds { carousel, green }
+import shading { Vec2 }
 import ../rules/gate { TrackId }
 import ../signage
 import ./session
@@ -13,14 +12,23 @@ pub view Signs() {
     "Starting gate"
   }
 
-  <Name place={carousel.center} rise={carousel.radius + 8} text={@gate_name}/>
-  <Name place={green.center - vec2(0, green.radius - 36)} rise={-20} text="Paddock"/>
-  for spot in signage.spots(session.world) { <TrackSign id={spot.id} pixel={spot.pixel}/> }
+  live spots = signage.spots(session.world)
+
+  <svg class="lines" aria-hidden="true">
+    for spot in @spots {
+      (from, to) = spot.line else continue
+      <g class={session.world.procession.tracks[spot.id].pace.name}>
+        <line x1={F64(from.x)} y1={F64(from.y)} x2={F64(to.x)} y2={F64(to.y)}/>
+        <circle cx={F64(to.x)} cy={F64(to.y)} r="3.5"/>
+      </g>
+    }
+  </svg>
+  <Name pixel={signage.gate_name_at(session.world.camera)} text={@gate_name}/>
+  <Name pixel={signage.paddock_name_at(session.world.camera)} text="Paddock"/>
+  for spot in @spots { <TrackSign id={spot.id} pixel={spot.pixel}/> }
 }
 
-view Name(place: Vec2, rise: F32, text: Str) {
-  pixel = session.world.camera.to_window(place) - vec2(0, rise * session.world.camera.scale())
-
+view Name(pixel: Vec2, text: Str) {
   <span class="name" style.left="{F64(pixel.x)}px" style.top="{F64(pixel.y)}px">{text}</span>
 }
 
@@ -33,6 +41,7 @@ view TrackSign(id: TrackId, pixel: Vec2) {
     aria-label="Track {id + 1}"
     style.left="{F64(pixel.x)}px"
     style.top="{F64(pixel.y)}px"
+    style.min-width="{F64(signage.sign_width(session.world))}px"
   >
     <button class="plain pace" data-tip="Change its pace" on.click={session.change_pace(id)}>
       {track.pace.label}

@@ -1,5 +1,5 @@
 // The signs, as a browser lays them out.
-import test_tabs { BoundingBox, BrowserTab, css, wait }
+import test_tabs { BrowserTab, css, wait }
 import ../looking { hold, open_fair }
 
 with test_tabs
@@ -15,9 +15,10 @@ fn expect_signs_clear(tab: BrowserTab, count: Int) {
   }
 }
 
-// Unlike `click`, this presses whatever is on top there.
-fn press_middle_of(tab: BrowserTab, box: BoundingBox) {
-  tab.point_at(css("canvas"), box.x + box.width / 2.0, box.y + box.height / 2.0)
+// `point_at` fails if something else is on top there.
+fn press_middle_of(tab: BrowserTab, button: Str) {
+  box = tab.bounding_box(button)
+  tab.point_at(button, box.width / 2.0, box.height / 2.0)
   tab.pointer_down()
   tab.pointer_up()
 }
@@ -27,18 +28,16 @@ test "on a phone on its side, a long pull leaves the signs apart, and each close
   tab = open_fair(width: 800, height: 360)
   hold(tab, (410.0, 68.0), (410.0, 2.0), 6s)
   wait(3s)
-  expect_signs_clear(tab, 5)
-
   tab.click("Pause")
   for i, number in [3, 2, 4, 5, 1] {
-    press_middle_of(tab, tab.bounding_box("Close track {number}"))
+    expect_signs_clear(tab, 5 - i)
+    press_middle_of(tab, "Close track {number}")
     expect tab.count(css("[aria-label='Track {number}']")) == 0
-    expect_signs_clear(tab, 4 - i)
   }
 }
 
-fn phone_with_eight_tracks() -> BrowserTab {
-  tab = open_fair(width: 390, height: 800)
+fn phone_with_eight_tracks(is_touch: Bool = false) -> BrowserTab {
+  tab = open_fair(width: 390, height: 800, is_touch: is_touch)
   for x in [79.0, 129.0, 224.0] { hold(tab, (x, 400.0), (x, 480.0), 100ms) }
   hold(tab, (55.0, 400.0), (2.0, 400.0), 8s)
   wait(3s)
@@ -53,4 +52,46 @@ test "on a phone, eight signs are apart after a long pull, and stay where they a
   before = tab.bounding_boxes(css(".track"))
   wait(5s)
   expect tab.bounding_boxes(css(".track")) == before
+}
+
+// The controls are at their largest on a touch screen, and the toolbar when it explains the keys.
+test "in windows on either side of each change of layout, the signs are clear of the rest" {
+  set_time_limit(180s)
+  tab = phone_with_eight_tracks(is_touch: true)
+  tab.click("Pause")
+  tab.focus(css("canvas"))
+  tab.press("left")
+  expect tab.is_visible("Starting gate, holding back") and tab.count(css(".keys")) == 1
+
+  widths = [320, 320, 639, 640, 939, 940, 940, 2000]
+  heights = [320, 568, 320, 320, 560, 559, 560, 1400]
+  for i, width in widths {
+    tab.resize(width, heights[i])
+    wait(200ms)
+    expect_signs_clear(tab, 8)
+
+    // The layout allows this much for the names and the controls, whether or not a sign is near.
+    em = (F64(width) * 0.013).clamp(12.8, 20.8)
+    [gate, paddock] = tab.bounding_boxes(css(".name")) else panic("there should be two names")
+    expect gate.width < 14.0 * em and paddock.width < 4.6 * em and gate.height < 1.51 * em
+    bar = if width >= 640 and heights[i] < 560 { 50 } else { 75 }
+    expect tab.bounding_box(css(".controls")).y >= F64(heights[i] - bar)
+  }
+}
+
+test "a sign that stands off its track is joined to it by a line in its pace's color" {
+  set_time_limit(180s)
+  tab = open_fair(width: 800, height: 360)
+  expect tab.count(css(".lines line")) == 0
+  hold(tab, (410.0, 68.0), (410.0, 2.0), 6s)
+  wait(3s)
+  tab.click("Pause")
+
+  // Only track 3, which is a walk, is left with no clear place.
+  (line, sign) = (tab.bounding_box(css(".lines line")), css("[aria-label='Track 3']"))
+  expect line.overlaps(tab.bounding_box(sign))
+  expect tab.count(css(".lines .walk line")) == 1
+
+  tab.click(css("[aria-label='Track 3'] .pace"))
+  expect tab.count(css(".lines .gallop line")) == 1
 }

@@ -15,7 +15,8 @@ p { display: flex; flex-wrap: wrap; gap: 0 1.2em; margin: 0; color: var(--faded)
 .keys { flex-basis: 100%; }
 b { color: var(--gold); }
 
-.controls { display: flex; align-items: center; gap: 0.2rem; pointer-events: auto; }
+/* These stay at the bottom, clear of the signs, however many lines the hints take. */
+.controls { display: flex; align-items: center; gap: 0.2rem; margin-top: auto; pointer-events: auto; }
 label { display: flex; align-items: center; gap: 0.6rem; margin: 0 0.6rem 0 0; font: inherit; white-space: nowrap; }
 input { width: min(9rem, 22vw); }
 button[aria-pressed="true"] { color: var(--gold); }
