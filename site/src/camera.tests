@@ -33,3 +33,24 @@ test "zooming keeps what's under the pointer there, and zooming out shows everyt
   camera.move(vec2(5, 5), vec2(300, 5), 0.001)
   expect shows(camera, grounds.fairground.low) and shows(camera, grounds.fairground.high)
 }
+
+// A crowded sign can jump for the least movement of the view.
+test "once the view seems to have stopped, it has, after a pull or a ride" {
+  var camera = each(sized(1280, 720), sized(320, 320))
+  area = each(grounds.fairground, grounds.meadow)
+  if area == grounds.fairground { camera.close_in(grounds.green.center, 5) }
+
+  // These go on until a second moves neither corner by a quarter of a pixel.
+  var before = Camera()
+  while [area.low, area.high].any(
+    corner => (camera.to_window(corner) - before.to_window(corner)).length() > 0.25
+  ) {
+    before = camera
+    for _ in 0..60 {
+      camera.take_in(area, 1.0 / 60)
+      camera.pull_back(1.0 / 60)
+    }
+  }
+
+  expect camera == before and shows(camera, area.low) and shows(camera, area.high)
+}
