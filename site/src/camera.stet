@@ -25,6 +25,7 @@ pub fn Camera.resize(edit self, window: Vec2) { @window = window.max(vec2(1, 1))
 pub fn Camera.take_in(edit self, area: Area, seconds: F32) {
   ease = easing(3, seconds)
   @framed = Area { low: @framed.low.mix(area.low, ease), high: @framed.high.mix(area.high, ease) }
+  @settle_on(Camera { ..self, framed: area })
 }
 
 // Zooms by a factor, and brings the ground that was under one pixel to another.
@@ -46,6 +47,16 @@ pub fn Camera.close_in(edit self, place: Vec2, seconds: F32) {
 pub fn Camera.pull_back(edit self, seconds: F32) {
   @zoom = @zoom.pow(1 - easing(3, seconds))
   @offset *= 1 - easing(2, seconds)
+  @settle_on(Camera { ..self, zoom: 1, offset: Vec2.zero() })
+}
+
+// Easing never quite arrives, and a crowded sign can jump for a movement that's too small to see.
+// So the last half pixel is taken at once.
+fn Camera.settle_on(edit self, goal: Camera) {
+  corners = [@framed.low, @framed.high]
+  if corners.all(corner => (@to_window(corner) - goal.to_window(corner)).length() < 0.5) {
+    self = goal
+  }
 }
 
 // How much of the way to go in this time.
