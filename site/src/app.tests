@@ -368,3 +368,29 @@ test "the fair goes on from where it was after the GPU is lost" {
   look(tab)
   expect tab.count(css(".pace")) == 4 and colors_round(tab, big_top, 0.6).any(is_red)
 }
+
+fn back_in_order(tab: test_tabs.BrowserTab) -> Int {
+  looking.number_in(tab.texts(css("#rejoined dd"))[0])
+}
+
+test "the fair doesn't make up for the minute that its tab was hidden" {
+  set_time_limit(180s)
+  tab = open_fair()
+  before = back_in_order(tab)
+  tab.hide()
+  wait(1m)
+  tab.show()
+  wait(333ms)
+  expect 0 < back_in_order(tab) - before < 200
+}
+
+test "a right click puts no animal to sleep, where a left click does" {
+  set_time_limit(180s)
+  tab = open_fair(width: 1280, height: 720)
+  tab.right_click(css("canvas"))
+  wait(200ms)
+  expect tab.count(css(".snore")) == 0
+
+  tab.click(css("canvas"))
+  expect tab.count(css(".snore")) == 1
+}
