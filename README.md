@@ -12,14 +12,14 @@ A numbered procession of carousel animals, colored in one long gradient, splits 
 - **Resize the paddock,** or turn on the barrel organ, which plays a beat for every 50 that leave.
 - **With a keyboard,** Tab brings up a crosshair. The arrows move it, Space grips and lets go, Enter taps, and + and − zoom.
 
-## Questions for the owner
+## Its limits
 
-The spec doesn't settle these.
-
-- **Should drawn tracks be kept?** A reload or one press of Start over loses them, and a closed track can't be reopened. They could be saved in the browser, with an Undo.
-- **Should the gate hold back when the best track's queue is ten seconds long?** That's all that the carousel has room for, but it's a second reason why an extra track goes unused. With the largest paddock, an extra track that takes 20 seconds adds nothing, and without this limit it would raise the flow from 150 a second to 166.
-- **Should the gate know how quick each animal is?** It predicts by the track's pace alone, so an elephant is a second or two late.
-- **May the fence jump?** It gives way at once to an early arrival, which can widen it by a quarter of the green in one tick. If it eased out, that animal would stand outside it for a moment.
+- **Drawn tracks aren't kept** over a reload or Start over, and a closed track can't be reopened.
+- **The gate waits when the best track's queue is ten seconds long.** Without that limit, a lone track's queue would grow to a minute and a half. It's a second reason why an extra track can go unused.
+- **The gate predicts by a track's pace alone,** so an elephant is a second or two late.
+- **The fence may jump outward.** It gives way at once to an early arrival, which can widen it by a quarter of the green in one tick.
+- **A sign's buttons come before what's under them,** even the straggler's ring.
+- **Signs are laid out for the browser's usual text size.** Once the view is zoomed in by more than half, they only keep clear of each other, and leave the window with their tracks.
 
 ## Its rules
 
@@ -57,6 +57,7 @@ These are only tested too:
 - Every animal gets out in the end, and how quickly the exit lets a crowd through.
 - With the whole fair in sight, in any window from 320 by 320 up, no track's sign overlaps another, the gate's name in either wording, the paddock's name or a control. Signs stay wholly in the window, and don't move while the tracks and the view are still. The straggler's card may pass over them. One part of this is proved, in board.stet: the rooms that signs are given never overlap each other, or what's set aside for the rest. That each sign gets a room, and that everything fits its own in a browser, is not.
 - A drag leaves thousands waiting for one straggler, a long extra track adds nothing, and a small paddock slows everything.
+- A hidden tab doesn't run on, and only the main button pulls, draws or taps. Of the other buttons, only a right click is tried.
 - The shapes of routes, the pointer, the keys, the camera, what's drawn, and the page's words. The pictures have only been checked on a software GPU.
 
 meddling.tests draws presses, pulls, strokes, taps, closings and waits for a small world of up to eight tracks. Throughout, it checks the order, the routes, the searchlight, and that each animal is drawn once and in a fitting place. It drives `World` and `Hand` directly, so the page's own handlers have only the examples in app.tests, keyboard.tests, straggler.tests and page/signs.tests.
