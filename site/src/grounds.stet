@@ -30,10 +30,20 @@ pub fn Area.around(center: Vec2, size: Vec2) -> Area {
 
 // Areas that only touch don't overlap.
 pub fn Area.overlaps(self, other: Area) -> Bool {
+  claim every x: F32 {
+    every y: F32 {
+      if @surrounds(x, y) and other.surrounds(x, y) { result }
+    }
+  }
+
   @low.x < other.high.x
     and other.low.x < @high.x
     and @low.y < other.high.y
     and other.low.y < @high.y
+}
+
+spec fn Area.surrounds(self, x: F32, y: F32) -> Bool {
+  @low.x < x < @high.x and @low.y < y < @high.y
 }
 
 pub fn Area.nearest(self, place: Vec2) -> Vec2 { place.max(@low).min(@high) }
