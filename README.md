@@ -7,15 +7,33 @@ A numbered procession of carousel animals, colored in one long gradient, splits 
 - **Drag a track** to make it longer. Hold it at the window's edge, and it keeps growing.
 - **Draw on the grass** to add a track, up to eight. A closed track counts until its animals are home, and a stroke with only a little on the open grass makes none. Compare how many leave in a second with how many the tracks could carry.
 - **Tap an animal** on a track to send it to sleep, or to wake it. While a straggler is named, a tap inside its ring is for it alone. Now and then one dozes off by itself.
-- **A track's sign** gives the gate's prediction, and has buttons to change its pace or close it. One with no clear place on its track stands off it, joined to it by a line in its pace's color.
+- **A track's sign** gives its number and the gate's prediction, and has buttons to change its pace or close it. One with no clear place on its track stands off it, joined to it by a line in its pace's color.
 - **Scroll or pinch** to get close enough to read the numbers, or **ride along** with one animal.
+- **The gate's name** says why it waits, once it has dealt nobody for half a second: no track is open, or else the paddock is booked.
+- **Open the scoreboard** to see what each track is worth, and how the last two minutes went.
 - **Resize the paddock,** or turn on the barrel organ, which plays a beat for every 50 that leave.
 - **With a keyboard,** Tab brings up a crosshair. The arrows move it, Space grips and lets go, Enter taps, and + and − zoom.
+
+## The scoreboard
+
+**What each track adds** has a row for each open track, quickest first by running time in ticks, and then by number. A row stands for its track and all those above it.
+
+- **Promised** is 30 a second for each track.
+- **Delivered** is a rehearsal's figure with the real gate, and its gain on the row above. The row says "never chosen" if that rehearsal dealt its own track no animal.
+- **Taking turns** is a rehearsal's figure with a gate that deals to each track in turn by number. That gate keeps the paddock's limit and the ten-second queue, and waits rather than skip a track.
+
+A rehearsal starts with an empty fair, just those tracks and the paddock size that's asked for, and nobody naps. At each tick the animals run, all that can leave in order do, and the gate deals until it refuses. Its figure is how many leave in ticks 7,201 to 21,600, divided by 240 and rounded, halves up. It never changes the real procession. Rows are dimmed, under "Rehearsing…", unless they're exactly right for the fair as it stands, and they catch up within two seconds, even during a pause.
+
+**The last two minutes** charts how many left in each whole second, and how many were promised and were waiting at its end. Each animal that left is counted once, in the second that it left. The record goes on while the panel is shut, stands still in a pause, and begins afresh at Start over.
+
+From 940 by 560 up, the whole fair fits beside the panel. In a smaller window the panel may cover the fair and scroll, but it never covers a control. It works by keys, and no press or scroll on it reaches the fair. With the whole fair in sight, the gate's name and the controls are inside the window and clear of the figures.
 
 ## Its limits
 
 - **Drawn tracks aren't kept** over a reload or Start over, and a closed track can't be reopened.
 - **The gate waits when the best track's queue is ten seconds long.** Without that limit, a lone track's queue would grow to a minute and a half. It's a second reason why an extra track can go unused.
+- **A track that takes minutes reads low on the scoreboard.** A rehearsal starts counting after two minutes, whether or not the first animals are home.
+- **The ten-second queue can let taking turns win.** The real gate waits for a quick track's full queue, and never uses a track that's over about eight and a half seconds slower. Taking turns does use it.
 - **The gate predicts by a track's pace alone,** so an elephant is a second or two late.
 - **The fence may jump outward.** It gives way at once to an early arrival, which can widen it by a quarter of the green in one tick.
 - **A sign's buttons come before what's under them,** even the straggler's ring.
