@@ -38,7 +38,12 @@ pub fn Animal.is_asleep(self, now: Int) -> Bool { now < @wakes_at }
 
 pub fn Animal.is_on_track(self, now: Int) -> Bool { now > @starts_at and not @is_in_paddock }
 
-fn Animal.stride(self, speed: Speed) -> Int { speed * species_of(@number).quickness / 100 }
+fn stride(number: Int, speed: Speed) -> Int { speed * species_of(number).quickness / 100 }
+
+// How many ticks this animal takes to cover a track, if it stays awake.
+pub fn running_ticks(number: Int, track: Track) -> Int {
+  (track.length - 1) / stride(number, track.pace.speed) + 1
+}
 
 // A track that changes length leaves each animal as far from the gate as it was. So a longer track
 // opens a gap ahead of its first runner, who becomes the straggler, and a shorter one brings home
@@ -47,7 +52,7 @@ pub fn Animal.run(edit self, track: Track, now: Int) {
   claim has_run(old self, self, track, now)
 
   if not @is_on_track(now) { return }
-  if not @is_asleep(now) { @distance += @stride(track.pace.speed) }
+  if not @is_asleep(now) { @distance += stride(@number, track.pace.speed) }
   @is_in_paddock = @distance >= track.length
   if @is_in_paddock and @is_asleep(now) { @wakes_at = now }
 }
