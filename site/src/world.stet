@@ -10,6 +10,7 @@ import ./routes
 import ./rules/animal { Animal }
 import ./rules/gate { Length, Pace, Track, TrackId, most_tracks, ticks_per_second }
 import ./rules/procession { Capacity, Procession }
+import ./rules/scores { Lineup }
 import ./spotlight { Spotlight }
 import ./trail { Trail }
 
@@ -181,8 +182,11 @@ pub fn World.track_at(self, place: Vec2) -> TrackId? {
 
 // How many animals the open tracks could carry in a second, if order didn't matter.
 pub fn World.promised_flow(self) -> Int {
-  @procession.tracks.count(track => track.is_open) * ticks_per_second / gate.headway_ticks
+  @procession.tracks.count(track => track.is_open) * gate.flow_per_track
 }
+
+// What the scoreboard rehearses. The paddock is the size that was asked for, however many are out.
+pub fn World.lineup(self) -> Lineup { Lineup(@procession.tracks, @wanted_capacity) }
 
 // The fairground, and as much more as its tracks take.
 pub fn World.extent(self) -> Area {

@@ -1,4 +1,5 @@
 import shading { direction, vec2 }
+import ./rules/rehearsal { opening, tracks_of }
 
 pub fn run_for(edit world: World, seconds: Int) {
   for _ in 0..seconds * ticks_per_second { world.step() }
@@ -140,6 +141,19 @@ test "with a small paddock, five tracks carry less than three could" {
   var world = World()
   world.resize_paddock(1200)
   expect 60 <= steady_flow(world) < 90
+}
+
+test "the lineup has the open tracks and the size that's asked for, and running on doesn't change it" {
+  var world = World()
+  expect world.lineup() == Lineup(tracks_of(opening), 3200)
+
+  world.resize_paddock(1200)
+  world.close_track(4)
+  expect world.procession.capacity > 1200 and world.routes.has(4)
+  for _ in 0..30 {
+    expect world.lineup() == Lineup(tracks_of(opening[..4]), 1200)
+    run_for(edit world, 1)
+  }
 }
 
 test "with every track closed, everyone gets home, and a new track starts things again" {

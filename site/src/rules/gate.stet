@@ -10,6 +10,9 @@ pub const boarding_ticks = 90
 // Animals start along a track at least this far apart, so the others queue for it.
 pub const headway_ticks = 2
 
+// So a track could carry this many in a second, if order didn't matter.
+pub const flow_per_track = ticks_per_second / headway_ticks
+
 pub type TrackId = Int where 0 <= it < most_tracks
 pub type Length = Int where it >= 1
 pub type Speed = Int where 100 <= it <= 1000
@@ -42,6 +45,18 @@ pub fn Track.predicted_arrival(self, now: Int) -> Int {
   claim (run - 1) * @pace.speed < @length <= run * @pace.speed
 
   @next_start(now) + @running_ticks()
+}
+
+// The open tracks, by number.
+pub fn open_ids(tracks: [Track]) -> List<TrackId> {
+  require tracks.size <= most_tracks
+
+  var ids = List<TrackId>()
+  for id, track in tracks {
+    if track.is_open { ids.push(id) }
+  }
+
+  ids
 }
 
 // The open track with the earliest predicted arrival. A tie goes to the first of them.

@@ -35,7 +35,7 @@ pub fn run(tracks: [Track], capacity: Capacity, dealing: Dealing) -> Outcome {
   require tracks.size == most_tracks and tracks.all(track => track.free_at == 0)
 
   var rehearsal = Rehearsal { tracks, capacity }
-  turns = List.filled_by(most_tracks, id => TrackId(id)).filter(id => tracks[id].is_open)
+  turns = gate.open_ids(tracks)
   var uncounted = 0
   for tick in 1..=(settling_seconds + counted_seconds) * ticks_per_second {
     rehearsal.now = tick

@@ -1,15 +1,17 @@
 import ./gate { Length, Pace }
 import ./procession { Procession }
 
-fn tracks_of(courses: [(Pace, Length)]) -> List<Track> {
+pub fn tracks_of(courses: [(Pace, Length)]) -> List<Track> {
   courses.map(((pace, length)) => Track { pace, length, is_open: true })
     + List.filled(most_tracks - courses.size, Track {})
 }
 
+pub const opening: List<(Pace, Length)> = [
+  (:trot, 119_057), (:gallop, 107_149), (:walk, 103_249), (:trot, 107_293), (:gallop, 119_257),
+]
+
 test "the opening tracks, with a paddock of 1,200, let out 18,205, or 15,218 by taking turns" {
-  tracks = tracks_of([
-    (:trot, 119_057), (:gallop, 107_149), (:walk, 103_249), (:trot, 107_293), (:gallop, 119_257),
-  ])
+  tracks = tracks_of(opening)
   expect run(tracks, 1200, :predicting) == Outcome { counted: 18_205, chosen: [0, 1, 2, 3, 4] }
   expect run(tracks, 1200, :taking_turns).counted == 15_218
 }
