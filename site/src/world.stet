@@ -10,6 +10,7 @@ import ./routes
 import ./rules/animal { Animal }
 import ./rules/gate { Length, Pace, Track, TrackId, most_tracks, ticks_per_second }
 import ./rules/procession { Capacity, Procession }
+import ./rules/record { Record }
 import ./rules/scores { Lineup }
 import ./spotlight { Spotlight }
 import ./trail { Trail }
@@ -35,6 +36,7 @@ pub type World {
   pub readonly paddock: Paddock = Paddock(),
   pub readonly parade: Parade = Parade(),
   pub readonly spotlight: Spotlight = Spotlight(),
+  pub readonly record: Record = Record(),
   pub readonly wanted_capacity: Capacity = usual_capacity,
   pub camera: Camera = Camera(),
   sandman: Sandman = Sandman((head_start + 10) * ticks_per_second),
@@ -265,6 +267,13 @@ pub fn World.step(edit self) {
   claim @wanted_capacity == old @wanted_capacity
   claim @procession.released == old @procession.released or @procession.capacity == @wanted_capacity
 
+  // The tick that ends a second adds it to the record, and no other tick touches that.
+  claim if @procession.now % 60 == 0 {
+    @record.follows(old @record, @procession.rejoined, @promised_flow(), @procession.waiting())
+  } else {
+    @record == old @record
+  }
+
   @procession.tick()
   @routes.retain((id, _) => @procession.is_in_use(id))
   leavers = @paddock.usher(edit @procession)
@@ -289,6 +298,9 @@ pub fn World.step(edit self) {
   target = @straggler_place()
   @spotlight.step(target, @procession.now)
   if target is none { @sandman.step(edit @procession) } else { @sandman.put_off() }
+  if @procession.now % ticks_per_second == 0 {
+    @record.end_second(@procession.rejoined, @promised_flow(), @procession.waiting())
+  }
 }
 
 // The numbers of the animals that are out, as far as this one.

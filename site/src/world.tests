@@ -1,4 +1,5 @@
 import shading { direction, vec2 }
+import ./rules/record { Second }
 import ./rules/rehearsal { opening, tracks_of }
 
 pub fn run_for(edit world: World, seconds: Int) {
@@ -203,4 +204,40 @@ test "the largest paddock fills, with its crowd spread from the exit to the fenc
   crowd = world.procession.animals[1..].map(animal => poses.of_animal(animal, world).place)
   expect fence.radius > 280 and crowd.all(place => fence.distance_to(place) < 0.5)
   expect 1900 < crowd.count(place => place.y < fence.center.y) < 2200
+}
+
+test "left alone, the record shows a stall and the rush after it, and keeps two minutes" {
+  var world = World()
+  expect world.procession.now == 1920
+  expect world.record.caption() == "2,227 left in the last 32 seconds."
+
+  run_for(edit world, 74 - 32)
+  from_58 = world.record.seconds[57..]
+  expect from_58.map(second => second.left) == [25] + List.filled(15, 0) + [220]
+  expect from_58[73 - 58] == Second { left: 0, promised: 150, waiting: 2763 }
+
+  run_for(edit world, 152 - 74)
+  expect world.procession.now == 9120 and world.procession.rejoined == 17_476
+  expect world.record.caption() == "15,249 left in the last 120 seconds."
+}
+
+test "each second has just those that joined the parade in it, whenever a track is closed" (
+  closed_at: u8,
+) {
+  set_time_limit(180s)
+  var world = small_world(3), expected = List<Second>()
+  for second in 11..=140 {
+    for tick in 0..60 {
+      if second == 11 + Int(closed_at) / 2 and tick == Int(closed_at) % 60 { world.close_track(0) }
+      world.step()
+    }
+
+    expected.push(Second {
+      left: world.parade.marchers.count(marcher => marcher.left_at.ceil_div(60) == second),
+      promised: if second < 11 + Int(closed_at) / 2 { 90 } else { 60 },
+      waiting: world.procession.animals.count(animal => animal.is_in_paddock),
+    })
+  }
+
+  expect world.record.seconds == expected[10..]
 }
