@@ -70,6 +70,26 @@ fn line(room: Area, track: [Vec2], board: Board) -> (Vec2, Vec2)? {
   (Area.around(room.center(), room.size() - 12).nearest(end), end)
 }
 
+pub fn gate_name(world: World) -> Str {
+  // The reason that's given is true, and is the first that applies.
+  spec is_shut = world.procession.tracks.all(track => not track.is_open)
+  spec is_booked = world.procession.animals.size >= world.wanted_capacity
+  claim (result == "Gate waits: no open track") == (world.is_gate_holding() and is_shut)
+  claim (result == "Gate waits: paddock booked")
+    == (world.is_gate_holding() and is_booked and not is_shut)
+  claim result == "Starting gate" or not world.procession.can_release()
+
+  if world.is_gate_holding() {
+    if not world.procession.tracks.any(track => track.is_open) {
+      return "Gate waits: no open track"
+    }
+
+    if not world.procession.has_room() { return "Gate waits: paddock booked" }
+  }
+
+  "Starting gate"
+}
+
 // The middle of the bottom of each name.
 pub fn gate_name_at(camera: Camera) -> Vec2 {
   camera.to_window(carousel.center) - vec2(0, (carousel.radius + 8) * camera.scale())

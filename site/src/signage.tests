@@ -27,6 +27,36 @@ test "new tracks that beat all the busy ones aren't said to be passed over, even
   expect prediction(5, world) == "2s queue + 9s" and prediction(6, world) == "2s queue + 12s"
 }
 
+test "a gate that's holding back says why, and no open track comes before a booked paddock" {
+  var world = World()
+  expect gate_name(world) == "Starting gate"
+  world.resize_paddock(400)
+  run_for(edit world, 2)
+  expect gate_name(world) == "Gate waits: paddock booked"
+
+  // No time passes from here on, as in a pause.
+  world.resize_paddock(4000)
+  expect world.is_gate_holding() and gate_name(world) == "Starting gate"
+  world.resize_paddock(400)
+  for id in 0..most_tracks { world.close_track(id) }
+  expect gate_name(world) == "Gate waits: no open track"
+}
+
+test "the name doesn't flicker while a small paddock lets the gate deal in dribs and drabs" {
+  var world = World()
+  world.resize_paddock(1200)
+  var ticks_booked = 0
+  for _ in 0..20 * ticks_per_second {
+    world.step()
+    if not world.procession.has_room() and not world.is_gate_holding() {
+      ticks_booked += 1
+      expect gate_name(world) == "Starting gate"
+    }
+  }
+
+  expect ticks_booked > 0
+}
+
 type Width = Int where 320 <= it <= 2600
 type Height = Int where 320 <= it <= 1500
 

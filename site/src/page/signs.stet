@@ -6,12 +6,7 @@ import ../signage
 import ./session
 
 pub view Signs() {
-  live gate_name = if session.world.is_gate_holding() {
-    "Starting gate, holding back"
-  } else {
-    "Starting gate"
-  }
-
+  live gate_name = signage.gate_name(session.world)
   live spots = signage.spots(session.world)
 
   <svg class="lines" aria-hidden="true">

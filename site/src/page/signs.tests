@@ -61,7 +61,7 @@ test "in windows on either side of each change of layout, the signs are clear of
   tab.click("Pause")
   tab.focus(css("canvas"))
   tab.press("left")
-  expect tab.is_visible("Starting gate, holding back") and tab.count(css(".keys")) == 1
+  expect tab.is_visible("Gate waits: paddock booked") and tab.count(css(".keys")) == 1
 
   widths = [320, 320, 639, 640, 939, 940, 940, 2000]
   heights = [320, 568, 320, 320, 560, 559, 560, 1400]
