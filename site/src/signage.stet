@@ -7,6 +7,8 @@ import ./rules/gate { TrackId, ticks_per_second }
 import ./trail { Trail }
 import ./world { World }
 
+const booked_name = "Gate waits: paddock booked"
+
 // A sign that stands off its track has a line, from its own edge to the track.
 pub data Spot { key id: TrackId, pixel: Vec2, line: (Vec2, Vec2)? = none }
 
@@ -84,15 +86,27 @@ pub fn gate_name(world: World) -> Str {
       return "Gate waits: no open track"
     }
 
-    if not world.procession.has_room() { return "Gate waits: paddock booked" }
+    if not world.procession.has_room() { return booked_name }
   }
 
   "Starting gate"
 }
 
-// The middle of the bottom of each name.
-pub fn gate_name_at(camera: Camera) -> Vec2 {
-  camera.to_window(carousel.center) - vec2(0, (carousel.radius + 8) * camera.scale())
+// The names' sizes follow signs.css, and allow for a wide font.
+fn name_size(name: Str, camera: Camera) -> Vec2 {
+  em = (camera.window.x * 0.013).clamp(12.8, 20.8)
+  vec2(F32(name.size) * 0.5 + 1.1, 1.5) * em
+}
+
+// The middle of the bottom of each name. The gate's moves in from the sides and down from the
+// heading, unless the view has been zoomed in or away from it.
+pub fn gate_name_at(name: Str, camera: Camera) -> Vec2 {
+  (hub, size) = (camera.to_window(carousel.center), name_size(name, camera))
+  pixel = hub - vec2(0, (carousel.radius + 8) * camera.scale())
+  if camera.is_close() or hub.x < 0 or hub.y < 0 { return pixel }
+
+  below_heading = pixel.max(vec2(0, bar_height(camera) + 2 + size.y))
+  away_from_sides(below_heading, size.x / 2, camera.window.x)
 }
 
 pub fn paddock_name_at(camera: Camera) -> Vec2 {
@@ -104,16 +118,20 @@ fn bar_height(camera: Camera) -> F32 {
   if camera.window.x >= 640 and camera.window.y < 560 { 50 } else { 75 }
 }
 
-// The names' sizes follow signs.css. They allow for a wide font, and for the gate's longer wording.
+// These allow for the gate's longest wording, so that no sign moves when that changes.
 fn obstacles(camera: Camera) -> List<Area> {
   (window, bar) = (camera.window, bar_height(camera))
-  em = (window.x * 0.013).clamp(12.8, 20.8)
   [
-    Area.around(gate_name_at(camera) - vec2(0, 0.75) * em, vec2(14, 1.5) * em),
-    Area.around(paddock_name_at(camera) - vec2(0, 0.75) * em, vec2(4.6, 1.5) * em),
+    name_room(booked_name, gate_name_at(booked_name, camera), camera),
+    name_room("Paddock", paddock_name_at(camera), camera),
     Area { low: Vec2.zero(), high: vec2(window.x, bar) },
     Area { low: vec2(0, window.y - bar), high: window },
   ]
+}
+
+fn name_room(name: Str, foot: Vec2, camera: Camera) -> Area {
+  size = name_size(name, camera)
+  Area.around(foot - vec2(0, size.y / 2), size)
 }
 
 // Rooms that fill the window between its bars. At 320 by 320 there are six rows of three. The

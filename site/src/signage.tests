@@ -105,14 +105,21 @@ fn sign_box(spot: Spot, world: World) -> Area {
   Area { low: spot.pixel - reach, high: spot.pixel + reach }
 }
 
+fn gate_name_box(name: Str, camera: Camera) -> Area {
+  (foot, em) = (gate_name_at(name, camera), (camera.window.x * 0.013).clamp(12.8, 20.8))
+  reach: F32 = if name == "Starting gate" { 2.7 } else { 5.9 }
+  Area { low: foot - vec2(reach, 1.5) * em, high: foot + vec2(reach, 0) * em }
+}
+
 fn names_and_controls(world: World) -> List<Area> {
   (camera, window) = (world.camera, world.camera.window)
   em = (window.x * 0.013).clamp(12.8, 20.8)
-  gate_name = camera.to_window(carousel.center) - vec2(0, 218 * camera.scale())
   paddock_name = camera.to_window(green.center - vec2(0, 264)) + vec2(0, 20 * camera.scale())
   controls: F32 = if window.x < 940 or window.y < 560 { 49 } else { 57 }
   [
-    Area { low: gate_name - vec2(5.6, 1.5) * em, high: gate_name + vec2(5.6, 0) * em },
+    gate_name_box("Gate waits: paddock booked", camera),
+    gate_name_box("Gate waits: no open track", camera),
+    gate_name_box("Starting gate", camera),
     Area { low: paddock_name - vec2(1.8, 1.5) * em, high: paddock_name + vec2(1.8, 0) * em },
     Area { low: vec2(0, window.y - controls), high: window },
   ]
@@ -161,6 +168,41 @@ test "in any window and any fair, every sign is in sight, clear of all else, and
 
     for spot in spots(world) { expect is_tied_to_track(spot, world) }
   }
+}
+
+test "in any window and any fair, the gate's name is in sight, by the gate, and below the figures" (
+  width: Width,
+  height: Height,
+  pulls: [Pull; 5],
+) {
+  set_time_limit(180s)
+  var world = pulled_fair(2, pulls)
+  for window in [vec2(F32(width), F32(height))] + small_windows {
+    world.camera.resize(window)
+    hub = world.camera.to_window(carousel.center)
+    figures_end: F32 = if window.x >= 940 and window.y >= 560 {
+      76.5
+    } else if window.x >= 640 {
+      42
+    } else {
+      68.5
+    }
+
+    [booked, shut, usual, paddock, _] = names_and_controls(world) else panic("there are five")
+    for name in [booked, shut, usual] {
+      expect name.low.x >= 0 and name.high.x <= window.x and name.low.y >= figures_end
+      expect (name.nearest(hub) - hub).length() < 220 * world.camera.scale() + 10
+      expect not meet(name, paddock)
+    }
+  }
+}
+
+test "zoomed in, the gate's name leaves the window with the gate" {
+  var world = World()
+  world.camera.resize(vec2(390, 800))
+  world.camera.move(vec2(200, 800), vec2(200, 700), each(F32(1.45), 6))
+  expect world.camera.to_window(carousel.center).y < 0
+  expect gate_name_at("Starting gate", world.camera).y < 0
 }
 
 test "no sign moves for a new prediction, a new pace or the gate's other wording" (

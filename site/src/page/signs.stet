@@ -18,7 +18,7 @@ pub view Signs() {
       </g>
     }
   </svg>
-  <Name pixel={signage.gate_name_at(session.world.camera)} text={@gate_name}/>
+  <Name pixel={signage.gate_name_at(@gate_name, session.world.camera)} text={@gate_name}/>
   <Name pixel={signage.paddock_name_at(session.world.camera)} text="Paddock"/>
   for spot in @spots { <TrackSign id={spot.id} pixel={spot.pixel}/> }
 }

@@ -79,6 +79,29 @@ test "in windows on either side of each change of layout, the signs are clear of
   }
 }
 
+test "on a phone, the gate's name and the controls are in the window, and clear of the figures" {
+  set_time_limit(180s)
+  tab = open_fair(width: 320, height: 320, is_touch: true)
+  for name in ["Starting gate", "Gate waits: paddock booked"] {
+    for (width, height) in [
+      (320, 320), (320, 568), (390, 800), (640, 320), (720, 400), (940, 1400),
+    ] {
+      tab.resize(width, height)
+      wait(200ms)
+      figures = tab.bounding_boxes(css("header dl > div"))
+      for box in tab.bounding_boxes(css(".controls > *"))
+          + [tab.bounding_box(css(".name", text: name))] {
+        expect box.x >= 0.0 and box.x + box.width <= F64(width)
+        expect box.y >= 0.0 and box.y + box.height <= F64(height)
+        expect not figures.any(figure => figure.overlaps(box))
+      }
+    }
+
+    tab.type("Paddock size", "400")
+    wait(2s)
+  }
+}
+
 test "a sign that stands off its track is joined to it by a line in its pace's color" {
   set_time_limit(180s)
   tab = open_fair(width: 800, height: 360)

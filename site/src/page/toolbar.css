@@ -25,6 +25,12 @@ button[aria-pressed="true"] { color: var(--gold); }
   footer { padding: 0.3rem 0.75rem; font-size: 0.75rem; }
 }
 
+/* The slider's label goes above it, so that all the controls fit a phone. */
+@media (width < 720px) {
+  .controls { gap: 0; }
+  label { flex-direction: column; gap: 0; margin-right: 0.25rem; line-height: 1.2; }
+}
+
 @media (width < 640px) {
   footer { flex-direction: column; }
   p { justify-content: center; column-gap: 0.6em; line-height: 1.3; }
