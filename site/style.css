@@ -16,4 +16,10 @@ canvas { position: absolute; inset: 0; width: 100%; height: 100%; touch-action: 
 canvas:focus { outline: none; }
 canvas.over-track { cursor: grab; }
 
+/* A track has its pace's color, and its number in a disc of that. */
+.walk { --trim: #7cc4ff; }
+.trot { --trim: #ffc45e; }
+.gallop { --trim: #ff8aa8; }
+.numeral { flex: none; width: 14px; border-radius: 50%; color: #1a1230; background: var(--trim); font: 700 11px/14px var(--font-sans); text-align: center; }
+
 .notice { position: absolute; top: 50%; left: 50%; translate: -50% -50%; }

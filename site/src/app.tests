@@ -285,7 +285,7 @@ test "the paddock is resized during a pause too, as far as those that are out al
   expect tab.texts(css("#waiting dd"))[1] == "with room for {out.with_commas()}"
 }
 
-test "a track's sign gives its prediction, changes its pace, and closes it" {
+test "a track's sign gives its number and its prediction, changes its pace, and closes it" {
   set_time_limit(180s)
   tab = open_fair()
   expect tab.texts(css(".pace")) == ["Trot", "Gallop", "Walk", "Trot", "Gallop"]
@@ -296,6 +296,7 @@ test "a track's sign gives its prediction, changes its pace, and closes it" {
   expect tab.texts(css(".prediction"))[1].ends_with("queue + 13s")
   tab.click("Close track 3")
   expect tab.texts(css(".pace")) == ["Trot", "Trot", "Trot", "Gallop"]
+  expect tab.texts(css(".track .numeral")) == ["1", "2", "4", "5"]
   expect tab.texts(css("#flow dd"))[1] == "the tracks could carry 120"
 }
 

@@ -17,7 +17,7 @@ fn are_brief(world: World) -> Bool { world.camera.scale() < 0.55 }
 
 // Every sign has the same width whatever it says, so that none moves when its words change.
 pub fn sign_width(world: World) -> F32 {
-  if are_brief(world) { 104 } else { 173 }
+  if are_brief(world) { 104 } else { 183 }
 }
 
 // A sign takes the first clear place along its track. Those that find none then stand near theirs.

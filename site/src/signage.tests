@@ -77,7 +77,7 @@ test "in any window, and wherever a track is pulled, all of its sign is in sight
   expect spots(world).map(spot => spot.id) == [0, 1]
   for spot in spots(world) {
     // In a browser, a sign is about this many pixels from its middle to its end.
-    reach: F32 = if prediction(spot.id, world).has(' ') { 85 } else { 50 }
+    reach: F32 = if prediction(spot.id, world).has(' ') { 90 } else { 50 }
     expect reach <= spot.pixel.x <= F32(width) - reach and 12 <= spot.pixel.y <= F32(height) - 12
   }
 }
@@ -101,7 +101,7 @@ fn pulled_fair(tracks: TrackCount, pulls: [Pull]) -> World {
 
 // These sizes, and those of the names and the controls below, were measured in a browser.
 fn sign_box(spot: Spot, world: World) -> Area {
-  reach = vec2(if prediction(spot.id, world).has(' ') { 86 } else { 52 }, 12)
+  reach = vec2(if prediction(spot.id, world).has(' ') { 91 } else { 52 }, 12)
   Area { low: spot.pixel - reach, high: spot.pixel + reach }
 }
 

@@ -20,17 +20,15 @@
   font-variant-numeric: tabular-nums;
 }
 
+.numeral { margin-left: 3px; }
+
 /* A long prediction may use the buttons' padding, so that its sign needn't grow. */
-.prediction { flex: 1; margin: 0 -0.3rem; text-align: center; }
+.prediction { flex: 1; margin: 0 -0.65rem 0 -0.1rem; text-align: center; }
 
 .lines { position: absolute; inset: 0; width: 100%; height: 100%; pointer-events: none; }
 line { stroke: var(--trim); stroke-width: 2; }
 circle { fill: var(--trim); }
 
-.walk { --trim: #7cc4ff; }
-.trot { --trim: #ffc45e; }
-.gallop { --trim: #ff8aa8; }
-
-button { display: flex; align-items: center; height: 1.35rem; min-height: 0; padding: 0 0.45rem; border-radius: 1rem; cursor: pointer; pointer-events: auto; }
+button { display: flex; align-items: center; height: 1.35rem; min-height: 0; padding: 0 0.25rem 0 0.65rem; border-radius: 1rem; cursor: pointer; pointer-events: auto; }
 button:hover { color: white; }
-.pace { color: var(--trim); font-weight: 700; }
+.pace { padding: 0 0.2rem; color: var(--trim); font-weight: 700; }

@@ -38,6 +38,7 @@ view TrackSign(id: TrackId, pixel: Vec2) {
     style.top="{F64(pixel.y)}px"
     style.min-width="{F64(signage.sign_width(session.world))}px"
   >
+    <span class="numeral">"{id + 1}"</span>
     <button class="plain pace" data-tip="Change its pace" on.click={session.change_pace(id)}>
       {track.pace.label}
     </button>

@@ -9,6 +9,8 @@ fn expect_signs_clear(tab: BrowserTab, count: Int) {
   others = tab.bounding_boxes(css(".name, .controls"))
   expect signs.size == count and others.size == 3
   for sign in signs {
+    // None has outgrown its room.
+    expect sign.width == 104.0 or sign.width == 183.0
     expect (signs + others).filter(other => other.overlaps(sign)) == [sign]
     expect 0.0 <= sign.x <= window.width - sign.width
     expect 0.0 <= sign.y <= window.height - sign.height
