@@ -11,10 +11,22 @@
 
 html, body { margin: 0; height: 100%; overflow: hidden; background: #111a33; }
 main { position: fixed; inset: 0; overflow: clip; user-select: none; color: var(--cream); background: none; }
-canvas { position: absolute; inset: 0; width: 100%; height: 100%; touch-action: none; cursor: crosshair; }
+.fair { position: absolute; inset: 0; overflow: clip; isolation: isolate; }
+canvas { position: absolute; z-index: -1; inset: 0; width: 100%; height: 100%; touch-action: none; cursor: crosshair; }
 /* The crosshair shows that it has the focus. */
 canvas:focus { outline: none; }
 canvas.over-track { cursor: grab; }
+
+/* The scoreboard takes a strip from the fair, whose lawn fades toward it. */
+.with-scoreboard { --scoreboard-strip: clamp(22.5rem, 30vw, 32rem); }
+.with-scoreboard .fair { right: var(--scoreboard-strip); }
+.with-scoreboard .fair::after { content: ""; position: absolute; z-index: -1; inset: 0 0 0 auto; width: 14px; background: linear-gradient(90deg, transparent, #111a33); pointer-events: none; }
+
+/* If that would leave too little, the scoreboard covers the fair and its hints. */
+@media (width < 700px) {
+  .with-scoreboard .fair { right: 0; }
+  .with-scoreboard :is(.fair, footer p) { visibility: hidden; }
+}
 
 /* A track has its pace's color, and its number in a disc of that. */
 .walk { --trim: #7cc4ff; }

@@ -7,6 +7,7 @@ import widgets/tooltips
 import ./draw/scene { Scene }
 import ./page/captions
 import ./page/heading { Heading }
+import ./page/scoreboard { Scoreboard }
 import ./page/session
 import ./page/signs { Signs }
 import ./page/toolbar { Toolbar }
@@ -54,31 +55,36 @@ task play {
 }
 
 view Page() {
-  <main class="dark">
-    <canvas
-      role="application"
-      tabindex={if @has_gpu == true { 0 } else { -1 }}
-      aria-label="A procession of carousel animals splits over several tracks, waits in a paddock, and leaves it in order."
-      on.mount={@screen = element}
-      class.over-track={session.hand.track(session.world) is not none}
-      on.pointerdown={session.press(event)}
-      on.pointermove={session.move(event)}
-      on.pointerup={session.lift(event)}
-      on.pointercancel={session.cancel(event)}
-      on.wheel.prevent={session.turn_wheel(event)}
-      on.pointerleave={session.leave()}
-      on.keydown={session.press_key(event)}
-      on.keyup={session.lift_key(event)}
-      on.blur={session.hide_crosshair()}
-    ></canvas>
+  <main class="dark" class.with-scoreboard={scoreboard.is_open}>
+    <div class="fair">
+      <canvas
+        role="application"
+        tabindex={if @has_gpu == true { 0 } else { -1 }}
+        aria-label="A procession of carousel animals splits over several tracks, waits in a paddock, and leaves it in order."
+        on.mount={@screen = element}
+        class.over-track={session.hand.track(session.world) is not none}
+        on.pointerdown={session.press(event)}
+        on.pointermove={session.move(event)}
+        on.pointerup={session.lift(event)}
+        on.pointercancel={session.cancel(event)}
+        on.wheel.prevent={session.turn_wheel(event)}
+        on.pointerleave={session.leave()}
+        on.keydown={session.press_key(event)}
+        on.keyup={session.lift_key(event)}
+        on.blur={session.hide_crosshair()}
+      ></canvas>
+      if @has_gpu == true {
+        <Signs/>
+        <Heading/>
+        <captions.Snores/>
+        <captions.MountCard/>
+        <captions.StragglerCard/>
+        <captions.Crosshair/>
+      }
+    </div>
     if @has_gpu == true {
-      <Signs/>
-      <Heading/>
-      <captions.Snores/>
-      <captions.MountCard/>
-      <captions.StragglerCard/>
-      <captions.Crosshair/>
       <Toolbar/>
+      <Scoreboard/>
       <tooltips.Tooltips/>
     }
     if @has_gpu == false {

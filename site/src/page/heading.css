@@ -1,5 +1,7 @@
+/* It spans the window and stays in sight, whatever the scoreboard does to the fair. */
 header {
-  position: absolute;
+  position: fixed;
+  visibility: visible;
   inset: 0 0 auto;
   display: flex;
   flex-wrap: wrap;

@@ -2,6 +2,7 @@
 import icons { Icon }
 import ../rules/procession { largest_paddock }
 import ./organ
+import ./scoreboard
 import ./session
 
 const smallest_paddock = 400
@@ -65,6 +66,13 @@ pub view Toolbar() {
         on.click={session.toggle_pause()}
       />
       <Tool label="Start over" icon={icons.rotate_ccw} on.click={session.start_over()}/>
+      <Tool
+        id="scoreboard-button"
+        label="Scoreboard"
+        icon={icons.chart_bar}
+        aria-pressed={scoreboard.is_open}
+        on.click={scoreboard.toggle()}
+      />
     </div>
   </footer>
 }

@@ -84,7 +84,15 @@ pub fn Scores.new(lineup: Lineup) -> Scores {
   Scores { lineup, rows: lineup.rows() }
 }
 
-pub fn Scores.headline(self) -> Text {
+// It's none if the rows are for some other lineup, and then the page dims them.
+pub fn Scores.headline_for(self, lineup: Lineup) -> Text? {
+  claim (result is not none) == (lineup == @lineup)
+  claim if result is not none { @rows == lineup.rows() }
+
+  if lineup == @lineup { @headline() } else { none }
+}
+
+fn Scores.headline(self) -> Text {
   last = @rows.last() else return "No track is open."
   if @rows.size == 1 {
     "1 track promises {last.promised} a second, and delivers {last.delivered}."
