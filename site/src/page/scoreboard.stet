@@ -1,4 +1,5 @@
-// The panel that says what each track is worth.
+// The panel that says what each track is worth, and how the last two minutes went.
+import ./history { History }
 import ./worth { Worth }
 
 pub var is_open = false
@@ -16,5 +17,6 @@ pub view Scoreboard() {
 
   <aside id="scoreboard" aria-label="Scores" tabindex="0" on.keydown.escape={dismiss()}>
     <Worth/>
+    <History/>
   </aside>
 }

@@ -112,6 +112,53 @@ test "a new pace reorders the rows, and they stay dimmed for as long as a track 
   expect column(tab, ".numeral") == "5 2 1 3 4" and not is_dimmed(tab)
 }
 
+fn caption(tab: BrowserTab) -> Text { tab.texts(css(".total")).join("") }
+
+// The amounts that a line of the record's chart stands for, on a scale that goes up to `top`.
+fn charted(tab: BrowserTab, series: Str, top: Int) -> List<F64> {
+  path = tab.attribute(css("path.line.{series}"), "d") else panic("a line has a path")
+  levels = (path.cut(' ').1 else "").replace("h1", "").split('V').list()
+  levels.map(level => (100.0 - (level.to_float() else panic("it's a number"))) * F64(top) / 100.0)
+}
+
+test "the record goes on while the panel is shut, stands still in a pause, and starts over" {
+  set_time_limit(180s)
+  tab = open_fair()
+  tab.click("Start over")
+  wait(45s)
+  tab.click("Pause")
+  tab.click("Scoreboard")
+  wait(3s)
+
+  // Seconds 59 to 73 are a stall, and the rush begins in 74.
+  expect tab.texts(css(".axis span")) == ["300/s", "0", "3,000", "0"]
+  (left, waiting) = (charted(tab, "left", 300), charted(tab, "waiting", 3000))
+  expect left.size == 77 and caption(tab).ends_with(" left in the last 77 seconds.")
+  expect left[57..74].map(amount => amount.round()) == [25.0] + List.filled(15, 0.0) + [220.0]
+  expect (waiting[72] - 2763.0).abs() <= 1.5
+  expect charted(tab, "promised", 300) == List.filled(77, 150.0)
+
+  tab.click("Start over")
+  expect caption(tab) == "2,227 left in the last 32 seconds."
+  tab.click("Scoreboard")
+  tab.click("Start over")
+  expect tab.count(css("aside")) == 0
+}
+
+test "the fair goes just the same with the panel open, or opened and shut again and again" {
+  set_time_limit(300s)
+  is_toggled = each(false, true)
+  tab = open_scoreboard()
+  tab.click("Start over")
+  for _ in 0..12 {
+    wait(10s)
+    if is_toggled { tab.click(role(:button, "Scoreboard")) }
+  }
+
+  expect tab.texts(css("#rejoined .amount")) == ["17,476"]
+  expect caption(tab) == "15,249 left in the last 120 seconds."
+}
+
 test "the keys open the panel, go into it, and shut it" {
   set_time_limit(180s)
   tab = open_fair()
@@ -189,10 +236,10 @@ test "on a touch screen of 320 by 320, all of the panel can be scrolled to, and 
   }
 
   panel = tab.bounding_box(css("aside"))
-  parts = css("aside li")
+  parts = css("aside li, .total, .plot")
   var seen = tab.bounding_boxes(parts).map(part => holds(panel, part))
   expect seen.has(false)
-  for _ in 0..4 {
+  for _ in 0..5 {
     tab.finger_down(css("aside"), 150.0, 200.0)
     tab.finger_move(css("aside"), 150.0, 120.0)
     tab.finger_up()

@@ -14,7 +14,7 @@ ol { margin: 0; padding: 0; list-style: none; transition: opacity 0.2s; }
 /* Rows that are out of date dim at once. */
 ol[aria-busy="true"] { opacity: 0.35; transition: none; }
 
-li { position: relative; align-items: center; margin: 0; padding-top: 0.25em; row-gap: 1px; }
+li { position: relative; align-items: center; margin: 0; padding-top: clamp(0.25em, 1.5vh - 6px, 0.8em); row-gap: 1px; }
 li > span { display: flex; align-items: center; gap: 0.35em; }
 .course b { color: var(--trim); }
 .delivered .amount { min-width: 1.9em; text-align: right; }
@@ -23,8 +23,8 @@ li > span { display: flex; align-items: center; gap: 0.35em; }
 em { font-size: 0.92em; }
 
 /* The promise is a striped band, and the other two bars lie on it, to show what they fall short by. */
-.bars { position: relative; grid-column: 1 / -1; height: max(10px, 3.2vh - 8px); max-height: 1.6em; }
+.bars { position: relative; grid-column: 1 / -1; height: clamp(10px, 2.4vh - 4px, 1.4em); }
 i { position: absolute; left: 0; border-radius: 0 3px 3px 0; background: var(--ink); }
-i.promised { height: 100%; background: repeating-linear-gradient(120deg, #b9aee660 0 3px, #b9aee630 3px 6px); box-shadow: inset -2px 0 var(--ink); }
-i.delivered { top: 10%; height: 40%; background: linear-gradient(90deg, #e08a3c, var(--ink)); }
-i.turns { top: 60%; height: 30%; }
+i.promised { height: 100%; background: repeating-linear-gradient(120deg, #b9aee660 0 3px, #b9aee630 3px 6px); box-shadow: inset -2px 2px var(--ink); }
+i.delivered { top: 28%; height: 40%; background: linear-gradient(90deg, #e08a3c, var(--ink)); }
+i.turns { top: 75%; height: 25%; }
