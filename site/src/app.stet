@@ -49,7 +49,8 @@ task play {
     if ticks == 0 { continue }
 
     graphics.resize_to_display(canvas)
-    session.advance(ticks, vec2(F32(canvas.client_width), F32(canvas.client_height)))
+    size = vec2(F32(canvas.client_width), F32(canvas.client_height))
+    session.advance(ticks, size, F32(Window.size().0))
     scene.draw(session.world, session.hand, session.ride, canvas)
   }
 }

@@ -9,9 +9,10 @@ const greatest_zoom: F32 = 14
 const close_scale: F32 = 4
 
 // `window` is in CSS pixels. At a `zoom` of 1 it shows all of `framed`. Closer in, its middle is
-// `offset` from the middle of that.
+// `offset` from the middle of that. The page is wider than the window while the scoreboard is open.
 pub type Camera {
   pub readonly window: Vec2 = vec2(1280, 800),
+  pub readonly page_width: F32 = 1280,
   framed: Area = grounds.fairground,
   zoom: F32 = 1,
   offset: Vec2 = Vec2.zero(),
@@ -19,7 +20,10 @@ pub type Camera {
 
 pub fn Camera.new() -> Camera { Camera {} }
 
-pub fn Camera.resize(edit self, window: Vec2) { @window = window.max(vec2(1, 1)) }
+pub fn Camera.resize(edit self, window: Vec2, page_width: F32 = 0) {
+  @window = window.max(vec2(1, 1))
+  @page_width = max(page_width, @window.x)
+}
 
 // Eases toward showing all of an area. So a track that's held at the window's edge keeps growing.
 pub fn Camera.take_in(edit self, area: Area, seconds: F32) {
@@ -64,10 +68,10 @@ fn easing(rate: F32, seconds: F32) -> F32 { 1 - exp(-rate * seconds) }
 
 pub fn Camera.is_close(self) -> Bool { @zoom > 1.5 }
 
-// In a tall window the procession runs down instead of across, so x and y trade places. This takes
+// On a tall page the procession runs down instead of across, so x and y trade places. This takes
 // a place or a direction from the ground to the picture, and also back again.
 pub fn Camera.turn(self, v: Vec2) -> Vec2 {
-  if @window.y > @window.x { vec2(v.y, v.x) } else { v }
+  if @window.y > @page_width { vec2(v.y, v.x) } else { v }
 }
 
 // How many pixels a unit of ground takes.

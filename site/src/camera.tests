@@ -23,6 +23,14 @@ test "in a tall window, the paddock is below the carousel" {
   expect apart.y > 400 and apart.x.abs() < 10
 }
 
+test "making room for the scoreboard doesn't turn the fair" {
+  var camera = Camera()
+  camera.resize(vec2(664, 768), page_width: 1024)
+  expect shows(camera, grounds.fairground.low) and shows(camera, grounds.fairground.high)
+  apart = camera.to_window(grounds.green.center) - camera.to_window(grounds.carousel.center)
+  expect apart.x > 400 and apart.y.abs() < 10
+}
+
 test "zooming keeps what's under the pointer there, and zooming out shows everything again" {
   var camera = each(sized(1280, 800), sized(390, 800))
   pixel = camera.to_window(grounds.green.center)

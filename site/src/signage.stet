@@ -94,7 +94,7 @@ pub fn gate_name(world: World) -> Str {
 
 // The names' sizes follow signs.css, and allow for a wide font.
 fn name_size(name: Str, camera: Camera) -> Vec2 {
-  em = (camera.window.x * 0.013).clamp(12.8, 20.8)
+  em = (camera.page_width * 0.013).clamp(12.8, 20.8)
   vec2(F32(name.size) * 0.5 + 1.1, 1.5) * em
 }
 

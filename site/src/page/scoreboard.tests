@@ -192,7 +192,7 @@ test "in a wide window, the fair is beside the panel, and nothing that's done on
   set_time_limit(180s)
   tab = with_eight_rows(each(false, true))
   for (width, height) in [
-    (2000, 1400), (1280, 720), (1600, 560), (700, 320), (939, 559), (940, 560),
+    (2000, 1400), (1280, 720), (1024, 768), (1600, 560), (700, 320), (939, 559), (940, 560),
   ] {
     tab.resize(width, height)
     wait(200ms)
@@ -202,6 +202,8 @@ test "in a wide window, the fair is beside the panel, and nothing that's done on
     expect not others.any(other => other.overlaps(panel))
     signs = tab.bounding_boxes(css(".track, .name"))
     expect signs.size == 10 and signs.all(sign => signs.count(other => other.overlaps(sign)) == 1)
+    expect signs.all(sign => holds(tab.bounding_box(css("canvas")), sign))
+    expect signs[1].x > signs[0].x + 100.0
     if width >= 940 {
       expect tab.bounding_boxes(css("aside section")).all(part => holds(panel, part))
     }

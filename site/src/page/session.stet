@@ -20,9 +20,9 @@ var pointers = gestures.Pointers.new()
 pub var crosshair: Vec2? = none
 
 // The camera moves by the same ticks as the animals, so that one that it follows doesn't judder.
-pub fn advance(ticks: Int, window: Vec2) {
+pub fn advance(ticks: Int, window: Vec2, page_width: F32) {
   seconds = F32(ticks) / ticks_per_second
-  @world.camera.resize(window)
+  @world.camera.resize(window, page_width: page_width)
   @world.camera.take_in(@world.extent(), seconds)
   @ride.steer(edit @world, seconds)
   @hand.work(edit @world)
