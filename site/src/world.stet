@@ -51,6 +51,10 @@ pub type World {
   claim @procession.capacity == max(@wanted_capacity, @procession.animals.size)
   claim @paddock.encloses(@procession)
   claim @parade.leads_up_to(@procession.rejoined)
+  // The record has each of the last 120 whole seconds, and counts nobody who hasn't left.
+  claim @procession.now >= 0 and @record.seconds.size == min(@procession.now / 60, 120)
+  claim @record.counted <= @procession.rejoined
+  claim if @procession.now % 60 == 0 { @record.counted == @procession.rejoined }
 
 pub fn World.new() -> World {
   var world = World { procession: Procession(usual_capacity) }
@@ -182,13 +186,15 @@ pub fn World.track_at(self, place: Vec2) -> TrackId? {
   topmost
 }
 
-// How many animals the open tracks could carry in a second, if order didn't matter.
-pub fn World.promised_flow(self) -> Int {
-  @procession.tracks.count(track => track.is_open) * gate.flow_per_track
-}
-
 // What the scoreboard rehearses. The paddock is the size that was asked for, however many are out.
-pub fn World.lineup(self) -> Lineup { Lineup(@procession.tracks, @wanted_capacity) }
+pub fn World.lineup(self) -> Lineup {
+  claim result.capacity == @wanted_capacity
+  claim every id, track in @procession.tracks {
+    result.tracks[id] == if track.is_open { Track { ..track, free_at: 0 } } else { Track {} }
+  }
+
+  Lineup(@procession.tracks, @wanted_capacity)
+}
 
 // The fairground, and as much more as its tracks take.
 pub fn World.extent(self) -> Area {
@@ -267,12 +273,7 @@ pub fn World.step(edit self) {
   claim @wanted_capacity == old @wanted_capacity
   claim @procession.released == old @procession.released or @procession.capacity == @wanted_capacity
 
-  // The tick that ends a second adds it to the record, and no other tick touches that.
-  claim if @procession.now % 60 == 0 {
-    @record.follows(old @record, @procession.rejoined, @promised_flow(), @procession.waiting())
-  } else {
-    @record == old @record
-  }
+  claim @record.follows(old @record, @procession)
 
   @procession.tick()
   @routes.retain((id, _) => @procession.is_in_use(id))
@@ -295,12 +296,10 @@ pub fn World.step(edit self) {
     if @procession.release() { @last_release = @procession.now }
   }
 
+  @record.step(@procession)
   target = @straggler_place()
   @spotlight.step(target, @procession.now)
   if target is none { @sandman.step(edit @procession) } else { @sandman.put_off() }
-  if @procession.now % ticks_per_second == 0 {
-    @record.end_second(@procession.rejoined, @promised_flow(), @procession.waiting())
-  }
 }
 
 // The numbers of the animals that are out, as far as this one.

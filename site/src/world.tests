@@ -133,9 +133,9 @@ fn steady_flow(take world: World) -> Int {
 
 test "a long extra track promises more, and delivers nothing" {
   var world = World()
-  expect world.promised_flow() == 150 and 148 <= steady_flow(world) <= 150
+  expect world.procession.promised_flow() == 150 and 148 <= steady_flow(world) <= 150
   world.add_track(:trot, routes.bowed(-800, 0))
-  expect world.promised_flow() == 180 and 148 <= steady_flow(world) <= 150
+  expect world.procession.promised_flow() == 180 and 148 <= steady_flow(world) <= 150
 }
 
 test "with a small paddock, five tracks carry less than three could" {

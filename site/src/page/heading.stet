@@ -22,7 +22,7 @@ pub view Heading() {
         id="flow"
         label="Leaving a second"
         amount={@flow}
-        note="the tracks could carry {session.world.promised_flow()}"
+        note="the tracks could carry {session.world.procession.promised_flow()}"
       />
       <Figure
         id="waiting"

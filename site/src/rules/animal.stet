@@ -97,6 +97,41 @@ pub proof fn prediction_comes_true(journey: [Animal], track: Track, dealt_at: Si
   }
 }
 
+// Whatever its species, an animal that stays awake on a track that's left alone arrives just
+// `running_ticks` after its start. That's why a rehearsal needn't move it.
+pub proof fn arrives_as_rehearsed(journey: [Animal], track: Track, dealt_at: Size) {
+  require journey.size > 0 and track.next_start(dealt_at) returns _
+  require is_just_dealt(journey[0], track, dealt_at)
+  require every t in 1..journey.size { has_run(journey[t - 1], journey[t], track, dealt_at + t) }
+  claim every t in 0..journey.size {
+    journey[t].is_in_paddock
+      == (dealt_at + t >= journey[0].starts_at + running_ticks(journey[0].number, track))
+  }
+
+  prove every t in 0..journey.size {
+    is_in_stride(journey[t], journey[0], track, dealt_at + t)
+  } by {
+    keeps_in_stride(journey, track, dealt_at, t)
+  }
+}
+
+proof fn keeps_in_stride(journey: [Animal], track: Track, dealt_at: Size, ticks: Size) {
+  require ticks < journey.size and is_in_stride(journey[0], journey[0], track, dealt_at)
+  require every t in 1..journey.size { has_run(journey[t - 1], journey[t], track, dealt_at + t) }
+  claim is_in_stride(journey[ticks], journey[0], track, dealt_at + ticks)
+
+  if ticks > 0 { keeps_in_stride(journey, track, dealt_at, ticks - 1) }
+}
+
+spec fn is_in_stride(animal: Animal, dealt: Animal, track: Track, now: Int) -> Bool {
+  covered = max(now - dealt.starts_at, 0) * stride(dealt.number, track.pace.speed)
+  animal.number == dealt.number
+    and animal.wakes_at == 0
+    and animal.starts_at == dealt.starts_at
+    and animal.is_in_paddock == (covered >= track.length)
+    and (animal.is_in_paddock or animal.distance == covered)
+}
+
 proof fn keeps_to_schedule(journey: [Animal], track: Track, dealt_at: Size, ticks: Size) {
   require ticks < journey.size and track.predicted_arrival(dealt_at) returns _
   require is_on_schedule(journey[0], track, dealt_at, dealt_at)

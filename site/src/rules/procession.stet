@@ -114,6 +114,11 @@ pub fn Procession.tick(edit self) {
   for edit runner in @animals { runner.run(@tracks[runner.track], @now) }
 }
 
+// How many animals the open tracks could carry in a second, if order didn't matter.
+pub fn Procession.promised_flow(self) -> Int {
+  @tracks.count(track => track.is_open) * gate.flow_per_track
+}
+
 // A closed track stays in use until its last animal is home.
 pub fn Procession.is_in_use(self, id: TrackId) -> Bool {
   claim if @tracks[id].is_open { result }

@@ -1,4 +1,6 @@
 // How the fair's last two minutes went, a second at a time.
+import ./gate { ticks_per_second }
+import ./procession { Procession }
 
 pub const seconds_kept = 120
 
@@ -11,25 +13,33 @@ pub type Record { pub readonly seconds: List<Second> = [], pub readonly counted:
 
 pub fn Record.new() -> Record { Record {} }
 
-// `rejoined` is how many have left since the fair began.
-pub fn Record.end_second(edit self, rejoined: Int, promised: Int, waiting: Int) {
-  claim @follows(old self, rejoined, promised, waiting)
+// This is called at every tick, once all that are to leave in it have.
+pub fn Record.step(edit self, procession: Procession) {
+  claim @follows(old self, procession)
 
-  @seconds.push(Second { left: rejoined - @counted, promised, waiting })
-  @counted = rejoined
+  if procession.now % ticks_per_second != 0 { return }
+  @seconds.push(Second {
+    left: procession.rejoined - @counted,
+    promised: procession.promised_flow(),
+    waiting: procession.waiting(),
+  })
+
+  @counted = procession.rejoined
   if @seconds.size > seconds_kept { @seconds.remove(0) }
 }
 
-// Whether one second has been added, with all that have left since the last. The earlier ones are
-// as they were, but for the oldest of a full record.
-pub spec fn Record.follows(self, before: Record, rejoined: Int, promised: Int, waiting: Int) -> Bool {
+// The tick that ends a second adds it, with all that have left since the last. The earlier seconds
+// are as they were, but for the oldest of a full record. No other tick changes anything.
+pub spec fn Record.follows(self, before: Record, procession: Procession) -> Bool {
+  if procession.now % 60 != 0 { return self == before }
+
   kept = before.seconds[max(before.seconds.size - 119, 0)..]
   @seconds.size == kept.size + 1
     and @seconds[..kept.size] == kept
-    and @seconds[kept.size].left == rejoined - before.counted
-    and @seconds[kept.size].promised == promised
-    and @seconds[kept.size].waiting == waiting
-    and @counted == rejoined
+    and @seconds[kept.size].left == procession.rejoined - before.counted
+    and @seconds[kept.size].promised == 30 * procession.tracks.count(track => track.is_open)
+    and @seconds[kept.size].waiting == procession.animals.count(animal => animal.is_in_paddock)
+    and @counted == procession.rejoined
 }
 
 pub fn Record.caption(self) -> Text {

@@ -20,6 +20,8 @@ type Rehearsal {
   rejoined: Int = 0,
   now: Int = 0,
 } where tracks.size == most_tracks
+  // Neither gate loses an animal, or lets out more than the paddock could hold.
+  claim @arrivals.size == @released - @rejoined and @arrivals.size <= @capacity
 
 pub data Outcome { counted: Int, chosen: List<TrackId> }
 
@@ -69,6 +71,8 @@ fn Rehearsal.pick(self, dealing: Dealing, turns: [TrackId]) -> TrackId? {
 
 // Returns false if the track's queue is full.
 fn Rehearsal.deal(edit self, id: TrackId) -> Bool {
+  proved require @arrivals.size < @capacity
+
   starts_at = @tracks[id].next_start(@now)
   if starts_at > @now + longest_queue { return false }
 

@@ -39,6 +39,9 @@ fn Lineup.ranking(self) -> List<TrackId> {
 
 // The tracks, with all but these closed.
 fn Lineup.just(self, ids: [TrackId]) -> List<Track> {
+  claim result.size == most_tracks
+  claim every id in 0..most_tracks { result[id].is_open == (ids.has(id) and @tracks[id].is_open) }
+
   List.filled_by(most_tracks, id => if ids.has(id) { @tracks[id] } else { Track {} })
 }
 
@@ -54,6 +57,13 @@ pub data Row {
 }
 
 fn Lineup.rows(self) -> List<Row> {
+  claim result.map(row => row.id) == @ranking()
+  claim every i, row in result {
+    row.track == @tracks[row.id]
+      and row.promised == 30 * (i + 1)
+      and row.gain == row.delivered - (if i == 0 { 0 } else { result[i - 1].delivered })
+  }
+
   ranking = @ranking()
   var rows = List<Row>()
   for place, id in ranking {
