@@ -4,12 +4,12 @@ section { display: flex; flex: 1 0 auto; flex-direction: column; }
 .promised { --ink: var(--promised); }
 .waiting { --ink: #ff7fa3; }
 
-.titles { display: flex; flex-wrap: wrap; align-items: baseline; gap: 0 0.7em; }
-.titles h2 { margin-right: auto; }
-.titles span, .axis { color: var(--ink); }
-.titles span::before { content: ""; display: inline-block; width: 0.7em; margin-right: 0.25em; border-top: 2px solid; vertical-align: 0.25em; }
-.titles .left::before { border-top-width: 0.7em; vertical-align: 0; }
-.titles .promised::before { border-top-style: dotted; }
+.titles { display: flex; flex-wrap: wrap; align-items: baseline; justify-content: space-between; }
+.key { display: flex; gap: 0.7em; }
+.key span, .axis { color: var(--ink); }
+.key span::before { content: ""; display: inline-block; width: 0.7em; margin-right: 0.25em; border-top: 2px solid; vertical-align: 0.25em; }
+.key .left::before { border-top-width: 0.7em; vertical-align: 0; }
+.key .promised::before { border-top-style: dotted; }
 
 .total { margin: 0.2em 0 0.4em; font-size: 1.1em; color: var(--cream); }
 

@@ -14,9 +14,11 @@ pub view History() {
   <section aria-labelledby="history-title">
     <div class="titles">
       <h2 id="history-title">"The last two minutes"</h2>
-      <span class="left">"Left"</span>
-      <span class="promised">"Promised"</span>
-      <span class="waiting">"Waiting"</span>
+      <div class="key">
+        <span class="left">"Left"</span>
+        <span class="promised">"Promised"</span>
+        <span class="waiting">"Waiting"</span>
+      </div>
     </div>
     <p class="total">{@record.caption()}</p>
     <div class="plot">

@@ -192,7 +192,8 @@ test "in a wide window, the fair is beside the panel, and nothing that's done on
   set_time_limit(180s)
   tab = with_eight_rows(each(false, true))
   for (width, height) in [
-    (2000, 1400), (1280, 720), (1024, 768), (1600, 560), (700, 320), (939, 559), (940, 560),
+    (2000, 1400), (1280, 720), (1024, 768), (1600, 560), (940, 640), (700, 320), (939, 559),
+    (940, 560),
   ] {
     tab.resize(width, height)
     wait(200ms)

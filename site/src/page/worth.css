@@ -28,3 +28,15 @@ i { position: absolute; left: 0; border-radius: 0 3px 3px 0; background: var(--i
 i.promised { height: 100%; background: repeating-linear-gradient(120deg, #b9aee660 0 3px, #b9aee630 3px 6px); box-shadow: inset -2px 2px var(--ink); }
 i.delivered { top: 28%; height: 40%; background: linear-gradient(90deg, #e08a3c, var(--ink)); }
 i.turns { top: 75%; height: 25%; }
+
+.footnote { margin: 0.6em 0 0; font-size: 0.92em; font-style: italic; }
+
+/* Eight rows and the record have to fit here without scrolling. */
+@media (width >= 940px) and (560px <= height < 640px) {
+  .footnote { display: none; }
+}
+
+/* Here the panel may scroll, and the figures need their names. */
+@media (width < 940px), (height < 560px) {
+  .legend { position: sticky; z-index: 1; top: calc(-0.5em - 9px); padding-top: 0.2em; background: #221839; }
+}

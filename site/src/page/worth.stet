@@ -37,6 +37,7 @@ pub view Worth() {
       <ol aria-busy={@headline is none}>
         for row in @rows { <TrackRow row={row} longest={longest}/> }
       </ol>
+      <p class="footnote">"Each row is its own track together with all those above it."</p>
     }
   </section>
 }
