@@ -22,11 +22,11 @@ A numbered procession of carousel animals, colored in one long gradient, splits 
 - **Delivered** is a rehearsal's figure with the real gate, and its gain on the row above. The row says "never chosen" if that rehearsal dealt its own track no animal.
 - **Taking turns** is a rehearsal's figure with a gate that deals to each track in turn by number. That gate keeps the paddock's limit and the ten-second queue, and waits rather than skip a track.
 
-A rehearsal starts with an empty fair, just those tracks and the paddock size that's asked for, and nobody naps. At each tick the animals run, all that can leave in order do, and the gate deals until it refuses. Its figure is how many leave in ticks 7,201 to 21,600, divided by 240 and rounded, halves up. It never changes the real procession. Rows are dimmed, under "Rehearsing…", unless they're exactly right for the fair as it stands, and they catch up within two seconds, even during a pause.
+A rehearsal starts with an empty fair, just those tracks and the paddock size that's asked for, and nobody naps. At each tick, from tick 1, the animals run, all that can leave in order do, and the gate deals until it refuses. Its figure is how many leave in ticks 7,201 to 21,600, divided by 240 and rounded, halves up. It never changes the real procession. Rows are dimmed, under "Rehearsing…", unless they're exactly right for the fair as it stands, and they catch up within two seconds, even during a pause.
 
 **The last two minutes** charts how many left in each whole second, and how many were promised and were waiting at its end. Each animal that left is counted once, in the second that it left. The record goes on while the panel is shut, stands still in a pause, and begins afresh at Start over.
 
-From 940 by 560 up, the whole fair fits beside the panel. In a smaller window the panel may cover the fair and scroll, but it never covers a control. It works by keys, and no press or scroll on it reaches the fair. With the whole fair in sight, the gate's name and the controls are inside the window and clear of the figures.
+From 940 by 560 up, the whole fair fits beside the panel. In a smaller window the panel may scroll, and under 700 wide it takes the fair's place, but it never covers a control. Tab goes from its button into it, the arrows scroll it and Escape shuts it. No press or scroll on it reaches the fair. With the whole fair in sight, the gate's name and the controls are inside the window and clear of the figures.
 
 ## Its limits
 
@@ -34,6 +34,7 @@ From 940 by 560 up, the whole fair fits beside the panel. In a smaller window th
 - **The gate waits when the best track's queue is ten seconds long.** Without that limit, a lone track's queue would grow to a minute and a half. It's a second reason why an extra track can go unused.
 - **A track that takes minutes reads low on the scoreboard.** A rehearsal starts counting after two minutes, whether or not the first animals are home.
 - **The ten-second queue can let taking turns win.** The real gate waits for a quick track's full queue, and never uses a track that's over about eight and a half seconds slower. Taking turns does use it.
+- **The gate's name changes with its red light,** so a gate that was dealing when the fair was paused gives no reason until Play.
 - **The gate predicts by a track's pace alone,** so an elephant is a second or two late.
 - **The fence may jump outward.** It gives way at once to an early arrival, which can widen it by a quarter of the green in one tick.
 - **A sign's buttons come before what's under them,** even the straggler's ring.
@@ -51,6 +52,9 @@ These are proved of the whole-number model in site/src/rules:
 - **The gate refuses an animal only** for that reason, or because no track is open, or because the best track's queue is over ten seconds long.
 - **An animal that's awake on a track gains ground at every tick,** by its own share of the track's pace.
 - **An animal that has covered its whole track is in the paddock by the next tick,** asleep or not, and no animal gets there any other way. Animals keep their distance from the gate when a track changes length, so a shorter one brings home those at or past its end, and their naps are over. A sleeper that's short of the end sleeps on where it is.
+- **The scoreboard has one row for each open track, quickest first,** and ties go to the lower number. Each row promises 30 more than the one above, and its gain is the difference in what they deliver.
+- **There's a headline only if the rows were worked out for just these open tracks and this paddock size.** That the page dims the rows when there's none is only tested.
+- **A rehearsal never has more out than its paddock holds, and its figure is rounded with halves up.** An animal that stays awake arrives after just the running time that a rehearsal gives it. That a whole rehearsal counts what the real procession would is only tested.
 - **Changing a track's length or pace, or closing it, changes nothing else.** A new track never replaces one that's in use, and is refused only when all eight are. A nap touches only its own animal.
 
 These are proved of the `World` that the page shows. Each stops short of the geometry, and of the handlers that turn events into calls:
@@ -65,6 +69,9 @@ These are proved of the `World` that the page shows. Each stops short of the geo
 - **A straggler that's named is the oldest animal out, and isn't home.** When one is named, and that the searchlight is on it, is only tested.
 - **A tap inside the straggler's ring never changes another animal.** It sends the straggler to sleep or wakes it, and does nothing if that hasn't left the carousel. Which places are inside the ring is only tested.
 - **No sign says that the track with the earliest prediction is passed over.** When the others say so is only tested.
+- **What's rehearsed is the open tracks and the paddock size that was asked for,** whatever is queued or still out.
+- **The record has each of the last 120 whole seconds.** The tick that ends a second adds all that have left since the second before, with how many are then promised and waiting, and a step changes the record in no other way. The caption and the chart are only tested.
+- **The gate's name gives a reason only if it's true,** and always does once the gate has been holding back with no open track or a booked paddock.
 - **A stroke is begun only if there's room for its track.** That it then makes one, where it was drawn, is only tested.
 - **Of the tracks and animals, a pull can change only the held track's route and length, and a tap only who's asleep.** That a pull, or a tap outside the ring, does change those and picks the right track or animal is only tested.
 
@@ -73,17 +80,19 @@ The proofs are about calls that return. Some indexes, sums and conversions are c
 These are only tested too:
 
 - Every animal gets out in the end, and how quickly the exit lets a crowd through.
-- With the whole fair in sight, in any window from 320 by 320 up, no track's sign overlaps another, the gate's name in either wording, the paddock's name or a control. Signs stay wholly in the window, and don't move while the tracks and the view are still. The straggler's card may pass over them. One part of this is proved, in board.stet: the rooms that signs are given never overlap each other, or what's set aside for the rest. That each sign gets a room, and that everything fits its own in a browser, is not.
+- With the whole fair in sight, in any window from 320 by 320 up, no track's sign overlaps another, the gate's name in any wording, the paddock's name or a control. Signs stay wholly in the window, and don't move while the tracks and the view are still. The straggler's card may pass over them. One part of this is proved, in board.stet: the rooms that signs are given never overlap each other, or what's set aside for the rest. That each sign gets a room, and that everything fits its own in a browser, is not.
+- Rehearsals agree with a plain model that moves every animal, for both gates, and with the real procession. They get only a copy of the tracks, and the fair goes the same with the panel open or shut.
+- The panel's layout, keys and charts, and where the gate's name and the controls are on a phone.
 - A drag leaves thousands waiting for one straggler, a long extra track adds nothing, and a small paddock slows everything.
 - A hidden tab doesn't run on, and only the main button pulls, draws or taps. Of the other buttons, only a right click is tried.
 - The shapes of routes, the pointer, the keys, the camera, what's drawn, and the page's words. The pictures have only been checked on a software GPU.
 
-meddling.tests draws presses, pulls, strokes, taps, closings and waits for a small world of up to eight tracks. Throughout, it checks the order, the routes, the searchlight, and that each animal is drawn once and in a fitting place. It drives `World` and `Hand` directly, so the page's own handlers have only the examples in app.tests, keyboard.tests, straggler.tests and page/signs.tests.
+meddling.tests draws presses, pulls, strokes, taps, closings and waits for a small world of up to eight tracks. Throughout, it checks the order, the routes, the searchlight, and that each animal is drawn once and in a fitting place. It drives `World` and `Hand` directly, so the page's own handlers have only the examples in app.tests, keyboard.tests, straggler.tests, page/signs.tests and page/scoreboard.tests.
 
-The organ's tune has a test, but nothing checks how it sounds.
+The organ's tune has a test, but nothing checks how it sounds. A test's worker takes no real time, so the rehearsals' speed was measured by hand: with eight tracks, the rows are right about a quarter of a second after a change.
 
 ## The code
 
-It's all in site/src. Start with rules/procession.stet, and then world.stet, which puts the procession on the ground. poses.stet says where each animal stands, signage.stet where each sign goes, draw/scene.stet draws it all, and page/ has the controls and the words. There are no image files: the animals are strokes in draw/carvings.stet, which are painted into one texture when the page loads.
+It's all in site/src. Start with rules/procession.stet, and then world.stet, which puts the procession on the ground. poses.stet says where each animal stands, signage.stet where each sign goes, draw/scene.stet draws it all, and page/ has the controls and the words. The scoreboard's figures come from rules/rehearsal.stet, scores.stet and record.stet, and page/worth.stet runs the rehearsals in a worker. There are no image files: the animals are strokes in draw/carvings.stet, which are painted into one texture when the page loads.
 
-The page uses Stet's look, icons, tooltips and extra/gestures. It leaves out extra/zoomable, which scales a finished picture, because here the camera draws the scene afresh at each scale and a drag usually moves a track. It leaves out widgets/shortcuts because its commands are all buttons that are in sight, and the canvas's keys stand in for a pointer. It leaves out widgets/floating, which keeps one box in the window, because the signs also have to keep clear of one another.
+The page uses Stet's look, icons, tooltips and extra/gestures. It leaves out extra/zoomable, which scales a finished picture, because here the camera draws the scene afresh at each scale and a drag usually moves a track. It leaves out widgets/shortcuts because its commands are all buttons that are in sight, and the canvas's keys stand in for a pointer. It leaves out widgets/floating, which keeps one box in the window, because the signs also have to keep clear of one another. The scoreboard leaves out extra/data_table, because its rows are a bar chart whose order is its meaning, widgets/dialog, which would stop the fair from being played, and extra/panes, because there's nothing to resize.
