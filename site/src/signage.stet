@@ -105,8 +105,12 @@ pub fn gate_name_at(name: Str, camera: Camera) -> Vec2 {
   pixel = hub - vec2(0, (carousel.radius + 8) * camera.scale())
   if camera.is_close() or hub.x < 0 or hub.y < 0 { return pixel }
 
-  below_heading = pixel.max(vec2(0, bar_height(camera) + 2 + size.y))
-  away_from_sides(below_heading, size.x / 2, camera.window.x)
+  var foot = pixel.max(vec2(0, bar_height(camera) + 2 + size.y))
+
+  // In a window that's wide and low, the names are large and the fair can be small.
+  paddock = name_room("Paddock", paddock_name_at(camera), camera)
+  if name_room(name, foot, camera).overlaps(paddock) { foot.x = paddock.low.x - size.x / 2 }
+  away_from_sides(foot, size.x / 2, camera.window.x)
 }
 
 pub fn paddock_name_at(camera: Camera) -> Vec2 {

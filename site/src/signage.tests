@@ -197,6 +197,17 @@ test "in any window and any fair, the gate's name is in sight, by the gate, and 
   }
 }
 
+test "in a wide, low window, with tracks pulled far, the gate's name stops short of the paddock's" {
+  var world = pulled_fair(2, [
+    Pull { id: 1, grip: 0, x: 0, y: -96 },
+    Pull { id: 0, grip: 0, x: 0, y: 93 },
+    Pull { id: 0, grip: 0, x: 0, y: 35 },
+  ])
+  world.camera.resize(vec2(each(F32(1351), 2600), 320))
+  [booked, shut, usual, paddock, _] = names_and_controls(world) else panic("there are five")
+  expect [booked, shut, usual].all(name => not meet(name, paddock))
+}
+
 test "zoomed in, the gate's name leaves the window with the gate" {
   var world = World()
   world.camera.resize(vec2(390, 800))
