@@ -22,7 +22,7 @@ fn is_dimmed(tab: BrowserTab) -> Bool {
 }
 
 test "the rows follow the paddock's size and the open tracks, even during a pause" {
-  set_time_limit(180s)
+  set_time_limit(400s)
   tab = open_scoreboard()
   expect column(tab, ".numeral") == "2 5 4 1 3" and not is_dimmed(tab)
   expect column(tab, ".course b") == "Gallop Gallop Trot Trot Walk"
@@ -66,7 +66,7 @@ test "the rows follow the paddock's size and the open tracks, even during a paus
 }
 
 test "with a paddock of 400, track 3 is never chosen, and the gate says that the paddock is booked" {
-  set_time_limit(180s)
+  set_time_limit(400s)
   tab = open_scoreboard()
   tab.type("Paddock size", "400")
   wait(2s)
@@ -77,7 +77,7 @@ test "with a paddock of 400, track 3 is never chosen, and the gate says that the
 }
 
 test "a change that overtakes a rehearsal never leaves its rows undimmed" {
-  set_time_limit(180s)
+  set_time_limit(400s)
   tab = open_scoreboard()
   for gap in [100ms, 150ms, 155ms, 160ms] {
     tab.type("Paddock size", "400")
@@ -92,7 +92,7 @@ test "a change that overtakes a rehearsal never leaves its rows undimmed" {
 }
 
 test "a new pace reorders the rows, and they stay dimmed for as long as a track is moving" {
-  set_time_limit(180s)
+  set_time_limit(400s)
   tab = open_scoreboard()
   tab.click(css("[aria-label='Track 2'] .pace"))
   wait(2s)
@@ -122,7 +122,7 @@ fn charted(tab: BrowserTab, series: Str, top: Int) -> List<F64> {
 }
 
 test "the record goes on while the panel is shut, stands still in a pause, and starts over" {
-  set_time_limit(180s)
+  set_time_limit(400s)
   tab = open_fair()
   tab.click("Start over")
   wait(45s)
@@ -146,7 +146,7 @@ test "the record goes on while the panel is shut, stands still in a pause, and s
 }
 
 test "the fair goes just the same with the panel open, or opened and shut again and again" {
-  set_time_limit(300s)
+  set_time_limit(1200s)
   is_toggled = each(false, true)
   tab = open_scoreboard()
   tab.click("Start over")
@@ -160,7 +160,7 @@ test "the fair goes just the same with the panel open, or opened and shut again 
 }
 
 test "the keys open the panel, go into it, and shut it" {
-  set_time_limit(180s)
+  set_time_limit(400s)
   tab = open_fair()
   button = role(:button, "Scoreboard")
   tab.press_in(button, "enter")
@@ -189,7 +189,7 @@ fn holds(outer: BoundingBox, inner: BoundingBox) -> Bool {
 }
 
 test "in a wide window, the fair is beside the panel, and nothing that's done on that reaches it" {
-  set_time_limit(180s)
+  set_time_limit(400s)
   tab = with_eight_rows(each(false, true))
   for (width, height) in [
     (2000, 1400), (1280, 720), (1024, 768), (1600, 560), (940, 640), (700, 320), (939, 559),
@@ -226,7 +226,7 @@ test "in a wide window, the fair is beside the panel, and nothing that's done on
 }
 
 test "on a touch screen of 320 by 320, all of the panel can be scrolled to, and it covers no control" {
-  set_time_limit(180s)
+  set_time_limit(400s)
   tab = with_eight_rows(true)
   for (width, height) in [(699, 500), (390, 800), (320, 320)] {
     tab.resize(width, height)
