@@ -8,11 +8,22 @@ A numbered procession of carousel animals, colored in one long gradient, splits 
 - **Draw on the grass** to add a track, up to eight. A closed track counts until its animals are home, and a stroke with only a little on the open grass makes none. Compare how many leave in a second with how many the tracks could carry.
 - **Tap an animal** on a track to send it to sleep, or to wake it. While a straggler is named, a tap inside its ring is for it alone. Now and then one dozes off by itself.
 - **A track's sign** gives its number and the gate's prediction, and has buttons to change its pace or close it. One with no clear place on its track stands off it, joined to it by a line in its pace's color.
+- **Reopen a closed track** with the button among the controls, which names the one that it would bring back.
 - **Scroll or pinch** to get close enough to read the numbers, or **ride along** with one animal.
 - **The gate's name** says why it waits, once it has dealt nobody for half a second: no track is open, or else the paddock is booked.
 - **Open the scoreboard** to see what each track is worth, and how the last two minutes went.
 - **Resize the paddock,** or turn on the barrel organ, which plays a beat for every 50 that leave.
 - **With a keyboard,** Tab brings up a crosshair. The arrows move it, Space grips and lets go, Enter taps, and + and − zoom.
+
+## A question for the owner
+
+**Should a drawn track leave a closed track's number free while it can?** A drawn track takes the lowest number that isn't in use, as it always has, and that may belong to a closed track that has gone. The closed one could then only have its old number by replacing a track that's in use, which must never happen. So it's forgotten, and the button passes on to the one closed before. If drawing chose other numbers first, that would only happen once all eight had been used, but drawing would no longer work just as it did.
+
+## Reopening a track
+
+The button names the track that was closed last and hasn't been reopened, as "Reopen track 3". A press brings that one back, and the button then names the one closed before. With none left, it's dimmed, reads "Reopen a track" and does nothing. Start over forgets them all.
+
+A track comes back at once, even during a pause, whether it's still emptying or went long ago. It has its old number, and the pace and route that it last had, including any drag while it was emptying. Its animals carry on undisturbed, and from then on it's an ordinary open track. One that had gone is laid on top of the others, as a new one is. Like closing, reopening doesn't put off the next nap, so closing tracks and reopening them all within one pause changes nothing about how the procession goes on.
 
 ## The scoreboard
 
@@ -30,7 +41,8 @@ From 940 by 560 up, the whole fair fits beside the panel. In a smaller window th
 
 ## Its limits
 
-- **Drawn tracks aren't kept** over a reload or Start over, and a closed track can't be reopened.
+- **Drawn tracks aren't kept** over a reload or Start over.
+- **A closed track is forgotten once a drawn one takes its number,** which can only happen after it has gone from the ground.
 - **The gate waits when the best track's queue is ten seconds long.** Without that limit, a lone track's queue would grow to a minute and a half. It's a second reason why an extra track can go unused.
 - **A track that takes minutes reads low on the scoreboard.** A rehearsal starts counting after two minutes, whether or not the first animals are home.
 - **The ten-second queue can let taking turns win.** The real gate waits for a quick track's full queue, and never uses a track that's over about eight and a half seconds slower. Taking turns does use it.
