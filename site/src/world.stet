@@ -29,10 +29,12 @@ pub const home_stretch: F32 = 220
 // The gate is a little quicker than all the tracks together, so it's never what holds them back.
 const most_per_tick = most_tracks / gate.headway_ticks + 1
 
-// `routes` has the shape of each track that's in use, from the lowest to the one on top.
+// `routes` has the shape of each track that's in use, from the lowest to the one on top. `closed`
+// has the shape that each closed track last had, in the order that they were closed.
 pub type World {
   pub readonly procession: Procession,
   pub readonly routes: Map<TrackId, Trail> = Map(),
+  closed: Map<TrackId, Trail> = Map(),
   pub readonly paddock: Paddock = Paddock(),
   pub readonly parade: Parade = Parade(),
   pub readonly spotlight: Spotlight = Spotlight(),
@@ -127,6 +129,9 @@ pub fn World.add_track(edit self, pace: Pace, take route: Trail) {
   id = @procession.open_track(pace, length_of(route)) else return
   @sandman.put_off()
   @routes[id] = route
+
+  // A closed track that had this number could now only come back by replacing the new one.
+  @closed.retain((other, _) => other != id)
 }
 
 // This does nothing if the track has gone, as a closed one may while it's held.
@@ -143,6 +148,7 @@ pub fn World.reroute(edit self, id: TrackId, take route: Trail) {
   if not @routes.has(id) { return }
   @sandman.put_off()
   @procession.set_length(id, length_of(route))
+  if @closed.has(id) { @closed[id] = route }
   @routes[id] = route
   if @straggler_place() is some(place) { @spotlight.jump_to(place) }
 }
@@ -167,8 +173,19 @@ pub fn World.change_pace(edit self, id: TrackId) {
 pub fn World.close_track(edit self, id: TrackId) {
   claim @only_changes(old self, id, Track { ..(old @procession.tracks)[id], is_open: false })
 
+  if @procession.tracks[id].is_open { @closed[id] = @route_of(id) }
   @procession.close_track(id)
   @routes.retain((other, _) => @procession.is_in_use(other))
+}
+
+// The track that `reopen_track` would bring back.
+pub fn World.last_closed(self) -> TrackId? { @closed.keys().last() }
+
+// This does nothing if there's no closed track.
+pub fn World.reopen_track(edit self) {
+  id = @last_closed() else return
+  @procession.reopen_track(id)
+  @routes[id] = @closed.swap_remove(id) else panic("a closed track has a route")
 }
 
 pub fn World.route_of(self, id: TrackId) -> read Trail {

@@ -166,6 +166,13 @@ pub fn Procession.close_track(edit self, id: TrackId) {
   @tracks[id].is_open = false
 }
 
+// The track keeps its queue, so the starts that it has promised aren't promised again.
+pub fn Procession.reopen_track(edit self, id: TrackId) {
+  claim @only_replaces(old self, id, Track { ..(old @tracks)[id], is_open: true })
+
+  @tracks[id].is_open = true
+}
+
 pub fn Procession.set_length(edit self, id: TrackId, length: Length) {
   claim @only_replaces(old self, id, Track { ..(old @tracks)[id], length })
 

@@ -100,6 +100,15 @@ test "a closed track stays closed, whatever else is changed about it" {
   expect not procession.release()
 }
 
+test "a reopened track's next animal queues behind those that it already had" {
+  var procession = with_one_track(5)
+  expect procession.release() and procession.release()
+  procession.close_track(0)
+  procession.reopen_track(0)
+  expect procession.release()
+  expect procession.animals.map(runner => runner.starts_at) == [90, 92, 94]
+}
+
 // No. 1 is a rabbit, which covers 162 steps of a trot in a tick.
 fn with_sleeper_at_64_800() -> Procession {
   var procession = Procession(1)
@@ -138,6 +147,7 @@ type Meddling =
   | wait(Few)
   | open(Pace, Few)
   | close(TrackId)
+  | reopen(TrackId)
   | stretch(TrackId, Few)
   | hurry(TrackId, Pace)
   | lull(Few, Few)
@@ -149,6 +159,7 @@ fn meddle(edit procession: Procession, meddling: Meddling) {
     :wait(time) => run_for(edit procession, time * 5)
     :open(pace, length) => _ = procession.open_track(pace, length * 1000)
     :close(id) => procession.close_track(id)
+    :reopen(id) => procession.reopen_track(id)
     :stretch(id, length) => procession.set_length(id, length * 1000)
     :hurry(id, pace) => procession.set_pace(id, pace)
     :lull(place, time) => procession.set_nap(procession.rejoined + place, time * 5)
