@@ -49,6 +49,8 @@ pub fn change_pace(id: TrackId) { @world.change_pace(id) }
 
 pub fn close_track(id: TrackId) { @world.close_track(id) }
 
+pub fn reopen_track() { @world.reopen_track() }
+
 // ## The pointer
 
 fn pixel_of(event: PointerEvent) -> Vec2 { vec2(F32(event.x), F32(event.y)) }

@@ -26,7 +26,7 @@ button[aria-pressed="true"] { color: var(--gold); }
 }
 
 /* The slider's label goes above it, so that all the controls fit a phone. */
-@media (width < 720px) {
+@media (width < 768px) {
   .controls { gap: 0; }
   label { flex-direction: column; gap: 0; margin-right: 0.25rem; line-height: 1.2; }
 }
@@ -34,4 +34,11 @@ button[aria-pressed="true"] { color: var(--gold); }
 @media (width < 640px) {
   footer { flex-direction: column; }
   p { justify-content: center; column-gap: 0.6em; line-height: 1.3; }
+}
+
+/* On the narrowest phones, the buttons share what the slider leaves. */
+@media (width < 380px) {
+  .controls { max-width: 100%; }
+  label { flex: none; }
+  button { flex: 0 1 auto; min-width: 0; }
 }

@@ -8,6 +8,8 @@ import ./session
 const smallest_paddock = 400
 
 pub view Toolbar() {
+  live last_closed = session.world.last_closed()
+
   <footer>
     <p>
       <span><b>"Drag"</b>" a track longer."</span>
@@ -48,6 +50,13 @@ pub view Toolbar() {
           on.input={session.resize_paddock(value)}
         />
       </label>
+      // It isn't `disabled`, so that it keeps the focus and its tooltip while it's dimmed.
+      <Tool
+        label={if @last_closed is some(id) { "Reopen track {id + 1}" } else { "Reopen a track" }}
+        icon={icons.undo_2}
+        aria-disabled={@last_closed is none}
+        on.click={session.reopen_track()}
+      />
       <Tool
         label="Barrel organ"
         icon={icons.music}
