@@ -43,6 +43,7 @@ From 940 by 560 up, the whole fair fits beside the panel. In a smaller window th
 
 - **Drawn tracks aren't kept** over a reload or Start over.
 - **A closed track is forgotten once a drawn one takes its number,** which can only happen after it has gone from the ground.
+- **A stroke that's under way keeps its room.** If a key or a second finger presses Reopen meanwhile, and the track would need the last of the eight places, nothing happens.
 - **The gate waits when the best track's queue is ten seconds long.** Without that limit, a lone track's queue would grow to a minute and a half. It's a second reason why an extra track can go unused.
 - **A track that takes minutes reads low on the scoreboard.** A rehearsal starts counting after two minutes, whether or not the first animals are home.
 - **The ten-second queue can let taking turns win.** The real gate waits for a quick track's full queue, and never uses a track that's over about eight and a half seconds slower. Taking turns does use it.

@@ -77,6 +77,22 @@ pub fn Hand.lift(edit self, edit world: World, pace: Pace) {
   @drop()
 }
 
+// A key or a second finger can reopen a track while the pointer is still down.
+pub fn Hand.reopen_track(edit self, edit world: World) {
+  id = world.last_closed() else return
+  if not world.routes.has(id) {
+    match @grip {
+      // A stroke keeps the room that it was begun in.
+      :stroke(_) if not world.has_room_for_track(besides: id) => return
+      // A track that went while it was held would otherwise jump to the pointer.
+      :track(held) if held.id == id => @drop()
+      else => {}
+    }
+  }
+
+  world.reopen_track()
+}
+
 pub fn Hand.drop(edit self) { @grip = :nothing }
 
 pub fn Hand.is_pressing(self) -> Bool { @grip is not :nothing }

@@ -92,6 +92,44 @@ test "a closed track that empties while it's held doesn't come back" {
   expect world.routes.keys() == [0, 1, 3, 4]
 }
 
+test "a track that went while it was held is reopened as it was, wherever the pointer has got to" {
+  var world = World(), hand = Hand()
+  route = copy world.route_of(2)
+  world.close_track(2)
+  hand.press(world.camera.to_window(route.at(400)), world)
+  for _ in 0..30 * 60 { world.step() }
+
+  hand.move_to(vec2(600, 100))
+  hand.reopen_track(edit world)
+  hand.lift(edit world, :gallop)
+  expect world.route_of(2) == route
+}
+
+test "a drag goes on if its track is reopened while it's still emptying" {
+  var world = World(), hand = Hand()
+  route = copy world.route_of(2)
+  world.close_track(2)
+  hand.press(world.camera.to_window(route.at(400)), world)
+  hand.reopen_track(edit world)
+  hand.move_to(vec2(600, 100))
+  hand.lift(edit world, :gallop)
+  expect world.procession.tracks[2].is_open and world.route_of(2).length > route.length + 100
+}
+
+test "a stroke that's under way makes its track, and a reopened one gets any room that's left" {
+  tracks = each(7, 8)
+  var world = World(), hand = Hand()
+  for _ in 5..tracks { world.add_track(:walk, routes.bowed(800, 0)) }
+  world.close_track(5)
+  hand.press(world.camera.to_window(vec2(-400, -450)), world)
+  hand.move_to(world.camera.to_window(vec2(300, -450)))
+  hand.reopen_track(edit world)
+  hand.lift(edit world, :gallop)
+
+  expect world.routes.size == 8
+  expect world.track_at(vec2(0, -450)) == if tracks == 7 { 7 } else { 5 }
+}
+
 type Deed = drag(i8, i8, i8, i8) | tap(i8, i8) | change_pace(TrackId) | close(TrackId) | resize(u8)
 
 fn place_from(x: i8, y: i8, reach: F32) -> Vec2 { vec2(F32(x), F32(y)) * (reach / 128) }

@@ -28,13 +28,55 @@ type Deed =
   | tap(u8)
   | change_pace(TrackId)
   | close(Nth)
+  | reopen
   | resize(Few)
   | zoom(i8, i8, u8)
   | ride_along
   | wait(Seconds)
 
-// `seen` is the number of the last animal that was seen to join the parade.
-data Play { world: World, hand: Hand = Hand(), ride: Ride = :off, seen: Int = 0 }
+// `seen` is the number of the last animal that was seen to join the parade. `closed` is a plain
+// model of the tracks that can be reopened, as each was last seen on the ground.
+data Play {
+  world: World,
+  hand: Hand = Hand(),
+  ride: Ride = :off,
+  seen: Int = 0,
+  closed: List<Closed> = [],
+}
+
+data Closed { id: TrackId, pace: Pace, length: Int, route: Trail }
+
+fn Play.as_it_stands(self, id: TrackId) -> Closed {
+  track = @world.procession.tracks[id]
+  Closed { id, pace: track.pace, length: track.length, route: @world.route_of(id) }
+}
+
+fn Play.close(edit self, id: TrackId) {
+  if @world.procession.tracks[id].is_open { @closed.push(@as_it_stands(id)) }
+  @world.close_track(id)
+}
+
+fn Play.reopen(edit self) {
+  before = copy @world
+  @hand.reopen_track(edit @world)
+  expect @world.procession.animals == before.procession.animals
+  if @world == before {
+    // Only a stroke that needs the last room can keep a track from coming back.
+    expect @closed.is_empty() or (@hand.is_pressing() and @world.routes.size == most_tracks - 1)
+    return
+  }
+
+  last = @closed.pop() else panic("there should have been a track to reopen")
+  expect @world.procession.tracks[last.id].is_open and @as_it_stands(last.id) == last
+}
+
+// A closed track may have been dragged, or a drawn one may have taken its number.
+fn Play.watch_closed(edit self) {
+  @closed = @closed
+    .filter(seen => not @world.procession.tracks[seen.id].is_open)
+    .map(seen => if @world.routes.has(seen.id) { @as_it_stands(seen.id) } else { seen })
+  expect @world.last_closed() == @closed.last()?.id
+}
 
 // These reach a little way past every edge of the meadow.
 fn Play.pixel_at(self, x: i8, y: i8) -> Vec2 { @world.camera.to_window(vec2(F32(x), F32(y)) * 12) }
@@ -62,8 +104,16 @@ fn Play.act(edit self, deed: Deed) {
         is some(pose) {
       @world.tap(pose.place)
     }
-    :change_pace(id) => @world.change_pace(id)
-    :close(nth) => if @nth_track(nth) is some(id) { @world.close_track(id) }
+    :change_pace(id) => {
+      @world.change_pace(id)
+
+      // The page can't do this to a closed track, which has no sign.
+      for edit seen in @closed {
+        if seen.id == id { seen.pace = @world.procession.tracks[id].pace }
+      }
+    }
+    :close(nth) => if @nth_track(nth) is some(id) { @close(id) }
+    :reopen => @reopen()
     :resize(capacity) => @world.resize_paddock(capacity)
     :zoom(x, y, factor) =>
       @world.camera.move(@pixel_at(x, y), @pixel_at(x, y), (F32(factor) + 1) / 32)
@@ -88,6 +138,7 @@ fn Play.frame(edit self, ticks: Int) {
   @world.camera.take_in(@world.extent(), 0.5)
   @ride.steer(edit @world, 0.5)
   @hand.work(edit @world)
+  @watch_closed()
   for _ in 0..ticks { @tick() }
   expect_all_placed(@world)
 }
@@ -159,7 +210,7 @@ test "whatever a person does, each animal has a place, and all get to the big to
   for deed in deeds { play.act(deed) }
 
   play.act(:cancel)
-  for id in 0..most_tracks { play.world.close_track(id) }
+  for id in 0..most_tracks { play.close(id) }
   deadline = play.world.procession.now + 300 * ticks_per_second
   while not play.world.procession.animals.is_empty() or not play.world.parade.marchers.is_empty() {
     expect play.world.procession.now < deadline
@@ -167,4 +218,6 @@ test "whatever a person does, each animal has a place, and all get to the big to
   }
 
   expect play.seen == play.world.procession.released and play.world.routes.size == 0
+
+  while not play.closed.is_empty() { play.act(:reopen) }
 }

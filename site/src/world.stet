@@ -106,9 +106,9 @@ pub spec fn World.only_changes(self, before: World, id: TrackId, track: Track) -
   }
 }
 
-pub fn World.has_room_for_track(self) -> Bool {
+pub fn World.has_room_for_track(self, besides: TrackId? = none) -> Bool {
   for id in 0..most_tracks {
-    if not @routes.has(id) { return true }
+    if id != besides and not @routes.has(id) { return true }
   }
 
   false

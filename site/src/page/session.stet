@@ -49,7 +49,7 @@ pub fn change_pace(id: TrackId) { @world.change_pace(id) }
 
 pub fn close_track(id: TrackId) { @world.close_track(id) }
 
-pub fn reopen_track() { @world.reopen_track() }
+pub fn reopen_track() { @hand.reopen_track(edit @world) }
 
 // ## The pointer
 
