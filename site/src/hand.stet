@@ -79,6 +79,8 @@ pub fn Hand.lift(edit self, edit world: World, pace: Pace) {
 
 // A key or a second finger can reopen a track while the pointer is still down.
 pub fn Hand.reopen_track(edit self, edit world: World) {
+  claim if @grip is :stroke(_) and (old world).has_room_for_track() { world.has_room_for_track() }
+
   id = world.last_closed() else return
   if not world.routes.has(id) {
     match @grip {

@@ -47,6 +47,14 @@ pub type World {
   // The tracks that are drawn are just those in use, and the gate knows the length of each.
   claim every id in 0..most_tracks { @routes.has(id) == @procession.is_in_use(id) }
   claim every id, route in @routes { @procession.tracks[id].length == length_of(route) }
+  // A closed track is remembered just as it last was on the ground. No open one is remembered, so
+  // reopening never replaces a track.
+  claim every id, route in @closed {
+    not @procession.tracks[id].is_open and @procession.tracks[id].length == length_of(route)
+  }
+  claim every id, route in @routes {
+    @procession.tracks[id].is_open or identical(@closed.get(id), some(route))
+  }
   // No animal is left with nothing to run on.
   claim every animal in @procession.animals { animal.is_in_paddock or @routes.has(animal.track) }
   // The paddock is the size that was asked for, unless more than that are already out.
@@ -102,8 +110,15 @@ fn length_of(route: Trail) -> Length {
 // Whether one track has become `track`, and no animal and no other track or route has changed.
 pub spec fn World.only_changes(self, before: World, id: TrackId, track: Track) -> Bool {
   @procession.only_replaces(before.procession, id, track) and every other in 0..most_tracks {
-    other == id or identical(@routes.get(other), before.routes.get(other))
+    other == id
+      or (identical(@routes.get(other), before.routes.get(other))
+        and identical(@closed.get(other), before.closed.get(other)))
   }
+}
+
+// Whether all else is as it was, including the time of the next nap.
+spec fn World.differs_only_in_tracks(self, before: World) -> Bool {
+  identical(self, World { ..before, procession: @procession, routes: @routes, closed: @closed })
 }
 
 pub fn World.has_room_for_track(self, besides: TrackId? = none) -> Bool {
@@ -124,6 +139,7 @@ pub fn World.add_track(edit self, pace: Pace, take route: Trail) {
       and not (old @routes).has(id)
       and identical(@routes.get(id), some(old route))
       and @only_changes(old self, id, added)
+      and @closed.keys() == (old @closed).keys().filter(other => other != id)
   }
 
   id = @procession.open_track(pace, length_of(route)) else return
@@ -145,6 +161,8 @@ pub fn World.reroute(edit self, id: TrackId, take route: Trail) {
     identical(self, old self)
   }
 
+  claim @closed.keys() == (old @closed).keys()
+
   if not @routes.has(id) { return }
   @sandman.put_off()
   @procession.set_length(id, length_of(route))
@@ -163,6 +181,7 @@ pub fn World.change_pace(edit self, id: TrackId) {
   }
 
   claim @only_changes(old self, id, Track { ..before, pace }) and identical(@routes, old @routes)
+  claim identical(@closed, old @closed)
 
   slower = (Int(@procession.tracks[id].pace) - 1).floor_mod(Pace.all.size)
   @sandman.put_off()
@@ -172,6 +191,13 @@ pub fn World.change_pace(edit self, id: TrackId) {
 // Its route stays until the animals that were dealt to it are home.
 pub fn World.close_track(edit self, id: TrackId) {
   claim @only_changes(old self, id, Track { ..(old @procession.tracks)[id], is_open: false })
+  claim @differs_only_in_tracks(old self)
+  claim if (old @procession.tracks)[id].is_open {
+    @closed.keys() == (old @closed).keys() + [id]
+      and identical(@closed.get(id), (old @routes).get(id))
+  } else {
+    identical(@closed, old @closed)
+  }
 
   if @procession.tracks[id].is_open { @closed[id] = @route_of(id) }
   @procession.close_track(id)
@@ -183,9 +209,39 @@ pub fn World.last_closed(self) -> TrackId? { @closed.keys().last() }
 
 // This does nothing if there's no closed track.
 pub fn World.reopen_track(edit self) {
+  claim @differs_only_in_tracks(old self)
+  claim if (old @closed).keys().last() is some(id) {
+    @only_changes(old self, id, Track { ..(old @procession.tracks)[id], is_open: true })
+      and identical(@routes.get(id), (old @closed).get(id))
+      and @closed.keys() + [id] == (old @closed).keys()
+  } else {
+    identical(self, old self)
+  }
+
+  // Nothing that's on the ground is moved or lost.
+  claim @procession.animals == old @procession.animals
+  claim every id, route in old @routes { identical(@routes.get(id), some(route)) }
+
   id = @last_closed() else return
   @procession.reopen_track(id)
   @routes[id] = @closed.swap_remove(id) else panic("a closed track has a route")
+}
+
+// Closes each of these tracks that's open, and then reopens as many, as someone might in a pause.
+// It's here for its claims, which say that all that can change is which routes lie on top.
+fn World.close_and_reopen(edit self, ids: [TrackId]) {
+  claim @differs_only_in_tracks(old self) and identical(@procession, old @procession)
+  claim @closed.keys() == (old @closed).keys()
+  claim every id in 0..most_tracks {
+    identical(@routes.get(id), (old @routes).get(id))
+      and identical(@closed.get(id), (old @closed).get(id))
+  }
+
+  id = ids.first() else return
+  was_open = copy @procession.tracks[id].is_open
+  @close_track(id)
+  @close_and_reopen(ids[1..])
+  if was_open { @reopen_track() }
 }
 
 pub fn World.route_of(self, id: TrackId) -> read Trail {
@@ -228,7 +284,7 @@ pub fn World.extent(self) -> Area {
 pub fn World.resize_paddock(edit self, wanted: Capacity) {
   claim @wanted_capacity == wanted
   claim @procession.animals == old @procession.animals
-  claim @procession.tracks == old @procession.tracks
+  claim @procession.tracks == old @procession.tracks and identical(@closed, old @closed)
 
   @wanted_capacity = wanted
   @procession.resize_paddock(wanted)
@@ -239,6 +295,7 @@ pub fn World.resize_paddock(edit self, wanted: Capacity) {
 // Sends the animal at a place to sleep, or wakes it.
 pub fn World.tap(edit self, place: Vec2) {
   claim @procession.tracks == old @procession.tracks and identical(@routes, old @routes)
+  claim identical(@closed, old @closed)
   claim @procession.now == old @procession.now and @procession.capacity == old @procession.capacity
   claim @procession.animals.size == old @procession.animals.size
   claim every i, before in old @procession.animals {
@@ -291,6 +348,7 @@ pub fn World.step(edit self) {
   claim @procession.released == old @procession.released or @procession.capacity == @wanted_capacity
 
   claim @record.follows(old @record, @procession)
+  claim identical(@closed, old @closed)
 
   @procession.tick()
   @routes.retain((id, _) => @procession.is_in_use(id))
