@@ -1,7 +1,7 @@
 // The button that reopens a track, and the room that all the controls have.
 import shading { vec2 }
 import test_tabs { BrowserTab, css, role, wait }
-import ../looking { color_of, drag, look, open_fair }
+import ../looking { color_of, drag, look, open_fair, point_at }
 import ../routes
 import ../world { World, run_for }
 
@@ -95,6 +95,26 @@ test "Tab reaches the button and Enter reopens, and then it keeps the focus and 
     tab.press("enter")
     expect signs(tab) == "1 2 3 4 5" and tab.is_focused(button("Reopen a track"))
   }
+}
+
+test "a key on the button doesn't take the last room from a stroke that the mouse is drawing" {
+  set_time_limit(400s)
+  tab = open_fair()
+  tab.click("Pause")
+  for y in [F32(295), 480, -420] { drag(tab, vec2(-300, y), vec2(300, y)) }
+  tab.click(css("[aria-label='Track 6'] .pace"))
+  tab.click("Close track 6")
+
+  point_at(tab, vec2(-300, 295))
+  tab.pointer_down()
+  point_at(tab, vec2(300, 295))
+  tab.press_in("Reopen track 6", "enter")
+  expect signs(tab) == "1 2 3 4 5 7 8"
+
+  // The closed track was a trot, and the drawn one takes its number.
+  tab.pointer_up()
+  expect tab.texts(css("[aria-label='Track 6'] .pace")) == ["Gallop"]
+  expect tab.is_disabled(button("Reopen a track"))
 }
 
 fn expect_controls_fit(tab: BrowserTab, width: Int, height: Int) {
