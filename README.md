@@ -8,7 +8,7 @@ A numbered procession of carousel animals, colored in one long gradient, splits 
 - **Draw on the grass** to add a track, up to eight. A closed track counts until its animals are home, and a stroke with only a little on the open grass makes none. Compare how many leave in a second with how many the tracks could carry.
 - **Tap an animal** on a track to send it to sleep, or to wake it. While a straggler is named, a tap inside its ring is for it alone. Now and then one dozes off by itself.
 - **A track's sign** gives its number and the gate's prediction, and has buttons to change its pace or close it. One with no clear place on its track stands off it, joined to it by a line in its pace's color.
-- **Reopen a closed track** with the button among the controls, which names the one that it would bring back.
+- **Reopen a closed track** with the bent arrow among the controls, whose tooltip names the one that it would bring back.
 - **Scroll or pinch** to get close enough to read the numbers, or **ride along** with one animal.
 - **The gate's name** says why it waits, once it has dealt nobody for half a second: no track is open, or else the paddock is booked.
 - **Open the scoreboard** to see what each track is worth, and how the last two minutes went.
@@ -68,12 +68,14 @@ These are proved of the whole-number model in site/src/rules:
 - **The scoreboard has one row for each open track, quickest first,** and ties go to the lower number. Each row promises 30 more than the one above, and its gain is the difference in what they deliver.
 - **There's a headline only if the rows were worked out for just these open tracks and this paddock size.** That the page dims the rows when there's none is only tested.
 - **A rehearsal never has more out than its paddock holds, and its figure is rounded with halves up.** An animal that stays awake arrives after just the running time that a rehearsal gives it. That a whole rehearsal counts what the real procession would is only tested.
-- **Changing a track's length or pace, or closing it, changes nothing else.** A new track never replaces one that's in use, and is refused only when all eight are. A nap touches only its own animal.
+- **Changing a track's length or pace, or closing or reopening it, changes nothing else.** A new track never replaces one that's in use, and is refused only when all eight are. A nap touches only its own animal.
 
 These are proved of the `World` that the page shows. Each stops short of the geometry, and of the handlers that turn events into calls:
 
 - **The tracks that have routes are just those in use,** which are open or still have animals on their way. So a closed track goes with its last animal, even if it's being held.
 - **The gate knows each route's length,** as `length_of` gives it. That this matches the curve on the ground is only tested.
+- **A reopened track has exactly the number, route, length and pace that it last had,** and it's the one that was closed last of those that are remembered. No animal and no other track changes, and nor does the time of the next nap. A closed track is remembered until it's reopened or a drawn one takes its number. The button's words are only tested.
+- **Closing any tracks and reopening them all, with no tick between, leaves the world as it was,** except for which routes lie on top. That the procession then goes on the same, whichever is on top, is only tested.
 - **The paddock is the size that was asked for,** even during a pause, unless more than that are already out. Then the gate deals none until they fit.
 - **The fence goes around the place of every animal that's waiting,** counted from the exit. It eases in and out, but gives way at once to an arrival beyond it. Turning those counts into a circle and into spots inside it is only tested.
 - **The parade is every number in turn, up to the last that left,** and an animal drops out of it only past the end of the avenue. How far it has marched is only tested.
@@ -85,7 +87,7 @@ These are proved of the `World` that the page shows. Each stops short of the geo
 - **What's rehearsed is the open tracks and the paddock size that was asked for,** whatever is queued or still out.
 - **The record has each of the last 120 whole seconds.** The tick that ends a second adds all that have left since the second before, with how many are then promised and waiting, and a step changes the record in no other way. The caption and the chart are only tested.
 - **The gate's name gives a reason only if it's true,** and always does once the gate has been holding back with no open track or a booked paddock.
-- **A stroke is begun only if there's room for its track.** That it then makes one, where it was drawn, is only tested.
+- **A stroke is begun only if there's room for its track,** and reopening never takes the last of that room. That it then makes one, where it was drawn, is only tested.
 - **Of the tracks and animals, a pull can change only the held track's route and length, and a tap only who's asleep.** That a pull, or a tap outside the ring, does change those and picks the right track or animal is only tested.
 
 The proofs are about calls that return. Some indexes, sums and conversions are checked at run time instead, such as that the clock doesn't overflow.
@@ -95,12 +97,13 @@ These are only tested too:
 - Every animal gets out in the end, and how quickly the exit lets a crowd through.
 - With the whole fair in sight, in any window from 320 by 320 up, no track's sign overlaps another, the gate's name in any wording, the paddock's name or a control. Signs stay wholly in the window, and don't move while the tracks and the view are still. The straggler's card may pass over them. One part of this is proved, in board.stet: the rooms that signs are given never overlap each other, or what's set aside for the rest. That each sign gets a room, and that everything fits its own in a browser, is not.
 - Rehearsals agree with a plain model that moves every animal, for both gates, and with the real procession. They get only a copy of the tracks, and the fair goes the same with the panel open or shut.
+- A track that went while it was held is let go when it's reopened, so it doesn't jump to the pointer.
 - The panel's layout, keys and charts, and where the gate's name and the controls are on a phone.
 - A drag leaves thousands waiting for one straggler, a long extra track adds nothing, and a small paddock slows everything.
 - A hidden tab doesn't run on, and only the main button pulls, draws or taps. Of the other buttons, only a right click is tried.
 - The shapes of routes, the pointer, the keys, the camera, what's drawn, and the page's words. The pictures have only been checked on a software GPU.
 
-meddling.tests draws presses, pulls, strokes, taps, closings and waits for a small world of up to eight tracks. Throughout, it checks the order, the routes, the searchlight, and that each animal is drawn once and in a fitting place. It drives `World` and `Hand` directly, so the page's own handlers have only the examples in app.tests, keyboard.tests, straggler.tests, page/signs.tests and page/scoreboard.tests.
+meddling.tests draws presses, pulls, strokes, taps, closings, reopenings and waits for a small world of up to eight tracks. Throughout, it checks the order, the routes, the searchlight, the closed tracks against a plain list, and that each animal is drawn once and in a fitting place. It drives `World` and `Hand` directly, so the page's own handlers have only the examples in app.tests, keyboard.tests, straggler.tests, page/signs.tests, page/toolbar.tests and page/scoreboard.tests.
 
 The organ's tune has a test, but nothing checks how it sounds. A test's worker takes no real time, so the rehearsals' speed was measured by hand: with eight tracks, the rows are right about a quarter of a second after a change.
 
