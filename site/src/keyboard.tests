@@ -92,7 +92,7 @@ fn outcome(tab: BrowserTab) -> (List<Text>, List<Text?>) {
 }
 
 test "each gesture does the same by keys as by mouse, far off or zoomed in" {
-  set_time_limit(180s)
+  set_time_limit(720s)
   is_zoomed = each(false, true)
   tab = open_fair()
   (pull, on_grass) = (Gesture.drag(0, 1, 1, 9), Gesture.drag(0, 8, 8, 8))

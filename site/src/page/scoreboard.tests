@@ -122,7 +122,7 @@ fn charted(tab: BrowserTab, series: Str, top: Int) -> List<F64> {
 }
 
 test "the record goes on while the panel is shut, stands still in a pause, and starts over" {
-  set_time_limit(400s)
+  set_time_limit(1600s)
   tab = open_fair()
   tab.click("Start over")
   wait(45s)

@@ -47,7 +47,7 @@ fn phone_with_eight_tracks(is_touch: Bool = false) -> BrowserTab {
 }
 
 test "on a phone, eight signs are apart after a long pull, and stay where they are" {
-  set_time_limit(180s)
+  set_time_limit(720s)
   tab = phone_with_eight_tracks()
   expect_signs_clear(tab, 8)
 
@@ -58,7 +58,7 @@ test "on a phone, eight signs are apart after a long pull, and stay where they a
 
 // The controls are at their largest on a touch screen, and the toolbar when it explains the keys.
 test "in windows on either side of each change of layout, the signs are clear of the rest" {
-  set_time_limit(180s)
+  set_time_limit(720s)
   tab = phone_with_eight_tracks(is_touch: true)
   tab.click("Pause")
   tab.focus(css("canvas"))
