@@ -55,52 +55,57 @@ From 940 by 560 up, the whole fair fits beside the panel. In a smaller window th
 
 ## Its rules
 
-These are proved of the whole-number model in site/src/rules:
+The proofs cover the counting and the bookkeeping. Three things are only tested throughout: where things are on the ground, that a press or a key asks for the right change, and that the page shows what was worked out.
 
-- **Animals leave the paddock in exactly their starting order, and none is missing.** Every animal that has been released and hasn't left is there exactly once. The next in order can be let out exactly when it has reached the paddock, which it does only by covering its whole track.
-- **The gate picks the open track with the earliest predicted arrival,** or the first of those that tie. A prediction is the wait for the track's next free start, plus its length at its pace.
-- **A deal keeps its prediction.** The animal gets the start that was predicted, only that track's queue grows, and no two that are on their way share a start on one track.
-- **A prediction comes true, to the tick,** for an animal that keeps the track's pace and stays awake, if the track is left alone. Most don't keep it: the gate can't tell a rabbit from an elephant, so a few hundred wait even when nothing's wrong.
+These are proved of the procession, in site/src/rules:
+
+- **Animals leave the paddock in exactly their starting order, and none is missing.** Every animal that has been released and hasn't left is there exactly once. The next in order may leave once it has reached the paddock, and not before. That the exit then lets it out, and how soon, is only tested.
+- **The gate picks the open track with the earliest predicted arrival.** A prediction is the wait for the track's next free start, plus its length at its pace. A tie goes to the lowest number, which is proved of the gate's choice but only tested of the deal that follows.
+- **An animal gets the start that was predicted.** Only its track's queue grows, and no two that are on their way share a start on one track.
+- **A prediction comes true, to the tick,** for an animal that keeps the track's pace and stays awake, if the track is left alone. Only giraffes keep it exactly, so a few hundred wait even when nothing's wrong.
 - **The paddock can't overflow.** The gate never releases an animal so far ahead of the oldest one that's out that the paddock couldn't hold them all. A paddock that's asked to shrink keeps room for those already out.
-- **The gate refuses an animal only** for that reason, or because no track is open, or because the best track's queue is over ten seconds long.
-- **An animal that's awake on a track gains ground at every tick,** by its own share of the track's pace.
+- **The gate refuses an animal only** if the paddock is booked, no track is open, or the best track's queue is over ten seconds long.
+- **An animal that's awake on a track gains ground at every tick,** at a speed set by its kind and the track's pace.
 - **An animal that has covered its whole track is in the paddock by the next tick,** asleep or not, and no animal gets there any other way. Animals keep their distance from the gate when a track changes length, so a shorter one brings home those at or past its end, and their naps are over. A sleeper that's short of the end sleeps on where it is.
-- **The scoreboard has one row for each open track, quickest first,** and ties go to the lower number. Each row promises 30 more than the one above, and its gain is the difference in what they deliver.
-- **There's a headline only if the rows were worked out for just these open tracks and this paddock size.** That the page dims the rows when there's none is only tested.
-- **A rehearsal never has more out than its paddock holds, and its figure is rounded with halves up.** An animal that stays awake arrives after just the running time that a rehearsal gives it. That a whole rehearsal counts what the real procession would is only tested.
-- **Changing a track's length or pace, or closing or reopening it, changes nothing else.** A new track never replaces one that's in use, and is refused only when all eight are. A nap touches only its own animal.
+- **Changing a track's length or pace, or closing or reopening it, changes no other track and no animal.** A new track never replaces one that's in use, and is refused only when all eight are. A nap touches only its own animal.
 
-These are proved of the `World` that the page shows. Each stops short of the geometry, and of the handlers that turn events into calls:
+These are proved of the fair around it, in world.stet and the files that it works with:
 
-- **The tracks that have routes are just those in use,** which are open or still have animals on their way. So a closed track goes with its last animal, even if it's being held.
-- **The gate knows each route's length,** as `length_of` gives it. That this matches the curve on the ground is only tested.
-- **A reopened track has exactly the number, route, length and pace that it last had,** and it's the one that was closed last of those that are remembered. No animal and no other track changes, and nor does the time of the next nap. A closed track is remembered until it's reopened or a drawn one takes its number. The button's words are only tested.
-- **Closing any tracks and reopening them all, with no tick between, leaves the world as it was,** except for which routes lie on top. That the procession then goes on the same, whichever is on top, is only tested.
+- **A track is on the ground just while it's open or has animals on their way.** So a closed track goes with its last animal, even if it's being held.
+- **The gate always has each track's latest length.** Measuring the curve is only tested.
+- **A reopened track has exactly the number, route, length and pace that it last had.** A closed track is remembered until it's reopened or a drawn one takes its number, and the last to be closed comes back first. No animal and no other track changes, and nor does the time of the next nap.
+- **Closing any tracks and reopening them all within one pause leaves the fair as it was,** except for which tracks lie on top. That the procession then goes on the same, whichever is on top, is only tested.
 - **The paddock is the size that was asked for,** even during a pause, unless more than that are already out. Then the gate deals none until they fit.
-- **The fence goes around the place of every animal that's waiting,** counted from the exit. It eases in and out, but gives way at once to an arrival beyond it. Turning those counts into a circle and into spots inside it is only tested.
-- **The parade is every number in turn, up to the last that left,** and an animal drops out of it only past the end of the avenue. How far it has marched is only tested.
-- **Every animal between the gate and the big top has a pose,** and nothing asks for a route that isn't there. Where the pose puts it is only tested.
-- **A step of the world is one tick,** in which the gate deals as many as eight tracks could take, unless it refuses. It changes no track but for its queue.
-- **A straggler that's named is the oldest animal out, and isn't home.** When one is named, and that the searchlight is on it, is only tested.
-- **A tap inside the straggler's ring never changes another animal.** It sends the straggler to sleep or wakes it, and does nothing if that hasn't left the carousel. Which places are inside the ring is only tested.
-- **No sign says that the track with the earliest prediction is passed over.** When the others say so is only tested.
-- **What's rehearsed is the open tracks and the paddock size that was asked for,** whatever is queued or still out.
-- **The record has each of the last 120 whole seconds.** The tick that ends a second adds all that have left since the second before, with how many are then promised and waiting, and a step changes the record in no other way. The caption and the chart are only tested.
-- **The gate's name gives a reason only if it's true,** and always does once the gate has been holding back with no open track or a booked paddock.
-- **A stroke is begun only if there's room for its track,** and reopening never takes the last of that room. That it then makes one, where it was drawn, is only tested.
+- **The fence has room for every waiting animal,** and for all those that are to leave before it.
+- **The parade is every number in turn, up to the last that left,** and an animal drops out of it only past the end of the avenue.
+- **Every animal between the gate and the big top has a place to be drawn.**
+- **The gate keeps up with the tracks.** At each tick it deals as many as eight tracks could take, unless it refuses. Time alone changes no track but for its queue.
+- **A straggler that's named is the oldest animal out, and isn't in the paddock.** When one is named is only tested.
+- **A tap inside the straggler's ring never changes another animal.** It sends the straggler to sleep or wakes it, and does nothing if that hasn't left the carousel.
+- **The track with the earliest prediction is never marked "passed over".** When the others are is only tested.
+- **The gate's name gives a reason only if it's true.** That it gives one after half a second with no deal is only tested.
+- **A stroke is begun only if there's room for its track,** and reopening never takes the last of that room. That it then makes one is only tested.
 - **Of the tracks and animals, a pull can change only the held track's route and length, and a tap only who's asleep.** That a pull, or a tap outside the ring, does change those and picks the right track or animal is only tested.
 
-The proofs are about calls that return. Some indexes, sums and conversions are checked at run time instead, such as that the clock doesn't overflow.
+These are proved of the scoreboard:
+
+- **It has one row for each open track, quickest first,** and ties go to the lower number. Each row promises 30 more than the one above, and its gain is the difference in what they deliver.
+- **There's a headline only if the open tracks and the paddock size that's asked for are the same as when the rows were worked out.**
+- **The record has each of the last 120 whole seconds.** Each has all that left since the second before, and how many were promised and waiting at its end.
+
+**Delivered, Taking turns and "never chosen" are only tested,** including that each row is rehearsed with the right tracks and paddock size. Just three pieces of a rehearsal are proved: it never has more out than its paddock holds, its rounding takes halves up, and the formula for an animal's running time is exact if it stays awake.
+
+The proofs don't rule out a crash. Some indexes, sums and conversions are checked at run time instead, such as that the clock doesn't overflow.
 
 These are only tested too:
 
-- Every animal gets out in the end, and how quickly the exit lets a crowd through.
+- Every animal gets out in the end.
 - With the whole fair in sight, in any window from 320 by 320 up, no track's sign overlaps another, the gate's name in any wording, the paddock's name or a control. Signs stay wholly in the window, and don't move while the tracks and the view are still. The straggler's card may pass over them. One part of this is proved, in board.stet: the rooms that signs are given never overlap each other, or what's set aside for the rest. That each sign gets a room, and that everything fits its own in a browser, is not.
-- Rehearsals agree with a plain model that moves every animal, for both gates, and with the real procession. They get only a copy of the tracks, and the fair goes the same with the panel open or shut.
+- Rehearsals agree with a plain model that moves every animal, for both gates, and with the real procession if its exit takes no time. The fair's exit takes a moment, so with a small paddock about one fewer leaves in a second than Delivered says. Rehearsals get only a copy of the tracks, and the fair goes the same with the panel open or shut.
 - A track that went while it was held is let go when it's reopened, so it doesn't jump to the pointer.
 - The panel's layout, keys and charts, and where the gate's name and the controls are on a phone.
 - A drag leaves thousands waiting for one straggler, a long extra track adds nothing, and a small paddock slows everything.
-- A hidden tab doesn't run on, and only the main button pulls, draws or taps. Of the other buttons, only a right click is tried.
+- A hidden tab doesn't run on, and only the main button begins a pull, a stroke or a tap. Of the other buttons, only a right click is tried.
 - The shapes of routes, the pointer, the keys, the camera, what's drawn, and the page's words. The pictures have only been checked on a software GPU.
 
 meddling.tests draws presses, pulls, strokes, taps, closings, reopenings and waits for a small world of up to eight tracks. Throughout, it checks the order, the routes, the searchlight, the closed tracks against a plain list, and that each animal is drawn once and in a fitting place. It drives `World` and `Hand` directly, so the page's own handlers have only the examples in app.tests, keyboard.tests, straggler.tests, page/signs.tests, page/toolbar.tests and page/scoreboard.tests.
