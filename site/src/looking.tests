@@ -1,6 +1,6 @@
 // Helpers for the tests that look at the picture.
 import shading { Rgb, Vec2, direction, rgb, sqrt, vec2 }
-import test_tabs { BrowserTab, TestColor, css, open_blank_tab, wait }
+import test_tabs { BrowserTab, TestColor, css, open_blank_tab, role, wait }
 import ./camera { Camera }
 import ./grounds { Circle }
 
@@ -57,6 +57,26 @@ pub fn hold(tab: BrowserTab, from: (F64, F64), to: (F64, F64), time: Duration) {
   tab.point_at(css("canvas"), to.0, to.1)
   wait(time)
   tab.pointer_up()
+}
+
+// Each open track's pace and running time on the scoreboard, by number, such as "4 Trot 12.8s".
+pub fn courses(tab: BrowserTab) -> List<Text> {
+  tab.click(role(:button, "Scoreboard"))
+  wait(300ms)
+  (numbers, paces) = (tab.texts(css(".course .numeral")), tab.texts(css(".course b")))
+  times = tab.texts(css(".course > :last-child"))
+  tab.click(role(:button, "Scoreboard"))
+  wait(100ms)
+  List.filled_by(numbers.size, i => "{numbers[i]} {paces[i]} {times[i]}").sorted()
+}
+
+pub const opening_courses: List<Text> = [
+  "1 Trot 14.2s", "2 Gallop 8.9s", "3 Walk 15.7s", "4 Trot 12.8s", "5 Gallop 10.0s",
+]
+
+// The hint about the grass says whether the view is zoomed in.
+pub fn is_close(tab: BrowserTab) -> Bool {
+  tab.texts(css("footer span"))[1] == "Pull the grass to look around."
 }
 
 // The first number in some words, such as "No. 2,370, the violet elephant".
