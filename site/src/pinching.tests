@@ -1,6 +1,7 @@
 // The page, for someone who puts two fingers on a phone.
+import random
 import shading { Vec2, vec2 }
-import test_tabs { BrowserTab, css, wait }
+import test_tabs { BoundingBox, BrowserTab, css, wait }
 import ./looking { courses, is_close, open_fair, opening_courses }
 
 with test_tabs
@@ -55,4 +56,40 @@ test "a pinch on two buttons zooms the fair and presses neither, and then a tap 
   pace = css("[aria-label='Track 3'] .pace")
   tab.tap(pace)
   expect tab.texts(pace) == ["Gallop"] and tab.count(css(".snore")) == 0
+}
+
+// A sign stands on its track, so it moves with the least change to the route.
+fn signs(tab: BrowserTab) -> (List<Text>, List<BoundingBox>) {
+  (tab.texts(css(".track")), tab.bounding_boxes(css(".track")))
+}
+
+// Each finger lands on a button, on the rest of a sign, on other words, or anywhere at all.
+test "two fingers zoom the fair wherever they land, and change nothing in it" {
+  set_time_limit(720s)
+  tab = paused_phone()
+  before = signs(tab)
+  kinds = [".track button", ".numeral, .prediction", ".name, h1, dl, footer p"].map(
+    selector => tab.bounding_boxes(css(selector))
+  ) + [[BoundingBox { x: 0.0, y: 0.0, width: 390.0, height: 700.0 }]]
+
+  var dice = random.new(1)
+  for first in kinds {
+    for second in kinds {
+      var (a, b) = (Vec2.zero(), Vec2.zero())
+      while not 40 < (a - b).length() < 200 or max(a.y, b.y) > 720 {
+        (a, b) = (somewhere_in(first, edit dice), somewhere_in(second, edit dice))
+      }
+
+      touch(tab, [Finger { from: a, to: a.mix(b, -0.5) }, Finger { from: b, to: b.mix(a, -0.5) }])
+      expect is_close(tab)
+      tab.press_in(css("canvas"), "0")
+      wait(100ms)
+      expect signs(tab) == before and tab.count(css(".snore")) == 0
+    }
+  }
+}
+
+fn somewhere_in(boxes: [BoundingBox], edit dice: random.Rng) -> Vec2 {
+  box = boxes[dice.below(boxes.size)]
+  vec2(F32(box.x + box.width * dice.float()), F32(box.y + box.height * dice.float()))
 }
