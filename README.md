@@ -9,7 +9,7 @@ A numbered procession of carousel animals, colored in one long gradient, splits 
 - **Tap an animal** on a track to send it to sleep, or to wake it. While a straggler is named, a tap inside its ring is for it alone. Now and then one dozes off by itself.
 - **A track's sign** gives its number and the gate's prediction, and has buttons to change its pace or close it. One with no clear place on its track stands off it, joined to it by a line in its pace's color.
 - **Reopen a closed track** with the bent arrow among the controls, whose tooltip names the one that it would bring back.
-- **Scroll or pinch** to get close enough to read the numbers, or **ride along** with one animal.
+- **Scroll or pinch** to get close enough to read the numbers, or **ride along** with one animal. Two fingers on the fair are a pinch wherever they land, even on a sign's buttons. It zooms the fair and never the page, and presses, draws and drags nothing.
 - **The gate's name** says why it waits, once it has dealt nobody for half a second: no track is open, or else the paddock is booked.
 - **Open the scoreboard** to see what each track is worth, and how the last two minutes went.
 - **Resize the paddock,** or turn on the barrel organ, which plays a beat for every 50 that leave.

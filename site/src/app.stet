@@ -55,9 +55,17 @@ task play {
   }
 }
 
+// A press begins on the canvas or on a sign, and is heard from then on wherever it goes. The page,
+// the fair and the canvas have the same top left corner, so they all give the same pixels.
 view Page() {
-  <main class="dark" class.with-scoreboard={scoreboard.is_open}>
-    <div class="fair">
+  <main
+    class="dark"
+    class.with-scoreboard={scoreboard.is_open}
+    on.pointermove={session.move(event)}
+    on.pointerup={session.lift(event)}
+    on.pointercancel={session.cancel(event)}
+  >
+    <div class="fair" on.wheel.prevent={session.turn_wheel(event)}>
       <canvas
         role="application"
         tabindex={if @has_gpu == true { 0 } else { -1 }}
@@ -65,10 +73,7 @@ view Page() {
         on.mount={@screen = element}
         class.over-track={session.hand.track(session.world) is not none}
         on.pointerdown={session.press(event)}
-        on.pointermove={session.move(event)}
-        on.pointerup={session.lift(event)}
-        on.pointercancel={session.cancel(event)}
-        on.wheel.prevent={session.turn_wheel(event)}
+        on.pointermove={session.hover(event)}
         on.pointerleave={session.leave()}
         on.keydown={session.press_key(event)}
         on.keyup={session.lift_key(event)}

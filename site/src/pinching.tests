@@ -75,12 +75,7 @@ test "two fingers zoom the fair wherever they land, and change nothing in it" {
   var dice = random.new(1)
   for first in kinds {
     for second in kinds {
-      var (a, b) = (Vec2.zero(), Vec2.zero())
-      while not 40 < (a - b).length() < 200 or max(a.y, b.y) > 720 {
-        (a, b) = (somewhere_in(first, edit dice), somewhere_in(second, edit dice))
-      }
-
-      touch(tab, [Finger { from: a, to: a.mix(b, -0.5) }, Finger { from: b, to: b.mix(a, -0.5) }])
+      touch(tab, pinch(first, second, edit dice))
       expect is_close(tab)
       tab.press_in(css("canvas"), "0")
       wait(100ms)
@@ -89,7 +84,45 @@ test "two fingers zoom the fair wherever they land, and change nothing in it" {
   }
 }
 
+// The fingers spread to twice as far apart, and stay on the screen and above the controls.
+fn pinch(first: [BoundingBox], second: [BoundingBox], edit dice: random.Rng) -> [Finger; 2] {
+  loop {
+    (a, b) = (somewhere_in(first, edit dice), somewhere_in(second, edit dice))
+    fingers = [Finger { from: a, to: a.mix(b, -0.5) }, Finger { from: b, to: b.mix(a, -0.5) }]
+    if (a - b).length() > 40
+        and fingers.all(finger => 0 < finger.to.x < 389 and 0 < finger.to.y < 740) {
+      return fingers
+    }
+  }
+}
+
 fn somewhere_in(boxes: [BoundingBox], edit dice: random.Rng) -> Vec2 {
   box = boxes[dice.below(boxes.size)]
   vec2(F32(box.x + box.width * dice.float()), F32(box.y + box.height * dice.float()))
+}
+
+test "one finger that slides off a button does nothing, and one on a control doesn't end a drag" {
+  set_time_limit(400s)
+  tab = paused_phone()
+  before = signs(tab)
+  touch(tab, [Finger { from: walk, to: vec2(74, 245) }])
+  expect signs(tab) == before and tab.count(css(".snore")) == 0
+
+  tab.finger_down(css(".fair"), 186.0, 401.0)
+  organ = tab.bounding_box("Barrel organ")
+  tab.finger_down(css("main"), organ.x + 20.0, organ.y + 20.0, finger: 2)
+  tab.finger_up(2)
+  tab.finger_move(css(".fair"), 258.0, 497.0)
+  tab.finger_up()
+  expect tab.texts(css(".prediction")) == ["19s", "19s", "19s", "22s", "19s"]
+}
+
+test "a trackpad's pinch over a button zooms the fair too" {
+  set_time_limit(400s)
+  tab = open_fair()
+  tab.key_down("ctrl")
+
+  // One turn of the wheel zooms by only about a third.
+  for _ in 0..2 { tab.scroll_by("Close track 3", 0.0, -400.0) }
+  expect is_close(tab)
 }

@@ -55,21 +55,33 @@ pub fn reopen_track() { @hand.reopen_track(edit @world) }
 
 fn pixel_of(event: PointerEvent) -> Vec2 { vec2(F32(event.x), F32(event.y)) }
 
-// A second finger makes it a pinch, so the first lets go of whatever it had.
 pub fn press(event: PointerEvent) {
   if event.button != 0 { return }
+  put_down(event)
+  if @pointers.count() == 1 { @hand.press(pixel_of(event), @world) }
+}
+
+// A finger on a sign's button grips nothing, but it may be half of a pinch.
+pub fn touch_sign(event: PointerEvent) {
+  if event.touch { put_down(PointerEvent { ..event, x: event.client_x, y: event.client_y }) }
+}
+
+// A second finger makes it a pinch, so the first lets go of whatever it had.
+fn put_down(event: PointerEvent) {
   hide_crosshair()
   @pointers.press(event)
-  if @pointers.count() == 1 { @hand.press(pixel_of(event), @world) } else { @hand.drop() }
+  @hand.drop()
+}
+
+pub fn hover(event: PointerEvent) {
+  if @crosshair is none and @pointers.count() == 0 { @hand.move_to(pixel_of(event)) }
 }
 
 pub fn move(event: PointerEvent) {
-  if @crosshair is not none { return }
-  if @pointers.count() == 0 { @hand.move_to(pixel_of(event)) }
   motion = @pointers.move(event) else return
   if motion.pointer_count > 1 or @hand.is_moving_view() {
     move_view(motion)
-  } else {
+  } else if @hand.is_pressing() {
     @hand.move_to(pixel_of(event))
   }
 }
@@ -78,14 +90,18 @@ pub fn leave() {
   if @crosshair is none { @hand.move_to(none) }
 }
 
+// Another finger may be lifted from a control while one is still down on the fair.
 pub fn lift(event: PointerEvent) {
-  if @pointers.lift(event) { @world.tap(@world.camera.to_ground(pixel_of(event))) }
-  @hand.lift(edit @world, new_pace)
+  is_tap = @pointers.lift(event)
+  if is_tap and @hand.is_pressing() { @world.tap(@world.camera.to_ground(pixel_of(event))) }
+  if @pointers.count() == 0 { @hand.lift(edit @world, new_pace) }
 }
 
+// This does nothing for a pointer that wasn't down on the fair.
 pub fn cancel(event: PointerEvent) {
+  were_down = @pointers.count()
   @pointers.cancel(event)
-  @hand.drop()
+  if @pointers.count() < were_down { @hand.drop() }
 }
 
 pub fn turn_wheel(event: PointerEvent) { move_view(gestures.wheel(event, always_zooms: true)) }
