@@ -130,6 +130,61 @@ test "a stroke that's under way makes its track, and a reopened one gets any roo
   expect world.track_at(vec2(0, -450)) == if tracks == 7 { 7 } else { 5 }
 }
 
+// The ticket's zigzag, in a window of 1280 by 720. It's track 6, and has five deep bends.
+fn with_zigzag() -> World {
+  var world = World(), hand = Hand()
+  world.camera.resize(vec2(1280, 720))
+  hand.press(vec2(420, 470), world)
+  for i in 1..=10 {
+    hand.move_to(vec2(420 + F32(i) * 40, if i % 2 == 1 { 590 } else { 470 }))
+    hand.work(edit world)
+  }
+
+  hand.lift(edit world, :gallop)
+  expect 13.85 < running_time(world, 5) < 13.95 and deep_bends(world.route_of(5)) == 5
+  world
+}
+
+fn running_time(world: World, id: TrackId) -> F32 {
+  F32(world.procession.tracks[id].running_ticks()) / 60
+}
+
+// How many times a route goes down by 60 units and then comes up by as many.
+fn deep_bends(route: Trail) -> Int {
+  var bends = 0, is_going_down = false, extreme = route.points[0].y
+  for point in route.points {
+    ahead = if is_going_down { point.y - extreme } else { extreme - point.y }
+    if ahead < -60 {
+      if is_going_down { bends += 1 }
+      is_going_down = not is_going_down
+    }
+
+    if ahead > 0 or ahead < -60 { extreme = point.y }
+  }
+
+  bends
+}
+
+test "a zigzag that's pulled outward keeps its bends, and is a little longer" {
+  var world = with_zigzag()
+  drag(edit world, world.camera.to_ground(vec2(620, 545)), world.camera.to_ground(vec2(620, 605)))
+  expect deep_bends(world.route_of(5)) == 5 and 14.05 < running_time(world, 5) < 15.45
+}
+
+test "a nudge of a zigzag that's taken back leaves its route and its length exactly as they were" {
+  var world = with_zigzag(), hand = Hand()
+  before = copy world
+  hand.press(vec2(620, 545), world)
+  hand.move_to(vec2(620, 557))
+  hand.work(edit world)
+  expect world.route_of(5) != before.route_of(5)
+
+  hand.move_to(vec2(620, 545))
+  hand.lift(edit world, :gallop)
+  expect world.procession.tracks[5].length == before.procession.tracks[5].length
+  expect world.route_of(5) == before.route_of(5)
+}
+
 type Deed = drag(i8, i8, i8, i8) | tap(i8, i8) | change_pace(TrackId) | close(TrackId) | resize(u8)
 
 fn place_from(x: i8, y: i8, reach: F32) -> Vec2 { vec2(F32(x), F32(y)) * (reach / 128) }
