@@ -149,17 +149,17 @@ fn running_time(world: World, id: TrackId) -> F32 {
   F32(world.procession.tracks[id].running_ticks()) / 60
 }
 
-// How many times a route goes down by 60 units and then comes up by as many.
+// How many times a route goes down and comes up again, by over half of the zigzag's 63 units.
 fn deep_bends(route: Trail) -> Int {
   var bends = 0, is_going_down = false, extreme = route.points[0].y
   for point in route.points {
     ahead = if is_going_down { point.y - extreme } else { extreme - point.y }
-    if ahead < -60 {
+    if ahead < -35 {
       if is_going_down { bends += 1 }
       is_going_down = not is_going_down
     }
 
-    if ahead > 0 or ahead < -60 { extreme = point.y }
+    if ahead > 0 or ahead < -35 { extreme = point.y }
   }
 
   bends
@@ -183,6 +183,40 @@ test "a nudge of a zigzag that's taken back leaves its route and its length exac
   hand.lift(edit world, :gallop)
   expect world.procession.tracks[5].length == before.procession.tracks[5].length
   expect world.route_of(5) == before.route_of(5)
+}
+
+// This does what `session.advance` does for the page during a pause.
+fn pass_frames(edit hand: Hand, edit world: World, count: Int) {
+  for _ in 0..count {
+    world.camera.take_in(world.extent(), 0.1)
+    hand.work(edit world)
+  }
+}
+
+test "wherever a drag goes, it's taken back exactly at its first pixel or its spot on the ground" (
+  scribble: [(i8, i8); 4],
+  grip: u8,
+  detours: [(u8, u8); 3],
+) {
+  set_time_limit(180s)
+  var world = small_world(1), hand = Hand()
+  sketch = Trail.through(scribble.map(((x, y)) => meadow.nearest(place_from(x, y, 1600))))
+  if routes.drawn(sketch) is some(route) { world.reroute(0, route) }
+  world.camera.take_in(world.extent(), 10)
+  before = copy world
+
+  // This is near the edge of the track, which may be outside the meadow.
+  spot = world.route_of(0).beside(world.route_of(0).length * F32(grip) / 255, 30)
+  pixel = world.camera.to_window(spot)
+  hand.press(pixel, world)
+  for (x, y) in detours {
+    hand.move_to(world.camera.window * vec2(F32(x), F32(y)) / 255)
+    pass_frames(edit hand, edit world, 4)
+  }
+
+  hand.move_to(each(pixel, world.camera.to_window(spot)) + vec2(1, 1))
+  hand.lift(edit world, :gallop)
+  expect world.routes == before.routes and world.procession == before.procession
 }
 
 type Deed = drag(i8, i8, i8, i8) | tap(i8, i8) | change_pace(TrackId) | close(TrackId) | resize(u8)
