@@ -4,7 +4,7 @@ A numbered procession of carousel animals, colored in one long gradient, splits 
 
     stet run    # serves it at http://127.0.0.1:8080, for a browser that has WebGPU
 
-- **Drag a track** to make it longer. Hold it at the window's edge, and it keeps growing.
+- **Drag a track** to make it longer. Hold it at the window's edge, and it keeps growing. Its bends go with it, and give way only where it has to go around something or meets the meadow's edge. Bring it back to within two pixels of where the drag began, and it's exactly as it was. If the view has widened meanwhile, that spot on the ground and that spot in the window both count.
 - **Draw on the grass** to add a track, up to eight. A closed track counts until its animals are home, and a stroke with only a little on the open grass makes none. Compare how many leave in a second with how many the tracks could carry.
 - **Tap an animal** on a track to send it to sleep, or to wake it. While a straggler is named, a tap inside its ring is for it alone. Now and then one dozes off by itself.
 - **A track's sign** gives its number and the gate's prediction, and has buttons to change its pace or close it. One with no clear place on its track stands off it, joined to it by a line in its pace's color.

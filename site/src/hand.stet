@@ -2,14 +2,24 @@
 // starts anywhere else draws a new track. It moves the view instead if that's zoomed in, or if
 // there's no room for a track.
 import shading { Vec2 }
+import ./camera { Camera }
 import ./grounds { meadow }
 import ./routes
 import ./rules/gate { Pace, Track, TrackId, most_tracks }
 import ./trail { Trail }
 import ./world { World }
 
+// A drag is taken back once it's within this many pixels of where it began.
+const near_enough: F32 = 2
+
 // The route is kept as it was when it was picked up, so that a pull can be taken back.
-data Held { id: TrackId, route: Trail, picked_up_at: Vec2, pull: Vec2 = Vec2.zero() }
+data Held {
+  id: TrackId,
+  route: Trail,
+  first_pixel: Vec2,
+  picked_up_at: Vec2,
+  pull: Vec2 = Vec2.zero(),
+}
 
 type Grip = nothing | track(Held) | stroke(List<Vec2>) | ground
 
@@ -29,7 +39,12 @@ pub fn Hand.press(edit self, pixel: Vec2, world: World) {
   place = world.camera.to_ground(pixel)
   (@pixel, @has_moved) = (pixel, false)
   @grip = if world.track_at(place) is some(id) {
-    :track(Held { id, route: world.route_of(id), picked_up_at: place })
+    :track(Held {
+      id,
+      route: world.route_of(id),
+      first_pixel: pixel,
+      picked_up_at: meadow.nearest(place),
+    })
   } else if world.camera.is_close() or not world.has_room_for_track() {
     :ground
   } else {
@@ -52,12 +67,13 @@ pub fn Hand.work(edit self, edit world: World) {
   }
 
   if not @has_moved { return }
-  place = meadow.nearest(world.camera.to_ground(@pixel else return))
+  pixel = @pixel else return
+  place = meadow.nearest(world.camera.to_ground(pixel))
   match edit @grip {
     :nothing | :ground => {}
     :track(held) => {
-      pull = place - held.picked_up_at
-      if (pull - held.pull).length() < 0.5 { return }
+      pull = held.pull_to(place, pixel, world.camera)
+      if pull == held.pull or (pull != Vec2.zero() and (pull - held.pull).length() < 0.5) { return }
       held.pull = pull
       world.reroute(held.id, routes.pulled(held.route, held.route.nearest(held.picked_up_at), pull))
     }
@@ -65,6 +81,14 @@ pub fn Hand.work(edit self, edit world: World) {
       points.push(place)
     }
   }
+}
+
+// Once the view has widened, a drag began at two spots: one on the ground, and one in the window.
+// Either takes it back, since the arrows' steps may never reach the first.
+fn Held.pull_to(self, place: Vec2, pixel: Vec2, camera: Camera) -> Vec2 {
+  pull = place - @picked_up_at
+  pixels_away = min(pull.length() * camera.scale(), (pixel - @first_pixel).length())
+  if pixels_away < near_enough { Vec2.zero() } else { pull }
 }
 
 // If a stroke was being drawn, it becomes a track with this pace.

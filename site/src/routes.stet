@@ -3,13 +3,18 @@
 import math { pi }
 import shading { Vec2, direction, sin, vec2 }
 import ./grounds { big_top, carousel, green, meadow }
-import ./trail { Trail }
+import ./trail { Trail, curve_through }
 
 pub const half_width: F32 = 32
 
 // Between its ends, a route's middle keeps about this far from anything that's built.
 const clearance: F32 = 50
 const obstacles = [carousel, green, big_top]
+
+// A route that's pulled more than this far into something is rounded wherever it touches, for
+// `rounding_reach` points on either side.
+const graze: F32 = 10
+const rounding_reach = 8
 
 // A stroke that has less than this on the open grass was a slip, and not a track.
 const shortest_stroke: F32 = 150
@@ -41,7 +46,9 @@ fn connected(corners: [Vec2]) -> Trail {
   var middle = Trail.through(
     [carousel.edge_toward(first, clearance)] + corners + [green.edge_toward(last, clearance)]
   )
-  for _ in 0..6 { middle = Trail.through(skirting(middle.smoothed(3).points)) }
+  for _ in 0..6 {
+    middle = Trail.through(skirting(middle.smoothed(3).points, _ => clearance))
+  }
 
   (start, end) = (carousel.edge_toward(first, 0), green.edge_toward(last, 0))
   Trail.through([start] + middle.points + [end]).smoothed(4)
@@ -49,9 +56,9 @@ fn connected(corners: [Vec2]) -> Trail {
 
 // Points are pushed straight out of an obstacle. Where they went through its middle, that leaves
 // two neighbors on opposite sides of it, so a detour joins those.
-fn skirting(points: [Vec2]) -> List<Vec2> {
+fn skirting(points: [Vec2], margin: fn(Vec2) -> F32) -> List<Vec2> {
   var open = List<Vec2>()
-  for point in points.map(in_the_open) {
+  for point in points.map(place => in_the_open(place, margin(place))) {
     open += detour(open.last() else point, point)
     open.push(point)
   }
@@ -67,9 +74,9 @@ fn detour(from: Vec2, to: Vec2) -> List<Vec2> {
   List.filled_by(15, i => obstacle.center + start.rotate(direction(turn * F32(i + 1) / 16)))
 }
 
-fn in_the_open(place: Vec2) -> Vec2 {
+fn in_the_open(place: Vec2, margin: F32) -> Vec2 {
   for circle in obstacles {
-    if circle.distance_to(place) < clearance { return circle.edge_toward(place, clearance) }
+    if circle.distance_to(place) < margin { return circle.edge_toward(place, margin) }
   }
 
   meadow.nearest(place)
@@ -78,12 +85,55 @@ fn in_the_open(place: Vec2) -> Vec2 {
 // The point at `grip` moves by all of `pull`, and the rest by less and less toward the ends. A
 // grip that's very near an end counts as being a little farther in, so that it makes no kink.
 pub fn pulled(route: Trail, grip: F32, pull: Vec2) -> Trail {
+  if pull == Vec2.zero() { return route }
+
   held = grip.clamp(route.length * 0.15, route.length * 0.85)
-  connected(List.filled_by(route.points.size, i => {
-    distance = route.distance_of(i)
+  curve = curve_through(route.points)
+  giving_way(List.filled_by(curve.size, i => {
+    distance = route.length * (F32(i) / F32(curve.size - 1))
     nearness = min(distance / held, (route.length - distance) / (route.length - held))
-    route.points[i] + pull * sin(nearness * (1.5 - nearness / 2) * pi / 2).powi(2)
+    curve[i] + pull * sin(nearness * (1.5 - nearness / 2) * pi / 2).powi(2)
   }))
+}
+
+// Takes a curve around whatever it has been pulled into, and rounds the corners that this makes.
+// The deeper it went, the more it's rounded, but a part that's clear of everything never is.
+fn giving_way(curve: [Vec2]) -> Trail {
+  ends = [curve[0], curve[curve.size - 1]]
+  depth = curve.map(place => -leeway(place, margin_at(place, ends))).max() else 0
+  skirted = Trail.through(skirting(curve, place => margin_at(place, ends)))
+  if depth < graze { return skirted }
+
+  var points = copy skirted.points, softness = List.filled(points.size, F32(0))
+  for i in 1..points.size - 1 {
+    if leeway(points[i], margin_at(points[i], ends)) > 1 { continue }
+    for near in max(i - rounding_reach, 0)..min(i + rounding_reach, points.size) {
+      nearness = 1 - F32((near - i).abs()) / rounding_reach
+      softness[near] = max(softness[near], nearness * min((depth - graze) / clearance, 1))
+    }
+  }
+
+  for _ in 0..18 {
+    before = copy points
+    for i in 1..points.size - 1 {
+      points[i] = before[i].mix(before[i - 1].mix(before[i + 1], 0.5), softness[i] / 2)
+    }
+  }
+
+  Trail.through(skirting(curve_through(points), place => margin_at(place, ends)))
+}
+
+// A route has to come closer than its clearance to reach its ends.
+fn margin_at(place: Vec2, ends: [Vec2; 2]) -> F32 {
+  min(clearance, min((place - ends[0]).length(), (place - ends[1]).length()) / 2)
+}
+
+// How far a place is from the meadow's edge or an obstacle's margin. It's negative beyond them.
+fn leeway(place: Vec2, margin: F32) -> F32 {
+  inside = (place - meadow.low).min(meadow.high - place)
+  var least = min(inside.x, inside.y)
+  for circle in obstacles { least = min(least, circle.distance_to(place) - margin) }
+  least
 }
 
 // A route that bows this far to one side of the straight way, and sways as it goes.

@@ -42,6 +42,24 @@ pub fn Trail.smoothed(self, passes: Int) -> Trail {
   Trail.through(points)
 }
 
+// The points of a smooth curve through these, four to a side. Bends survive in a trail that's made
+// from that, where one that's made from straight sides would cut their corners a little each time.
+pub fn curve_through(points: [Vec2]) -> List<Vec2> {
+  var curve = List<Vec2>()
+  for i, from in points {
+    curve.push(from)
+    to = points.get(i + 1) else break
+    before = points.get(i - 1) else (from * 2 - to)
+    after = points.get(i + 2) else (to * 2 - from)
+    for t in [F32(0.25), 0.5, 0.75] {
+      bulge = (from * 2 - before - to).mix(to * 2 - from - after, t)
+      curve.push(from.mix(to, t) + bulge * (t * (1 - t) / 2))
+    }
+  }
+
+  curve
+}
+
 pub fn Trail.distance_of(self, index: Int) -> F32 { @length * F32(index) / F32(@points.size - 1) }
 
 // Past either end, this is that end.
