@@ -1,6 +1,6 @@
 // The page, for someone who drags a track with a mouse, in a window of 1280 by 720.
-import test_tabs { BrowserTab, css, wait }
-import ./looking { courses, hold, open_fair, opening_courses }
+import test_tabs { BrowserTab, css, role, wait }
+import ./looking { courses, hold, is_close, number_in, open_fair, opening_courses }
 
 with test_tabs
 
@@ -30,4 +30,79 @@ test "a zigzag is as it was after a nudge that's taken back, and longer after a 
 
   hold(tab, (620.0, 545.0), (620.0, 605.0), 100ms)
   expect courses(tab) == opening_courses + ["6 Gallop 14.6s"]
+}
+
+// A tooltip may have the same words.
+fn ride_button() -> Text { role(:button, "Ride along") }
+
+// The ride is with an animal on track 4, in the middle of the window.
+fn riding() -> BrowserTab {
+  tab = open_wide()
+  tab.click("Start over")
+  tab.click(ride_button())
+  wait(13s)
+  expect number_in(tab.texts(css(".mount"))[0]) == 5427
+  tab
+}
+
+fn is_riding(tab: BrowserTab) -> Bool { tab.attribute(ride_button(), "aria-pressed") == "true" }
+
+fn expect_track_4_nudged(tab: BrowserTab) {
+  wait(2s)
+  expect is_close(tab) and not is_riding(tab)
+  seconds = courses(tab)[3].strip_prefix("4 Trot ")?.strip_suffix("s")?.to_float()
+  expect seconds is some(time) and 12.3 < time < 13.3
+}
+
+test "a drag ends a ride, paused or not, and its track goes no farther than the pointer" {
+  set_time_limit(720s)
+  is_paused = each(true, false)
+  tab = riding()
+  if is_paused {
+    tab.click("Pause")
+    wait(2s)
+  }
+
+  hold(tab, (640.0, 360.0), (640.0, 510.0), if is_paused { 2s } else { 6s })
+  expect_track_4_nudged(tab)
+}
+
+test "a drag stops the view from pulling back after a ride" {
+  set_time_limit(400s)
+  tab = riding()
+  tab.click(ride_button())
+  wait(100ms)
+  hold(tab, (640.0, 360.0), (640.0, 510.0), 4s)
+  expect_track_4_nudged(tab)
+}
+
+test "a tap doesn't end a ride, nor does a grip by the keys until they drag" {
+  set_time_limit(400s)
+  tab = riding()
+  tab.click(css("canvas"))
+  expect tab.count(css(".snore")) == 1 and is_riding(tab)
+
+  tab.press("space")
+  wait(1s)
+  tab.press("space")
+  expect is_riding(tab) and courses(tab) == opening_courses
+
+  tab.press_in(css("canvas"), "space")
+  wait(1s)
+  for _ in 0..7 { tab.press("down") }
+  wait(2s)
+  tab.press("space")
+  expect_track_4_nudged(tab)
+}
+
+test "starting a ride lets go of a held track" {
+  set_time_limit(400s)
+  tab = open_wide()
+  press_through(tab, [(660.0, 120.0), (660.0, 110.0)])
+  tab.press_in(ride_button(), "enter")
+  wait(1s)
+  tab.point_at(css("canvas"), 660.0, 400.0)
+  wait(1s)
+  tab.pointer_up()
+  expect is_riding(tab) and courses(tab) == ["1 Trot 14.3s"] + opening_courses[1..]
 }
