@@ -1,5 +1,6 @@
 import shading { vec2 }
 import ./poses
+import ./ride { Ride }
 import ./world { small_world }
 
 fn drag(edit world: World, from: Vec2, to: Vec2) {
@@ -186,9 +187,10 @@ test "a nudge of a zigzag that's taken back leaves its route and its length exac
 }
 
 // This does what `session.advance` does for the page during a pause.
-fn pass_frames(edit hand: Hand, edit world: World, count: Int) {
+fn pass_frames(edit hand: Hand, edit world: World, edit ride: Ride, count: Int) {
   for _ in 0..count {
     world.camera.take_in(world.extent(), 0.1)
+    ride.steer(edit world, 0.1)
     hand.work(edit world)
   }
 }
@@ -199,7 +201,7 @@ test "wherever a drag goes, it's taken back exactly at its first pixel or its sp
   detours: [(u8, u8); 3],
 ) {
   set_time_limit(180s)
-  var world = small_world(1), hand = Hand()
+  var world = small_world(1), hand = Hand(), ride = Ride.off
   sketch = Trail.through(scribble.map(((x, y)) => meadow.nearest(place_from(x, y, 1600))))
   if routes.drawn(sketch) is some(route) { world.reroute(0, route) }
   world.camera.take_in(world.extent(), 10)
@@ -211,12 +213,56 @@ test "wherever a drag goes, it's taken back exactly at its first pixel or its sp
   hand.press(pixel, world)
   for (x, y) in detours {
     hand.move_to(world.camera.window * vec2(F32(x), F32(y)) / 255)
-    pass_frames(edit hand, edit world, 4)
+    pass_frames(edit hand, edit world, edit ride, 4)
   }
 
   hand.move_to(each(pixel, world.camera.to_window(spot)) + vec2(1, 1))
   hand.lift(edit world, :gallop)
   expect world.routes == before.routes and world.procession == before.procession
+}
+
+// All that can move the view, other than a held track that needs more room.
+type Stir = none_at_all | ride | pull_back | zoom(u8, u8, u8) | resize(u8, u8) | other_track(i8)
+
+type Pixels = Int where 0 <= it <= 12
+
+test "a track that's dragged inward goes no farther than the pointer, whatever the view does" (
+  bow: u8,
+  steps: [(Stir, Pixels); 5],
+) {
+  set_time_limit(180s)
+  var world = small_world(2), hand = Hand(), ride = Ride.off
+  before = routes.bowed(-200 - F32(bow) * 3, 0)
+  world.reroute(1, before)
+  world.camera.take_in(world.extent(), 10)
+  var pixel = world.camera.to_window(before.at(before.length / 2))
+  hand.press(pixel, world)
+
+  var traveled: F32 = 0
+  for (stir, pixels) in steps {
+    match stir {
+      :none_at_all => {}
+      :ride => ride = Ride.begin(world)
+      :pull_back => ride = :pulling_back
+      :zoom(x, y, factor) => {
+        middle = world.camera.window * vec2(F32(x), F32(y)) / 255
+        world.camera.move(middle, middle, (F32(factor) + 1) / 64)
+      }
+      :resize(width, height) => world.camera.resize(vec2(F32(width), F32(height)) * 4 + 600)
+      :other_track(other_bow) => world.reroute(0, routes.bowed(F32(other_bow) * 8, 0))
+    }
+
+    pass_frames(edit hand, edit world, edit ride, 5)
+    if pixels > 0 {
+      pixel += world.camera.turn(vec2(0, F32(pixels)))
+      traveled += F32(pixels) / world.camera.scale()
+      hand.move_to(pixel)
+      hand.work(edit world)
+    }
+
+    expect world.route_of(1).points.all(point => routes.distance_from(before, point) < traveled + 1)
+    if traveled * world.camera.scale() > 3 and traveled > 1 { expect world.route_of(1) != before }
+  }
 }
 
 type Deed = drag(i8, i8, i8, i8) | tap(i8, i8) | change_pace(TrackId) | close(TrackId) | resize(u8)

@@ -49,7 +49,7 @@ test "a stroke through the very middle of the green goes around it" {
   expect is_sound(along([vec2(972, -60), vec2(0, -60)]))
 }
 
-fn distance_from(route: Trail, place: Vec2) -> F32 {
+pub fn distance_from(route: Trail, place: Vec2) -> F32 {
   along = route.nearest(place)
   List.filled_by(25, i => (route.at(along + F32(i - 12)) - place).length()).min()
     else panic("there should be distances")
