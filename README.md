@@ -15,6 +15,12 @@ A numbered procession of carousel animals, colored in one long gradient, splits 
 - **Resize the paddock,** or turn on the barrel organ, which plays a beat for every 50 that leave.
 - **With a keyboard,** Tab brings up a crosshair. The arrows move it, Space grips and lets go, Enter taps, and + and − zoom.
 
+## Dragging a track
+
+A track's route changes only while one finger, the main button or the keys are dragging it. It moves only as far as the pointer does, except as the view widens to take it in. Nothing else that moves the view moves the track, and the view doesn't close in again until the track is let go.
+
+Dragging a track ends a ride or its pulling back, and the view stays as close as it was. A tap doesn't, nor does a grip that hasn't moved. Starting a ride lets go of a held track.
+
 ## A question for the owner
 
 **Should a drawn track leave a closed track's number free while it can?** A drawn track takes the lowest number that isn't in use, as it always has, and that may belong to a closed track that has gone. The closed one could then only have its old number by replacing a track that's in use, which must never happen. So it's forgotten, and the button passes on to the one closed before. If drawing chose other numbers first, that would only happen once all eight had been used, but drawing would no longer work just as it did.

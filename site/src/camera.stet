@@ -13,7 +13,7 @@ const close_scale: F32 = 4
 pub type Camera {
   pub readonly window: Vec2 = vec2(1280, 800),
   pub readonly page_width: F32 = 1280,
-  framed: Area = grounds.fairground,
+  pub readonly framed: Area = grounds.fairground,
   zoom: F32 = 1,
   offset: Vec2 = Vec2.zero(),
 }
@@ -25,7 +25,7 @@ pub fn Camera.resize(edit self, window: Vec2, page_width: F32 = 0) {
   @page_width = max(page_width, @window.x)
 }
 
-// Eases toward showing all of an area. So a track that's held at the window's edge keeps growing.
+// Eases toward showing all of an area.
 pub fn Camera.take_in(edit self, area: Area, seconds: F32) {
   ease = easing(3, seconds)
   @framed = Area { low: @framed.low.mix(area.low, ease), high: @framed.high.mix(area.high, ease) }

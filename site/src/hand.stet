@@ -12,12 +12,17 @@ import ./world { World }
 // A drag is taken back once it's within this many pixels of where it began.
 const near_enough: F32 = 2
 
-// The route is kept as it was when it was picked up, so that a pull can be taken back.
+// The route is kept as it was when it was picked up, so that a pull can be taken back, and it's
+// gripped this far `along`. `travel` adds up the pointer's own moves over the ground, and the
+// widening of the view that they cause. No other movement of the camera counts, so none can carry a
+// track away.
 data Held {
   id: TrackId,
   route: Trail,
   first_pixel: Vec2,
-  picked_up_at: Vec2,
+  last_pixel: Vec2,
+  along: F32,
+  travel: Vec2 = Vec2.zero(),
   pull: Vec2 = Vec2.zero(),
 }
 
@@ -28,7 +33,9 @@ pub type Hand { pixel: Vec2? = none, grip: Grip = :nothing, has_moved: Bool = fa
 
 pub fn Hand.new() -> Hand { Hand {} }
 
-pub fn Hand.move_to(edit self, pixel: Vec2?) { (@pixel, @has_moved) = (pixel, true) }
+pub fn Hand.move_to(edit self, pixel: Vec2?) {
+  (@pixel, @has_moved) = (pixel, @has_moved or pixel != @pixel)
+}
 
 pub fn Hand.press(edit self, pixel: Vec2, world: World) {
   // Nobody is left to draw a track that there's no room for.
@@ -43,7 +50,8 @@ pub fn Hand.press(edit self, pixel: Vec2, world: World) {
       id,
       route: world.route_of(id),
       first_pixel: pixel,
-      picked_up_at: meadow.nearest(place),
+      last_pixel: pixel,
+      along: world.route_of(id).nearest(place),
     })
   } else if world.camera.is_close() or not world.has_room_for_track() {
     :ground
@@ -52,8 +60,22 @@ pub fn Hand.press(edit self, pixel: Vec2, world: World) {
   }
 }
 
+// Eases the view toward showing every track. While one is being dragged, the view only widens to
+// take that one in, and the track goes with it. So one that's held at the window's edge keeps
+// growing.
+pub fn Hand.take_in(edit self, edit world: World, seconds: F32) {
+  if @has_moved and edit @grip is :track(held) {
+    area = routes.extent(world.routes.get(held.id) else return, world.camera.framed)
+    before = world.camera.to_ground(held.last_pixel)
+    world.camera.take_in(area, seconds)
+    held.travel += world.camera.to_ground(held.last_pixel) - before
+  } else {
+    world.camera.take_in(world.extent(), seconds)
+  }
+}
+
 // The page calls this on every frame. A press that hasn't moved may yet be a tap, so it pulls
-// nothing even if the camera is moving.
+// nothing even if the camera is moving. Its grip slides along the track, to stay under the pointer.
 pub fn Hand.work(edit self, edit world: World) {
   // Only the track that's held can change, and only in its length.
   claim if (old @grip) is :track(held) {
@@ -66,27 +88,38 @@ pub fn Hand.work(edit self, edit world: World) {
     identical(world, old world)
   }
 
-  if not @has_moved { return }
   pixel = @pixel else return
   place = meadow.nearest(world.camera.to_ground(pixel))
   match edit @grip {
     :nothing | :ground => {}
     :track(held) => {
-      pull = held.pull_to(place, pixel, world.camera)
+      if not @has_moved {
+        held.along = held.route.nearest(place)
+        return
+      }
+
+      pull = held.follow(pixel, world.camera)
       if pull == held.pull or (pull != Vec2.zero() and (pull - held.pull).length() < 0.5) { return }
       held.pull = pull
-      world.reroute(held.id, routes.pulled(held.route, held.route.nearest(held.picked_up_at), pull))
+      world.reroute(held.id, routes.pulled(held.route, held.along, pull))
     }
-    :stroke(points) => if points.last() is some(last) and (place - last).length() > 8 {
+    :stroke(points) => if @has_moved
+        and points.last() is some(last)
+        and (place - last).length() > 8 {
       points.push(place)
     }
   }
 }
 
-// Once the view has widened, a drag began at two spots: one on the ground, and one in the window.
-// Either takes it back, since the arrows' steps may never reach the first.
-fn Held.pull_to(self, place: Vec2, pixel: Vec2, camera: Camera) -> Vec2 {
-  pull = place - @picked_up_at
+// Returns the whole pull, now that the pointer is at this pixel.
+fn Held.follow(edit self, pixel: Vec2, camera: Camera) -> Vec2 {
+  @travel += camera.to_ground(pixel) - camera.to_ground(@last_pixel)
+  @last_pixel = pixel
+  gripped = @route.at(@along)
+  pull = meadow.nearest(gripped + @travel) - gripped
+
+  // Once the view has widened, a drag began at two spots: one on the ground, and one in the window.
+  // Either takes it back, since the arrows' steps may never reach the first.
   pixels_away = min(pull.length() * camera.scale(), (pixel - @first_pixel).length())
   if pixels_away < near_enough { Vec2.zero() } else { pull }
 }
@@ -120,6 +153,12 @@ pub fn Hand.reopen_track(edit self, edit world: World) {
 }
 
 pub fn Hand.drop(edit self) { @grip = :nothing }
+
+pub fn Hand.drop_track(edit self) {
+  if @grip is :track(_) { @drop() }
+}
+
+pub fn Hand.is_dragging_track(self) -> Bool { @has_moved and @grip is :track(_) }
 
 pub fn Hand.is_pressing(self) -> Bool { @grip is not :nothing }
 

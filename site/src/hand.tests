@@ -189,7 +189,7 @@ test "a nudge of a zigzag that's taken back leaves its route and its length exac
 // This does what `session.advance` does for the page during a pause.
 fn pass_frames(edit hand: Hand, edit world: World, edit ride: Ride, count: Int) {
   for _ in 0..count {
-    world.camera.take_in(world.extent(), 0.1)
+    hand.take_in(edit world, 0.1)
     ride.steer(edit world, 0.1)
     hand.work(edit world)
   }
@@ -235,10 +235,10 @@ test "a track that's dragged inward goes no farther than the pointer, whatever t
   before = routes.bowed(-200 - F32(bow) * 3, 0)
   world.reroute(1, before)
   world.camera.take_in(world.extent(), 10)
-  var pixel = world.camera.to_window(before.at(before.length / 2))
-  hand.press(pixel, world)
+  first_pixel = world.camera.to_window(before.at(before.length / 2))
+  hand.press(first_pixel, world)
 
-  var traveled: F32 = 0
+  var pixel = first_pixel, traveled: F32 = 0
   for (stir, pixels) in steps {
     match stir {
       :none_at_all => {}
@@ -261,8 +261,42 @@ test "a track that's dragged inward goes no farther than the pointer, whatever t
     }
 
     expect world.route_of(1).points.all(point => routes.distance_from(before, point) < traveled + 1)
-    if traveled * world.camera.scale() > 3 and traveled > 1 { expect world.route_of(1) != before }
+
+    // It does follow the pointer, once that's too far off to have taken the drag back.
+    if min(traveled * world.camera.scale(), (pixel - first_pixel).length()) > 3 and traveled > 1 {
+      expect world.route_of(1) != before
+    }
   }
+}
+
+test "a track that's held at the window's edge keeps growing, and one that's held short of it stops" {
+  var world = World(), hand = Hand(), ride = Ride.off
+  is_at_edge = each(true, false)
+  pixel = world.camera.to_window(world.route_of(0).at(480))
+  hand.press(pixel, world)
+  hand.move_to(vec2(pixel.x, if is_at_edge { 2 } else { pixel.y - 10 }))
+  pass_frames(edit hand, edit world, edit ride, 5)
+  length = copy world.route_of(0).length
+  pass_frames(edit hand, edit world, edit ride, 10)
+  expect if is_at_edge {
+    world.route_of(0).length > length + 300
+  } else {
+    world.route_of(0).length == length
+  }
+}
+
+test "a press that waits during a ride drags the part of its track that's under the pointer by then" {
+  var world = World(), hand = Hand()
+  route = copy world.route_of(2)
+  world.camera.close_in(route.at(200), 10)
+  hand.press(world.camera.window / 2, world)
+  world.camera.close_in(route.at(600), 10)
+  hand.work(edit world)
+
+  pixel = world.camera.window / 2 + vec2(0, 200)
+  hand.move_to(pixel)
+  hand.lift(edit world, :gallop)
+  expect routes.distance_from(world.route_of(2), world.camera.to_ground(pixel)) < 2
 }
 
 type Deed = drag(i8, i8, i8, i8) | tap(i8, i8) | change_pace(TrackId) | close(TrackId) | resize(u8)

@@ -135,7 +135,7 @@ fn light_lag(world: World) -> F32 {
 
 // This does what `session.advance` does for the page, and watches the exit at every tick.
 fn Play.frame(edit self, ticks: Int) {
-  @world.camera.take_in(@world.extent(), 0.5)
+  @hand.take_in(edit @world, 0.5)
   @ride.steer(edit @world, 0.5)
   @hand.work(edit @world)
   @watch_closed()

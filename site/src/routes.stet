@@ -2,7 +2,7 @@
 // rim to the edge of the green, and goes around what's in its way.
 import math { pi }
 import shading { Vec2, direction, sin, vec2 }
-import ./grounds { big_top, carousel, green, meadow }
+import ./grounds { Area, big_top, carousel, green, meadow }
 import ./trail { Trail, curve_through }
 
 pub const half_width: F32 = 32
@@ -134,6 +134,13 @@ fn leeway(place: Vec2, margin: F32) -> F32 {
   var least = min(inside.x, inside.y)
   for circle in obstacles { least = min(least, circle.distance_to(place) - margin) }
   least
+}
+
+// An area, and as much more as a track on this route takes.
+pub fn extent(route: Trail, least: Area) -> Area {
+  var area = least
+  for point in route.points { area = area.including(point, half_width + 10) }
+  area
 }
 
 // A route that bows this far to one side of the straight way, and sways as it goes.

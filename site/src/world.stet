@@ -272,10 +272,7 @@ pub fn World.lineup(self) -> Lineup {
 // The fairground, and as much more as its tracks take.
 pub fn World.extent(self) -> Area {
   var area = grounds.fairground
-  for _, route in @routes {
-    for point in route.points { area = area.including(point, routes.half_width + 10) }
-  }
-
+  for _, route in @routes { area = routes.extent(route, area) }
   area
 }
 

@@ -23,7 +23,7 @@ pub var crosshair: Vec2? = none
 pub fn advance(ticks: Int, window: Vec2, page_width: F32) {
   seconds = F32(ticks) / ticks_per_second
   @world.camera.resize(window, page_width: page_width)
-  @world.camera.take_in(@world.extent(), seconds)
+  @hand.take_in(edit @world, seconds)
   @ride.steer(edit @world, seconds)
   @hand.work(edit @world)
 
@@ -36,7 +36,12 @@ pub fn advance(ticks: Int, window: Vec2, page_width: F32) {
 pub fn toggle_pause() { @is_paused = not @is_paused }
 
 pub fn toggle_ride() {
-  @ride = if @ride is :following(_) { :pulling_back } else { Ride.begin(@world) }
+  if @ride is :following(_) {
+    @ride = :pulling_back
+  } else {
+    @hand.drop_track()
+    @ride = Ride.begin(@world)
+  }
 }
 
 pub fn start_over() {
@@ -63,7 +68,9 @@ pub fn press(event: PointerEvent) {
 
 // A finger on a sign's button grips nothing, but it may be half of a pinch.
 pub fn touch_sign(event: PointerEvent) {
-  if event.touch { put_down(PointerEvent { ..event, x: event.client_x, y: event.client_y }) }
+  if event.touch {
+    put_down(PointerEvent { ..event, x: event.client_x, y: event.client_y })
+  }
 }
 
 // A second finger makes it a pinch, so the first lets go of whatever it had.
@@ -82,8 +89,14 @@ pub fn move(event: PointerEvent) {
   if motion.pointer_count > 1 or @hand.is_moving_view() {
     move_view(motion)
   } else if @hand.is_pressing() {
-    @hand.move_to(pixel_of(event))
+    move_hand(pixel_of(event))
   }
+}
+
+// Dragging a track ends a ride or its pulling back, and leaves the view as close as it is.
+fn move_hand(pixel: Vec2) {
+  @hand.move_to(pixel)
+  if @hand.is_dragging_track() { @ride = :off }
 }
 
 pub fn leave() {
@@ -151,7 +164,7 @@ fn aim() -> Vec2 { @crosshair else @world.camera.window / 2 }
 
 fn point_keys_at(pixel: Vec2) {
   @crosshair = pixel.max(Vec2.zero()).min(@world.camera.window)
-  @hand.move_to(@crosshair)
+  move_hand(aim())
 }
 
 // The motion is that of a picture, so the crosshair goes the other way.
