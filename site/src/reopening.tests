@@ -125,6 +125,33 @@ test "a drawn track that takes a closed one's number is never replaced, and the 
   expect world.route_of(1) == drawn
 }
 
+test "a drawn track takes a free number before a closed track's" {
+  var world = World()
+  close_until_gone(edit world, 1)
+  world.add_track(:gallop, routes.bowed(500, 0))
+  expect world.routes.keys().last() == 5 and world.last_closed() == 1
+
+  world.reopen_track()
+  track = world.procession.tracks[1]
+  expect track.pace == :gallop and track.length == 107_149
+  expect gate.open_ids(world.procession.tracks).size == 6
+}
+
+test "with no number free, a drawn track takes that of the one closed longest ago" {
+  var world = World()
+  for _ in 0..3 { world.add_track(:gallop, routes.bowed(500, 0)) }
+  for id in [6, 1, 3] { close_until_gone(edit world, id) }
+  for id in [6, 1] {
+    world.add_track(:gallop, routes.bowed(-500, 0))
+    expect world.routes.keys().last() == id and world.last_closed() == 3
+  }
+
+  world.reopen_track()
+  track = world.procession.tracks[3]
+  expect track.is_open and track.pace == :trot and track.length == 107_293
+  expect world.last_closed() is none
+}
+
 type Seconds = Int where 0 <= it <= 20
 
 // The last two tracks are too slow to be used, so they go from the ground as soon as they're

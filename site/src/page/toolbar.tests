@@ -1,7 +1,7 @@
 // The button that reopens a track, and the room that all the controls have.
 import shading { vec2 }
 import test_tabs { BrowserTab, css, role, wait }
-import ../looking { color_of, drag, look, open_fair, point_at }
+import ../looking { color_of, courses, drag, hold, look, open_fair, point_at }
 import ../routes
 import ../world { World, run_for }
 
@@ -81,6 +81,18 @@ test "a drawn track is reopened by its number, until Start over forgets it" {
   expect tab.is_enabled("Reopen track 6")
   tab.click("Start over")
   expect tab.is_disabled("Reopen a track") and signs(tab) == "1 2 3 4 5"
+}
+
+test "a track that has gone can still be reopened after another is drawn" {
+  set_time_limit(400s)
+  tab = open_fair(width: 1280, height: 720)
+  tab.click("Close track 2")
+  wait(25s)
+  hold(tab, (250.0, 620.0), (560.0, 620.0), 100ms)
+  expect signs(tab) == "1 3 4 5 6"
+
+  tab.click("Reopen track 2")
+  expect signs(tab) == "1 2 3 4 5 6" and courses(tab)[1] == "2 Gallop 8.9s"
 }
 
 test "Tab reaches the button and Enter reopens, and then it keeps the focus and does nothing" {
