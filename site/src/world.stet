@@ -129,6 +129,11 @@ pub fn World.has_room_for_track(self, besides: TrackId? = none) -> Bool {
   false
 }
 
+// Whether a number is neither in use nor waiting to be reopened.
+spec fn World.is_free(self, id: TrackId) -> Bool {
+  not @procession.is_in_use(id) and not @closed.has(id)
+}
+
 // This does nothing if there's no room for another track.
 pub fn World.add_track(edit self, pace: Pace, take route: Trail) {
   spec added = Track { pace, length: length_of(old route), is_open: true }
@@ -140,6 +145,18 @@ pub fn World.add_track(edit self, pace: Pace, take route: Trail) {
       and identical(@routes.get(id), some(old route))
       and @only_changes(old self, id, added)
       and @closed.keys() == (old @closed).keys().filter(other => other != id)
+  }
+
+  // No closed track is forgotten while there's a free number.
+  claim if any id in 0..most_tracks { (old self).is_free(id) } {
+    identical(@closed, old @closed)
+      and @routes.keys().last() is some(taken)
+      and every lower in 0..taken { not (old self).is_free(lower) }
+  }
+
+  // One that's forgotten was closed longest ago, of those that have gone from the ground.
+  claim every i, id in (old @closed).keys() {
+    @closed.has(id) or every earlier in (old @closed).keys()[..i] { (old @routes).has(earlier) }
   }
 
   id = @procession.open_track(pace, length_of(route)) else return
