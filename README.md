@@ -21,10 +21,6 @@ A track's route changes only while one finger, the main button or the keys are d
 
 Dragging a track ends a ride or its pulling back, and the view stays as close as it was. A tap doesn't, nor does a grip that hasn't moved. Starting a ride lets go of a held track.
 
-## A question for the owner
-
-**Should a drawn track leave a closed track's number free while it can?** A drawn track takes the lowest number that isn't in use, as it always has, and that may belong to a closed track that has gone. The closed one could then only have its old number by replacing a track that's in use, which must never happen. So it's forgotten, and the button passes on to the one closed before. If drawing chose other numbers first, that would only happen once all eight had been used, but drawing would no longer work just as it did.
-
 ## Reopening a track
 
 The button names the track that was closed last and hasn't been reopened, as "Reopen track 3". A press brings that one back, and the button then names the one closed before. With none left, it's dimmed, reads "Reopen a track" and does nothing. Start over forgets them all.
@@ -48,7 +44,7 @@ From 940 by 560 up, the whole fair fits beside the panel. In a smaller window th
 ## Its limits
 
 - **Drawn tracks aren't kept** over a reload or Start over.
-- **A closed track is forgotten once a drawn one takes its number,** which can only happen after it has gone from the ground.
+- **A closed track is forgotten if a drawn one needs its number.** A drawn track takes the lowest number that's neither in use nor waiting to be reopened. Only if there's none does it take the number of a closed track that has gone from the ground: of those, the one that was closed longest ago. That track alone is forgotten.
 - **A stroke that's under way keeps its room.** If a key or a second finger presses Reopen meanwhile, and the track would need the last of the eight places, nothing happens.
 - **The gate waits when the best track's queue is ten seconds long.** Without that limit, a lone track's queue would grow to a minute and a half. It's a second reason why an extra track can go unused.
 - **A track that takes minutes reads low on the scoreboard.** A rehearsal starts counting after two minutes, whether or not the first animals are home.
@@ -73,12 +69,13 @@ These are proved of the procession, in site/src/rules:
 - **The gate refuses an animal only** if the paddock is booked, no track is open, or the best track's queue is over ten seconds long.
 - **An animal that's awake on a track gains ground at every tick,** at a speed set by its kind and the track's pace.
 - **An animal that has covered its whole track is in the paddock by the next tick,** asleep or not, and no animal gets there any other way. Animals keep their distance from the gate when a track changes length, so a shorter one brings home those at or past its end, and their naps are over. A sleeper that's short of the end sleeps on where it is.
-- **Changing a track's length or pace, or closing or reopening it, changes no other track and no animal.** A new track never replaces one that's in use, and is refused only when all eight are. A nap touches only its own animal.
+- **Changing a track's length or pace, or closing or reopening it, changes no other track and no animal.** A new track never replaces one that's in use. A nap touches only its own animal.
 
 These are proved of the fair around it, in world.stet and the files that it works with:
 
 - **A track is on the ground just while it's open or has animals on their way.** So a closed track goes with its last animal, even if it's being held.
 - **The gate always has each track's latest length.** Measuring the curve is only tested.
+- **A drawn track takes the lowest free number, and no closed track is forgotten while there is one.** Otherwise just one is: the one closed longest ago, of those that have gone. A new track is refused only when all eight are in use.
 - **A reopened track has exactly the number, route, length and pace that it last had.** A closed track is remembered until it's reopened or a drawn one takes its number, and the last to be closed comes back first. No animal and no other track changes, and nor does the time of the next nap.
 - **Closing any tracks and reopening them all within one pause leaves the fair as it was,** except for which tracks lie on top. That the procession then goes on the same, whichever is on top, is only tested.
 - **The paddock is the size that was asked for,** even during a pause, unless more than that are already out. Then the gate deals none until they fit.

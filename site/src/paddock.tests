@@ -13,7 +13,7 @@ test "the places fill their circle evenly, and the next to leave is at the exit"
 
 test "a crowd that's all there streams out in order, and not all at once" {
   var procession = Procession(250), paddock = Paddock()
-  _ = procession.open_track(:trot, 1)
+  _ = procession.open_track(0, :trot, 1)
   while procession.release() {}
   for _ in 0..gate.boarding_ticks + 250 * gate.headway_ticks { procession.tick() }
 
@@ -26,10 +26,10 @@ test "a crowd that's all there streams out in order, and not all at once" {
 // The first animal is on a track of its own, which is too long to finish. The rest are all home.
 fn held_up(size: Capacity) -> Procession {
   var procession = Procession(size)
-  _ = procession.open_track(:trot, 1)
+  _ = procession.open_track(0, :trot, 1)
   _ = procession.release()
   procession.set_length(0, 1_000_000_000)
-  for _ in 1..gate.most_tracks { _ = procession.open_track(:trot, 1) }
+  for id in 1..gate.most_tracks { _ = procession.open_track(id, :trot, 1) }
   while procession.waiting() < size - 1 {
     while procession.release() {}
     for _ in 0..100 { procession.tick() }

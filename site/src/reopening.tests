@@ -110,13 +110,14 @@ test "a drawn track comes back with its own number and route" {
 
 test "a drawn track that takes a closed one's number is never replaced, and the rest come back" {
   var world = World()
-  for id in [3, 1, 4, 2] { close_until_gone(edit world, id) }
+  for _ in 0..3 { world.add_track(:walk, routes.bowed(500, 0)) }
+  for id in [1, 3, 4, 2] { close_until_gone(edit world, id) }
   drawn = routes.bowed(-500, 0)
   world.add_track(:walk, drawn)
-  expect world.routes.keys() == [0, 1]
+  expect world.routes.keys() == [0, 5, 6, 7, 1]
 
   for _ in 0..4 { world.reopen_track() }
-  expect world.routes.keys() == [0, 1, 2, 4, 3] and world.last_closed() is none
+  expect world.routes.keys() == [0, 5, 6, 7, 1, 2, 4, 3] and world.last_closed() is none
   expect world.route_of(1) == drawn and world.procession.tracks[1].pace == :walk
 
   // From now on, the number stands for the drawn track.
@@ -135,6 +136,15 @@ test "a drawn track takes a free number before a closed track's" {
   track = world.procession.tracks[1]
   expect track.pace == :gallop and track.length == 107_149
   expect gate.open_ids(world.procession.tracks).size == 6
+}
+
+test "a closed track that's still emptying keeps its number, though it was closed first" {
+  var world = World()
+  for _ in 0..3 { world.add_track(:walk, routes.bowed(800, 0)) }
+  world.close_track(1)
+  world.close_track(6)
+  world.add_track(:gallop, routes.bowed(-500, 0))
+  expect world.routes.keys().last() == 6 and world.last_closed() == 1
 }
 
 test "with no number free, a drawn track takes that of the one closed longest ago" {

@@ -134,6 +134,15 @@ spec fn World.is_free(self, id: TrackId) -> Bool {
   not @procession.is_in_use(id) and not @closed.has(id)
 }
 
+// The lowest that's free, or else that of the track closed longest ago that has left the ground.
+fn World.number_for_track(self) -> TrackId? {
+  for id in 0..most_tracks {
+    if not @routes.has(id) and not @closed.has(id) { return id }
+  }
+
+  @closed.keys().first_where(id => not @routes.has(id))
+}
+
 // This does nothing if there's no room for another track.
 pub fn World.add_track(edit self, pace: Pace, take route: Trail) {
   spec added = Track { pace, length: length_of(old route), is_open: true }
@@ -149,7 +158,7 @@ pub fn World.add_track(edit self, pace: Pace, take route: Trail) {
 
   // No closed track is forgotten while there's a free number.
   claim if any id in 0..most_tracks { (old self).is_free(id) } {
-    identical(@closed, old @closed)
+    @closed.keys() == (old @closed).keys()
       and @routes.keys().last() is some(taken)
       and every lower in 0..taken { not (old self).is_free(lower) }
   }
@@ -159,7 +168,8 @@ pub fn World.add_track(edit self, pace: Pace, take route: Trail) {
     @closed.has(id) or every earlier in (old @closed).keys()[..i] { (old @routes).has(earlier) }
   }
 
-  id = @procession.open_track(pace, length_of(route)) else return
+  id = @number_for_track() else return
+  _ = @procession.open_track(id, pace, length_of(route))
   @sandman.put_off()
   @routes[id] = route
 

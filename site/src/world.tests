@@ -179,7 +179,7 @@ test "an empty track goes as soon as it's closed, so the next one is on top even
   expect world.routes.keys() == [0, 1, 2, 3, 4, 6]
 
   world.add_track(:walk, routes.bowed(-600, 0))
-  expect world.track_at(world.route_of(6).at(500)) == 5
+  expect world.track_at(world.route_of(6).at(500)) == 7
 }
 
 // The claims say that the rules have `length_of` each route. This says what that comes to.

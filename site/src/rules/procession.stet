@@ -143,21 +143,18 @@ pub spec fn Procession.only_replaces(self, before: Procession, id: TrackId, trac
     and every other in 0..most_tracks { other == id or @tracks[other] == before.tracks[other] }
 }
 
-// Returns none if every track is in use.
-pub fn Procession.open_track(edit self, pace: Pace, length: Length) -> TrackId? {
-  claim if result is some(id) {
-    not old @is_in_use(id) and @only_replaces(old self, id, Track { pace, length, is_open: true })
+// Returns false if the number is in use.
+pub fn Procession.open_track(edit self, id: TrackId, pace: Pace, length: Length) -> Bool {
+  claim result == not old @is_in_use(id)
+  claim if result {
+    @only_replaces(old self, id, Track { pace, length, is_open: true })
   } else {
-    identical(self, old self) and every id in 0..most_tracks { @is_in_use(id) }
+    identical(self, old self)
   }
 
-  for id in 0..most_tracks {
-    if @is_in_use(id) { continue }
-    @tracks[id] = Track { pace, length, is_open: true }
-    return id
-  }
-
-  none
+  if @is_in_use(id) { return false }
+  @tracks[id] = Track { pace, length, is_open: true }
+  true
 }
 
 pub fn Procession.close_track(edit self, id: TrackId) {

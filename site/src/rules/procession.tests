@@ -17,7 +17,7 @@ const usual_length = 14_000
 
 fn with_one_track(capacity: Capacity) -> Procession {
   var procession = Procession.new(capacity)
-  _ = procession.open_track(:trot, usual_length)
+  _ = procession.open_track(0, :trot, usual_length)
   procession
 }
 
@@ -36,7 +36,7 @@ test "an animal that keeps its track's pace arrives just when the gate predicted
 test "each track starts its animals when the gate said that it would" {
   wanted: TrackId = each(0..most_tracks)
   var procession = Procession(3)
-  for _ in 0..most_tracks { _ = procession.open_track(:trot, usual_length) }
+  for id in 0..most_tracks { _ = procession.open_track(id, :trot, usual_length) }
   procession.set_pace(wanted, :gallop)
   run_for(edit procession, 7)
   release_all(edit procession)
@@ -48,7 +48,7 @@ test "each track starts its animals when the gate said that it would" {
 
 test "the gate queues animals for a quick track until a slower one is as good" {
   var procession = with_one_track(8)
-  _ = procession.open_track(:trot, usual_length + 6 * 140)
+  _ = procession.open_track(1, :trot, usual_length + 6 * 140)
   release_all(edit procession)
   expect procession.animals.map(runner => Int(runner.track)) == [0, 0, 0, 0, 1, 0, 1, 0]
 }
@@ -73,7 +73,7 @@ test "one sleeper holds up the paddock and then the gate, until it wakes" {
 
 test "the gate waits for a full queue, and doesn't use a track that would be later" {
   var procession = with_one_track(largest_paddock)
-  _ = procession.open_track(:walk, 100 * usual_length)
+  _ = procession.open_track(1, :walk, 100 * usual_length)
   release_all(edit procession)
   expect procession.released == 256 and procession.animals.all(runner => runner.track == 0)
 }
@@ -83,10 +83,10 @@ test "a closed track takes nobody new, and isn't replaced until its animals are 
   expect procession.release()
   procession.close_track(0)
   expect not procession.release()
-  expect procession.open_track(:walk, 1) == 1
+  expect not procession.open_track(0, :walk, 1) and procession.open_track(1, :walk, 1)
 
   run_for(edit procession, 300)
-  expect procession.open_track(:walk, 1) == 0
+  expect procession.open_track(0, :walk, 1)
   expect let_all_out(edit procession) == [1]
 }
 
@@ -112,7 +112,7 @@ test "a reopened track's next animal queues behind those that it already had" {
 // No. 1 is a rabbit, which covers 162 steps of a trot in a tick.
 fn with_sleeper_at_64_800() -> Procession {
   var procession = Procession(1)
-  _ = procession.open_track(:trot, 100_000)
+  _ = procession.open_track(0, :trot, 100_000)
   expect procession.release()
   run_for(edit procession, 490)
   expect procession.animals[0].distance == 64_800
@@ -145,7 +145,7 @@ type Few = Int where 1 <= it <= 40
 type Meddling =
   | deal(Few)
   | wait(Few)
-  | open(Pace, Few)
+  | open(TrackId, Pace, Few)
   | close(TrackId)
   | reopen(TrackId)
   | stretch(TrackId, Few)
@@ -157,7 +157,7 @@ fn meddle(edit procession: Procession, meddling: Meddling) {
   match meddling {
     :deal(count) => for _ in 0..count { _ = procession.release() }
     :wait(time) => run_for(edit procession, time * 5)
-    :open(pace, length) => _ = procession.open_track(pace, length * 1000)
+    :open(id, pace, length) => _ = procession.open_track(id, pace, length * 1000)
     :close(id) => procession.close_track(id)
     :reopen(id) => procession.reopen_track(id)
     :stretch(id, length) => procession.set_length(id, length * 1000)

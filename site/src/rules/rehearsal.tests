@@ -74,7 +74,7 @@ fn plain_run(tracks: [Track], capacity: Int, dealing: Dealing) -> Outcome {
 // The same with the real procession, whose tracks are all opened and then some closed.
 fn real_count(tracks: [Track], capacity: Capacity) -> Int {
   var real = Procession(capacity), counted = 0
-  for track in tracks { _ = real.open_track(track.pace, track.length) }
+  for id, track in tracks { _ = real.open_track(id, track.pace, track.length) }
   for id, track in tracks {
     if not track.is_open { real.close_track(id) }
   }
