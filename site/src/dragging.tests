@@ -106,3 +106,22 @@ test "starting a ride lets go of a held track" {
   tab.pointer_up()
   expect is_riding(tab) and courses(tab) == ["1 Trot 14.3s"] + opening_courses[1..]
 }
+
+// The mouse moves to the middle of this with no button down, though the page has heard no release.
+fn move_with_button_up(tab: BrowserTab, target: Str) { tab.fire_event(target, "pointermove") }
+
+test "a track stays where it was pulled once the mouse moves with its button up" {
+  set_time_limit(400s)
+  tab = open_wide()
+  tab.click("Pause")
+  press_through(tab, [(660.0, 120.0), (660.0, 110.0)])
+  move_with_button_up(tab, css("canvas"))
+  tab.point_at(css("canvas"), 660.0, 5.0)
+  wait(3s)
+  tab.pointer_up()
+  expect courses(tab) == ["1 Trot 14.3s"] + opening_courses[1..] and tab.count(css(".snore")) == 0
+
+  hold(tab, (660.0, 280.0), (660.0, 200.0), 100ms)
+  changed = courses(tab).filter(course => not opening_courses.has(course))
+  expect changed.size == 2 and changed[0] == "1 Trot 14.3s" and changed[1].starts_with("3 Walk")
+}
