@@ -1,6 +1,6 @@
 // The page, for someone who drags a track with a mouse, in a window of 1280 by 720.
 import test_tabs { BrowserTab, css, role, wait }
-import ./looking { courses, hold, is_close, number_in, open_fair, opening_courses }
+import ./looking { courses, hold, is_close, number_in, open_fair, opening_courses, signs }
 
 with test_tabs
 
@@ -124,4 +124,38 @@ test "a track stays where it was pulled once the mouse moves with its button up"
   hold(tab, (660.0, 280.0), (660.0, 200.0), 100ms)
   changed = courses(tab).filter(course => not opening_courses.has(course))
   expect changed.size == 2 and changed[0] == "1 Trot 14.3s" and changed[1].starts_with("3 Walk")
+}
+
+// A tap on an animal, a pull and a stroke. Once the view is close, the last pulls the grass.
+const presses: List<List<(F64, F64)>> = [
+  [(640.0, 360.0)],
+  [(640.0, 360.0), (640.0, 330.0)],
+  [(400.0, 620.0), (700.0, 620.0)],
+]
+
+test "any press is over once the mouse moves with its button up, wherever on the page that is" {
+  set_time_limit(720s)
+  tab = open_wide()
+  for is_zoomed in [false, true] {
+    for pixels in presses {
+      for target in [css("canvas"), css("[aria-label='Track 3'] .pace"), css("footer input")] {
+        tab.click(role(:button, "Start over"))
+        tab.click(role(:button, "Pause"))
+        wait(100ms)
+        if is_zoomed {
+          for _ in 0..2 { tab.scroll_by(css("canvas"), 0.0, -400.0) }
+        }
+
+        press_through(tab, pixels)
+        before = signs(tab)
+        move_with_button_up(tab, target)
+
+        // The tab's own button is still down, like one that was pressed again outside the fair.
+        if pixels.size > 1 { tab.point_at(css("canvas"), 900.0, 500.0) }
+        tab.pointer_up()
+        wait(100ms)
+        expect signs(tab) == before and tab.count(css(".snore")) == 0
+      }
+    }
+  }
 }

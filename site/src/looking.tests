@@ -1,6 +1,6 @@
 // Helpers for the tests that look at the picture.
 import shading { Rgb, Vec2, direction, rgb, sqrt, vec2 }
-import test_tabs { BrowserTab, TestColor, css, open_blank_tab, role, wait }
+import test_tabs { BoundingBox, BrowserTab, TestColor, css, open_blank_tab, role, wait }
 import ./camera { Camera }
 import ./grounds { Circle }
 
@@ -73,6 +73,11 @@ pub fn courses(tab: BrowserTab) -> List<Text> {
 pub const opening_courses: List<Text> = [
   "1 Trot 14.2s", "2 Gallop 8.9s", "3 Walk 15.7s", "4 Trot 12.8s", "5 Gallop 10.0s",
 ]
+
+// A sign stands on its track, so it moves with the least change to the route or the view.
+pub fn signs(tab: BrowserTab) -> (List<Text>, List<BoundingBox>) {
+  (tab.texts(css(".track")), tab.bounding_boxes(css(".track")))
+}
 
 // The hint about the grass says whether the view is zoomed in.
 pub fn is_close(tab: BrowserTab) -> Bool {

@@ -2,7 +2,7 @@
 import random
 import shading { Vec2, vec2 }
 import test_tabs { BoundingBox, BrowserTab, css, wait }
-import ./looking { courses, is_close, open_fair, opening_courses }
+import ./looking { courses, is_close, open_fair, opening_courses, signs }
 
 with test_tabs
 
@@ -56,11 +56,6 @@ test "a pinch on two buttons zooms the fair and presses neither, and then a tap 
   pace = css("[aria-label='Track 3'] .pace")
   tab.tap(pace)
   expect tab.texts(pace) == ["Gallop"] and tab.count(css(".snore")) == 0
-}
-
-// A sign stands on its track, so it moves with the least change to the route.
-fn signs(tab: BrowserTab) -> (List<Text>, List<BoundingBox>) {
-  (tab.texts(css(".track")), tab.bounding_boxes(css(".track")))
 }
 
 // Each finger lands on a button, on the rest of a sign, on other words, or anywhere at all.
