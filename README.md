@@ -21,6 +21,8 @@ A track's route changes only while one finger, the main button or the keys are d
 
 Dragging a track ends a ride or its pulling back, and the view stays as close as it was. A tap doesn't, nor does a grip that hasn't moved. Starting a ride lets go of a held track.
 
+A press is over if a touch is interrupted, a second finger lands on the fair, or the mouse moves with its main button up. A track then stays where it was last pulled, a stroke makes no track, and nothing is tapped.
+
 ## Reopening a track
 
 The button names the track that was closed last and hasn't been reopened, as "Reopen track 3". A press brings that one back, and the button then names the one closed before. With none left, it's dimmed, reads "Reopen a track" and does nothing. Start over forgets them all.

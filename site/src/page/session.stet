@@ -1,4 +1,5 @@
 // The world that the page shows, and all that the page can do to it.
+import browser
 import shading { Vec2, vec2 }
 import extra/gestures { Motion }
 import ../hand { Hand }
@@ -85,12 +86,22 @@ pub fn hover(event: PointerEvent) {
 }
 
 pub fn move(event: PointerEvent) {
+  // The page may never hear a release, as when the browser's menu opens.
+  if is_main_button_up(event) { cancel(event) }
+
   motion = @pointers.move(event) else return
   if motion.pointer_count > 1 or @hand.is_moving_view() {
     move_view(motion)
   } else if @hand.is_pressing() {
     move_hand(pixel_of(event))
   }
+}
+
+// `buttons` has a bit for each button that's down, and the lowest is the main one's.
+fn is_main_button_up(event: PointerEvent) -> Bool {
+  not event.touch
+    and browser.event_of(event.handle)?.as<MouseEvent>() is some(mouse)
+    and mouse.buttons % 2 == 0
 }
 
 // Dragging a track ends a ride or its pulling back, and leaves the view as close as it is.
