@@ -21,11 +21,11 @@ fn paused_phone() -> BrowserTab {
 // The fingers land, move and lift in this order.
 fn touch(tab: BrowserTab, fingers: [Finger]) {
   for i, finger in fingers {
-    tab.finger_down(css(".fair"), F64(finger.from.x), F64(finger.from.y), finger: i + 1)
+    tab.finger_down(css("main"), F64(finger.from.x), F64(finger.from.y), finger: i + 1)
   }
 
   for i, finger in fingers {
-    tab.finger_move(css(".fair"), F64(finger.to.x), F64(finger.to.y), finger: i + 1)
+    tab.finger_move(css("main"), F64(finger.to.x), F64(finger.to.y), finger: i + 1)
   }
 
   wait(100ms)
@@ -103,11 +103,11 @@ test "one finger that slides off a button does nothing, and one on a control doe
   touch(tab, [Finger { from: walk, to: vec2(74, 245) }])
   expect signs(tab) == before and tab.count(css(".snore")) == 0
 
-  tab.finger_down(css(".fair"), 186.0, 401.0)
+  tab.finger_down(css("main"), 186.0, 401.0)
   organ = tab.bounding_box("Barrel organ")
   tab.finger_down(css("main"), organ.x + 20.0, organ.y + 20.0, finger: 2)
   tab.finger_up(2)
-  tab.finger_move(css(".fair"), 258.0, 497.0)
+  tab.finger_move(css("main"), 258.0, 497.0)
   tab.finger_up()
   expect tab.texts(css(".prediction")) == ["19s", "19s", "19s", "22s", "19s"]
 }
@@ -120,4 +120,17 @@ test "a trackpad's pinch over a button zooms the fair too" {
   // One turn of the wheel zooms by only about a third.
   for _ in 0..2 { tab.scroll_by("Close track 3", 0.0, -400.0) }
   expect is_close(tab)
+}
+
+test "a finger on a sign's tooltip is half of a pinch too" {
+  set_time_limit(400s)
+  tab = open_fair()
+  tab.click("Pause")
+  tab.hover("Close track 3")
+  wait(1s)
+  box = tab.bounding_box(css("[popover]", text: "Close it"))
+  tip = vec2(F32(box.x + box.width / 2.0), F32(box.y + box.height / 2.0))
+  (below, apart) = (tip + vec2(0, 100), vec2(0, 80))
+  touch(tab, [Finger { from: tip, to: tip - apart }, Finger { from: below, to: below + apart }])
+  expect is_close(tab) and courses(tab) == opening_courses
 }
