@@ -11,7 +11,8 @@
 
 html, body { margin: 0; height: 100%; overflow: hidden; background: #111a33; }
 main { position: fixed; inset: 0; overflow: clip; user-select: none; color: var(--cream); background: none; }
-.fair { position: absolute; inset: 0; overflow: clip; isolation: isolate; touch-action: none; }
+.fair { position: absolute; inset: 0; overflow: clip; isolation: isolate; }
+.fair, .tips, .tips * { touch-action: none; }
 canvas { position: absolute; z-index: -1; inset: 0; width: 100%; height: 100%; cursor: crosshair; }
 /* The crosshair shows that it has the focus. */
 canvas:focus { outline: none; }

@@ -55,8 +55,9 @@ task play {
   }
 }
 
-// A press begins on the canvas or on a sign, and is heard from then on wherever it goes. The page,
-// the fair and the canvas have the same top left corner, so they all give the same pixels.
+// A press begins on the canvas or on what lies over it, and is heard from then on wherever it goes.
+// The page, the fair and the canvas have the same top left corner, so they all give the same
+// pixels.
 view Page() {
   <main
     class="dark"
@@ -91,7 +92,13 @@ view Page() {
     if @has_gpu == true {
       <Toolbar/>
       <Scoreboard/>
-      <tooltips.Tooltips/>
+      <div
+        class="tips"
+        on.pointerdown={session.touch_over_fair(event)}
+        on.wheel.prevent={session.turn_wheel(event)}
+      >
+        <tooltips.Tooltips/>
+      </div>
     }
     if @has_gpu == false {
       <p class="alert notice">"This page needs a browser with WebGPU."</p>

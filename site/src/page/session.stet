@@ -67,8 +67,8 @@ pub fn press(event: PointerEvent) {
   if @pointers.count() == 1 { @hand.press(pixel_of(event), @world) }
 }
 
-// A finger on a sign's button grips nothing, but it may be half of a pinch.
-pub fn touch_sign(event: PointerEvent) {
+// A finger on a sign's button or a tooltip grips nothing, but it may be half of a pinch.
+pub fn touch_over_fair(event: PointerEvent) {
   if event.touch {
     put_down(PointerEvent { ..event, x: event.client_x, y: event.client_y })
   }

@@ -37,7 +37,7 @@ view TrackSign(id: TrackId, pixel: Vec2) {
     style.left="{F64(pixel.x)}px"
     style.top="{F64(pixel.y)}px"
     style.min-width="{F64(signage.sign_width(session.world))}px"
-    on.pointerdown={session.touch_sign(event)}
+    on.pointerdown={session.touch_over_fair(event)}
   >
     <span class="numeral">"{id + 1}"</span>
     <button class="plain pace" data-tip="Change its pace" on.click={session.change_pace(id)}>
