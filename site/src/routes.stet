@@ -88,12 +88,13 @@ pub fn pulled(route: Trail, grip: F32, pull: Vec2) -> Trail {
   if pull == Vec2.zero() { return route }
 
   held = grip.clamp(route.length * 0.15, route.length * 0.85)
-  curve = curve_through(route.points)
-  giving_way(List.filled_by(curve.size, i => {
-    distance = route.length * (F32(i) / F32(curve.size - 1))
+  carried = List.filled_by(route.points.size, i => {
+    distance = route.distance_of(i)
     nearness = min(distance / held, (route.length - distance) / (route.length - held))
-    curve[i] + pull * sin(nearness * (1.5 - nearness / 2) * pi / 2).powi(2)
-  }))
+    route.points[i] + pull * sin(nearness * (1.5 - nearness / 2) * pi / 2).powi(2)
+  })
+
+  giving_way(curve_through(carried))
 }
 
 // Takes a curve around whatever it has been pulled into, and rounds the corners that this makes.
@@ -113,11 +114,10 @@ fn giving_way(curve: [Vec2]) -> Trail {
     }
   }
 
+  soft = List.filled_by(points.size - 2, i => i + 1).filter(i => softness[i] > 0)
   for _ in 0..18 {
-    before = copy points
-    for i in 1..points.size - 1 {
-      points[i] = before[i].mix(before[i - 1].mix(before[i + 1], 0.5), softness[i] / 2)
-    }
+    eased = soft.map(i => points[i].mix(points[i - 1].mix(points[i + 1], 0.5), softness[i] / 2))
+    for nth, i in soft { points[i] = eased[nth] }
   }
 
   Trail.through(skirting(curve_through(points), place => margin_at(place, ends)))

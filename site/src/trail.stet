@@ -42,8 +42,8 @@ pub fn Trail.smoothed(self, passes: Int) -> Trail {
   Trail.through(points)
 }
 
-// The points of a smooth curve through these, four to a side. Bends survive in a trail that's made
-// from that, where one that's made from straight sides would cut their corners a little each time.
+// These points, with more on each side that's long or in a bend, along a smooth curve. A trail that
+// was made from the straight sides would cut their corners, a little more each time.
 pub fn curve_through(points: [Vec2]) -> List<Vec2> {
   var curve = List<Vec2>()
   for i, from in points {
@@ -51,9 +51,13 @@ pub fn curve_through(points: [Vec2]) -> List<Vec2> {
     to = points.get(i + 1) else break
     before = points.get(i - 1) else (from * 2 - to)
     after = points.get(i + 2) else (to * 2 - from)
+    (first_bend, last_bend) = (from * 2 - before - to, to * 2 - from - after)
+    if first_bend.length() + last_bend.length() < 1 and (to - from).length() < spacing * 1.5 {
+      continue
+    }
+
     for t in [F32(0.25), 0.5, 0.75] {
-      bulge = (from * 2 - before - to).mix(to * 2 - from - after, t)
-      curve.push(from.mix(to, t) + bulge * (t * (1 - t) / 2))
+      curve.push(from.mix(to, t) + first_bend.mix(last_bend, t) * (t * (1 - t) / 2))
     }
   }
 
