@@ -47,6 +47,7 @@ From 940 by 560 up, the whole fair fits beside the panel. In a smaller window th
 
 - **Drawn tracks aren't kept** over a reload or Start over.
 - **A closed track is forgotten if a drawn one needs its number.** A drawn track takes the lowest number that's neither in use nor waiting to be reopened. Only if there's none does it take the number of a closed track that has gone from the ground: of those, the one that was closed longest ago. That track alone is forgotten.
+- **A drag that has been let go can't be taken back exactly.** Nor can one that a second finger has cut short.
 - **A stroke that's under way keeps its room.** If a key or a second finger presses Reopen meanwhile, and the track would need the last of the eight places, nothing happens.
 - **The gate waits when the best track's queue is ten seconds long.** Without that limit, a lone track's queue would grow to a minute and a half. It's a second reason why an extra track can go unused.
 - **A track that takes minutes reads low on the scoreboard.** A rehearsal starts counting after two minutes, whether or not the first animals are home.
@@ -107,13 +108,16 @@ These are only tested too:
 - Every animal gets out in the end.
 - With the whole fair in sight, in any window from 320 by 320 up, no track's sign overlaps another, the gate's name in any wording, the paddock's name or a control. Signs stay wholly in the window, and don't move while the tracks and the view are still. The straggler's card may pass over them. One part of this is proved, in board.stet: the rooms that signs are given never overlap each other, or what's set aside for the rest. That each sign gets a room, and that everything fits its own in a browser, is not.
 - Rehearsals agree with a plain model that moves every animal, for both gates, and with the real procession if its exit takes no time. The fair's exit takes a moment, so with a small paddock about one fewer leaves in a second than Delivered says. Rehearsals get only a copy of the tracks, and the fair goes the same with the panel open or shut.
+- A drag carries a track's bends, a small one makes a small change, and one that's taken back leaves exactly the old route. No movement of the view carries a held track, but for its widening to take that track in, and a drag ends a ride.
+- Two fingers zoom the fair wherever they land, and change nothing in it. It's the browser that holds back a button's click during a pinch, and only Chromium has been tried.
+- A press is over once the mouse moves with no button down. With just the right button still down, that was only tried by hand.
 - A track that went while it was held is let go when it's reopened, so it doesn't jump to the pointer.
 - The panel's layout, keys and charts, and where the gate's name and the controls are on a phone.
 - A drag leaves thousands waiting for one straggler, a long extra track adds nothing, and a small paddock slows everything.
 - A hidden tab doesn't run on, and only the main button begins a pull, a stroke or a tap. Of the other buttons, only a right click is tried.
 - The shapes of routes, the pointer, the keys, the camera, what's drawn, and the page's words. The pictures have only been checked on a software GPU.
 
-meddling.tests draws presses, pulls, strokes, taps, closings, reopenings and waits for a small world of up to eight tracks. Throughout, it checks the order, the routes, the searchlight, the closed tracks against a plain list, and that each animal is drawn once and in a fitting place. It drives `World` and `Hand` directly, so the page's own handlers have only the examples in app.tests, keyboard.tests, straggler.tests, page/signs.tests, page/toolbar.tests and page/scoreboard.tests.
+meddling.tests draws presses, pulls, strokes, taps, closings, reopenings and waits for a small world of up to eight tracks. Throughout, it checks the order, the routes, the searchlight, the closed tracks against a plain list, and that each animal is drawn once and in a fitting place. It drives `World` and `Hand` directly, so the page's own handlers have only the examples in app.tests, dragging.tests, pinching.tests, keyboard.tests, straggler.tests, page/signs.tests, page/toolbar.tests and page/scoreboard.tests.
 
 The organ's tune has a test, but nothing checks how it sounds. A test's worker takes no real time, so the rehearsals' speed was measured by hand: with eight tracks, the rows are right about a quarter of a second after a change.
 

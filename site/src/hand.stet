@@ -64,6 +64,9 @@ pub fn Hand.press(edit self, pixel: Vec2, world: World) {
 // take that one in, and the track goes with it. So one that's held at the window's edge keeps
 // growing.
 pub fn Hand.take_in(edit self, edit world: World, seconds: F32) {
+  claim identical(world.routes, old world.routes)
+  claim identical(world.procession, old world.procession)
+
   if @has_moved and edit @grip is :track(held) {
     area = routes.extent(world.routes.get(held.id) else return, world.camera.framed)
     before = world.camera.to_ground(held.last_pixel)
