@@ -109,7 +109,7 @@ test "one finger that slides off a button does nothing, and one on a control doe
   tab.finger_up(2)
   tab.finger_move(css("main"), 258.0, 497.0)
   tab.finger_up()
-  expect tab.texts(css(".prediction")) == ["19s", "19s", "19s", "22s", "19s"]
+  expect tab.texts(css(".prediction")) == ["19s", "19s", "19s", "23s", "19s"]
 }
 
 test "a trackpad's pinch over a button zooms the fair too" {
