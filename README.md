@@ -57,6 +57,14 @@ From 940 by 560 up, the whole fair fits beside the panel. In a smaller window th
 - **The fence may jump outward.** It gives way at once to an early arrival, which can widen it by a quarter of the green in one tick.
 - **A sign's buttons come before what's under them,** even the straggler's ring.
 - **Signs are laid out for the browser's usual text size.** Once the view is zoomed in by more than half, they only keep clear of each other, and leave the window with their tracks.
+- **A slow drag may name no straggler,** since the paddock never halts.
+- **The fair can let out fewer than Delivered says,** because its exit takes a moment. With eight tracks, that can be five fewer in a second.
+- **The paddock size that's asked for is shown only once it's reached,** and never in a small window.
+- **Escape shuts the scoreboard only once the focus is inside it.**
+- **The Reopen button's tooltip goes after a press,** and a touch screen never shows it.
+- **A drawn track starts as a gallop,** and hides any that it's drawn over.
+- **A track that's pulled into the paddock doubles back along its edge.**
+- **A drag that's kept shaves a little off very tight bends,** and starting a ride doesn't end a stroke.
 
 ## Its rules
 
@@ -107,7 +115,7 @@ These are only tested too:
 
 - Every animal gets out in the end.
 - With the whole fair in sight, in any window from 320 by 320 up, no track's sign overlaps another, the gate's name in any wording, the paddock's name or a control. Signs stay wholly in the window, and don't move while the tracks and the view are still. The straggler's card may pass over them. One part of this is proved, in board.stet: the rooms that signs are given never overlap each other, or what's set aside for the rest. That each sign gets a room, and that everything fits its own in a browser, is not.
-- Rehearsals agree with a plain model that moves every animal, for both gates, and with the real procession if its exit takes no time. The fair's exit takes a moment, so with a small paddock about one fewer leaves in a second than Delivered says. Rehearsals get only a copy of the tracks, and the fair goes the same with the panel open or shut.
+- Rehearsals agree with a plain model that moves every animal, for both gates, and with the real procession if its exit takes no time. Rehearsals get only a copy of the tracks, and the fair goes the same with the panel open or shut.
 - A drag carries a track's bends, a small one makes a small change, and one that's taken back leaves exactly the old route. No movement of the view carries a held track, but for its widening to take that track in, and a drag ends a ride.
 - Two fingers zoom the fair wherever they land, and change nothing in it. It's the browser that holds back a button's click during a pinch, and only Chromium has been tried.
 - A press is over once the mouse moves with no button down. With just the right button still down, that was only tried by hand.
