@@ -1,8 +1,11 @@
 import shading { vec2 }
 import test_tabs { css, open_tab, wait }
-import ./looking {
-  brightness, color_of, colors_round, is_green, is_pale, is_red, look, open_fair, point_at,
-  shows_coat,
+import ./testing/browsing {
+  back_in_order, drag, grass_hint, number_in, open_fair, open_wide, pixel_of, point_at,
+  press_through,
+}
+import ./testing/looking {
+  brightness, color_of, colors_round, is_green, is_pale, is_red, look, shows_coat,
 }
 import ./coats
 import ./draw/herd { Herd }
@@ -92,9 +95,7 @@ test "the fence that's drawn swells around thousands" {
   look(tab)
   expect not across.any(place => is_gold(color_of(tab, place)))
 
-  point_at(tab, bed)
-  tab.pointer_down()
-  tab.pointer_up()
+  drag(tab, [pixel_of(bed)])
   wait(18s)
   look(tab)
   expect across.any(place => is_gold(color_of(tab, place)))
@@ -124,9 +125,7 @@ test "a stroke shows while it's drawn, and then becomes a track that can be drag
   set_time_limit(180s)
   tab = open_fair()
   middle = vec2(100, 290)
-  point_at(tab, vec2(-300, 300))
-  tab.pointer_down()
-  point_at(tab, vec2(300, 285))
+  press_through(tab, [vec2(-300, 300), vec2(300, 285)].map(pixel_of))
   look(tab)
   expect is_pale(color_of(tab, middle))
 
@@ -134,10 +133,7 @@ test "a stroke shows while it's drawn, and then becomes a track that can be drag
   look(tab)
   expect is_boards(color_of(tab, middle))
 
-  point_at(tab, middle)
-  tab.pointer_down()
-  point_at(tab, vec2(100, 0))
-  tab.pointer_up()
+  drag(tab, [middle, vec2(100, 0)].map(pixel_of))
   look(tab)
   expect not is_boards(color_of(tab, middle))
 }
@@ -145,25 +141,22 @@ test "a stroke shows while it's drawn, and then becomes a track that can be drag
 test "with eight tracks, the hint says to close one, then to wait for it, and then to draw" {
   set_time_limit(180s)
   tab = open_fair()
-  looking.drag(tab, vec2(-300, 300), vec2(300, 290))
-  looking.drag(tab, vec2(-400, 480), vec2(300, 480))
-  looking.drag(tab, vec2(-400, -420), vec2(300, -420))
-  expect tab.texts(css("footer span"))[1] == "Close a track to draw another."
+  drag(tab, [vec2(-300, 300), vec2(300, 290)].map(pixel_of))
+  drag(tab, [vec2(-400, 480), vec2(300, 480)].map(pixel_of))
+  drag(tab, [vec2(-400, -420), vec2(300, -420)].map(pixel_of))
+  expect grass_hint(tab) == "Close a track to draw another."
 
   tab.click("Close track 1")
-  expect tab.texts(css("footer span"))[1] == "Wait for a closed track to empty."
-  expect test_tabs.becomes_true(
-    45s,
-    () => tab.texts(css("footer span"))[1] == "Draw another on the grass.",
-  )
+  expect grass_hint(tab) == "Wait for a closed track to empty."
+  expect test_tabs.becomes_true(45s, () => grass_hint(tab) == "Draw another on the grass.")
 }
 
 test "a stroke that's interrupted is forgotten" {
   set_time_limit(180s)
   tab = open_fair()
-  (from, to) = (looking.pixel_of(vec2(-300, 300)), looking.pixel_of(vec2(300, 285)))
-  tab.finger_down(css("canvas"), from.0, from.1)
-  tab.finger_move(css("canvas"), to.0, to.1)
+  (from, to) = (pixel_of(vec2(-300, 300)), pixel_of(vec2(300, 285)))
+  tab.finger_down(css("canvas"), F64(from.x), F64(from.y))
+  tab.finger_move(css("canvas"), F64(to.x), F64(to.y))
   look(tab)
   expect is_pale(color_of(tab, vec2(100, 290)))
 
@@ -179,7 +172,7 @@ test "a longer track shows its straggler in a ring of light, by name, until conf
   tab = open_fair()
   (grip, pull) = (World().route_of(2).at(420), vec2(0, 500))
   expect tab.count(css(".straggler")) == 0
-  looking.drag(tab, grip, grip + pull)
+  drag(tab, [grip, grip + pull].map(pixel_of))
   wait(5s)
   look(tab)
 
@@ -192,10 +185,10 @@ test "a longer track shows its straggler in a ring of light, by name, until conf
   expect List.filled_by(40, i => color_of(tab, place - vec2(0, 45 + F32(i)))).any(is_pale)
 
   [count, name] = tab.texts(css(".straggler > *")) else panic("the card should have two lines")
-  expect (looking.number_in(count) - twin.procession.waiting()).abs() < 60
-  expect (looking.number_in(name) - number).abs() < 80 and name.ends_with("the violet elephant")
+  expect (number_in(count) - twin.procession.waiting()).abs() < 60
+  expect (number_in(name) - number).abs() < 80 and name.ends_with("the violet elephant")
   card = tab.bounding_box(css(".straggler"))
-  expect (card.x + card.width / 2.0 - looking.pixel_of(place).0).abs() < 20.0
+  expect (card.x + card.width / 2.0 - F64(pixel_of(place).x)).abs() < 20.0
 
   lawn = List.filled_by(60, i => paddock.exit + vec2(120 + F32(i % 10) * 13, 50 + F32(i / 10) * 13))
   expect lawn.all(spot => brightness(color_of(tab, spot)) < 100)
@@ -212,11 +205,12 @@ test "the wheel zooms in, and so do two fingers" {
   look(tab)
   expect not colors_round(tab, arc, 1).any(is_red)
 
+  hub = pixel_of(big_top.center)
   if each(true, false) {
-    point_at(tab, big_top.center)
+    point_at(tab, hub)
     tab.scroll_by(css("canvas"), 0.0, -400.0)
   } else {
-    (x, y) = looking.pixel_of(big_top.center)
+    (x, y) = (F64(hub.x), F64(hub.y))
     tab.finger_down(css("canvas"), x, y)
     tab.finger_down(css("canvas"), x + 100.0, y, finger: 2)
     tab.finger_move(css("canvas"), x + 200.0, y, finger: 2)
@@ -230,9 +224,7 @@ test "a tapped animal snores in a ring, and the gate turns red until it's woken"
   set_time_limit(180s)
   tab = open_fair()
   bed = World().route_of(1).at(780)
-  point_at(tab, bed)
-  tab.pointer_down()
-  tab.pointer_up()
+  drag(tab, [pixel_of(bed)])
   look(tab)
   expect tab.count(css(".snore")) == 1
   expect List.filled_by(40, i => color_of(tab, bed + vec2(12 + F32(i), 0))).any(is_pale)
@@ -256,20 +248,21 @@ test "the figures are the procession's own, and the controls pause it, resize it
   tab.click("Pause")
   wait(2s)
   world = World()
-  (rejoined, waiting) = (world.procession.rejoined.with_commas(), world.procession.waiting())
-  expect tab.texts(css("#rejoined dd")) == [rejoined, "and none missing"]
+  (rejoined, waiting) = (world.procession.rejoined, world.procession.waiting())
+  expect back_in_order(tab) == rejoined
+    and tab.texts(css("#rejoined dd"))[1..] == ["and none missing"]
   expect tab.texts(css("#waiting dd")) == ["{waiting}", "with room for 3,200"]
   expect tab.texts(css("#flow dd"))[1] == "the tracks could carry 150"
-  expect 145 < looking.number_in(tab.texts(css("#flow dd"))[0]) < 155
+  expect 145 < number_in(tab.texts(css("#flow dd"))[0]) < 155
 
   tab.type("Paddock size", "2800")
   tab.click("Play")
   wait(4s)
   expect tab.texts(css("#waiting dd"))[1] == "with room for 2,800"
-  expect looking.number_in(tab.texts(css("#rejoined dd"))[0]) > world.procession.rejoined + 500
+  expect back_in_order(tab) > rejoined + 500
 
   tab.click("Start over")
-  expect tab.texts(css("#rejoined dd"))[0] == rejoined and tab.value("Paddock size") == "3200"
+  expect back_in_order(tab) == rejoined and tab.value("Paddock size") == "3200"
 }
 
 test "the paddock is resized during a pause too, as far as those that are out allow" {
@@ -320,13 +313,10 @@ test "on a phone, a track that's drawn down the very edge can still be closed" {
   tab = open_fair()
   tab.resize(390, 800)
   wait(200ms)
-  tab.point_at(css("canvas"), 385.0, 170.0)
-  tab.pointer_down()
-  tab.point_at(css("canvas"), 385.0, 650.0)
-  tab.pointer_up()
+  drag(tab, [vec2(385, 170), vec2(385, 650)])
   wait(3s)
-  button = tab.bounding_box("Close track 6")
-  expect button.x + button.width <= 390.0
+  cross = tab.bounding_box("Close track 6")
+  expect cross.x + cross.width <= 390.0
 }
 
 test "riding along names one animal, and is close enough to see its number" {
@@ -339,7 +329,7 @@ test "riding along names one animal, and is close enough to see its number" {
   wait(4s)
   look(tab)
   number = World().procession.released
-  expect looking.number_in(tab.texts(css(".mount"))[0]) == number
+  expect number_in(tab.texts(css(".mount"))[0]) == number
 
   // The animal is in the middle of the window, and this line crosses its flank.
   flank = List.filled_by(60, i => tab.color_at(css("canvas"), 520.0 + F64(i), 349.0))
@@ -353,11 +343,11 @@ test "the organ is off until it's asked for, and the fair goes on while it plays
   set_time_limit(180s)
   tab = open_fair()
   expect tab.attribute("Barrel organ", "aria-pressed") == "false"
-  before = tab.texts(css("#rejoined dd"))
+  before = back_in_order(tab)
   tab.click("Barrel organ")
   wait(2s)
   expect tab.attribute("Barrel organ", "aria-pressed") == "true"
-  expect tab.texts(css("#rejoined dd")) != before
+  expect back_in_order(tab) != before
 }
 
 test "the fair goes on from where it was after the GPU is lost" {
@@ -368,10 +358,6 @@ test "the fair goes on from where it was after the GPU is lost" {
   wait(10s)
   look(tab)
   expect tab.count(css(".pace")) == 4 and colors_round(tab, big_top, 0.6).any(is_red)
-}
-
-fn back_in_order(tab: test_tabs.BrowserTab) -> Int {
-  looking.number_in(tab.texts(css("#rejoined dd"))[0])
 }
 
 test "the fair doesn't make up for the minute that its tab was hidden" {
@@ -387,7 +373,7 @@ test "the fair doesn't make up for the minute that its tab was hidden" {
 
 test "a right click puts no animal to sleep, where a left click does" {
   set_time_limit(180s)
-  tab = open_fair(width: 1280, height: 720)
+  tab = open_wide()
   tab.right_click(css("canvas"))
   wait(200ms)
   expect tab.count(css(".snore")) == 0

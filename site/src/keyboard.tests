@@ -1,6 +1,7 @@
 // The page, for someone who has only a keyboard.
+import shading { Vec2, vec2 }
 import test_tabs { BrowserTab, css, wait }
-import ./looking { open_fair }
+import ./testing/browsing { drag, open_fair, point_at }
 
 with test_tabs
 
@@ -39,24 +40,13 @@ test "the keys alone can draw a track, and put an animal to sleep" {
 // A place is so many arrows across and down from the middle of the window.
 type Gesture = tap(Int, Int) | drag(Int, Int, Int, Int)
 
-fn point_at(tab: BrowserTab, across: Int, down: Int) {
-  tab.point_at(css("canvas"), 550.0 + F64(across) * 20.0, 350.0 + F64(down) * 20.0)
-}
+fn pixel_at(across: Int, down: Int) -> Vec2 { vec2(550, 350) + vec2(F32(across), F32(down)) * 20 }
 
-fn by_mouse(tab: BrowserTab, gesture: Gesture) {
-  match gesture {
-    :tap(x, y) => {
-      point_at(tab, x, y)
-      tab.pointer_down()
-    }
-    :drag(x, y, to_x, to_y) => {
-      point_at(tab, x, y)
-      tab.pointer_down()
-      point_at(tab, to_x, to_y)
-    }
+fn Gesture.pixels(self) -> List<Vec2> {
+  match self {
+    :tap(x, y) => [pixel_at(x, y)]
+    :drag(x, y, to_x, to_y) => [pixel_at(x, y), pixel_at(to_x, to_y)]
   }
-
-  tab.pointer_up()
 }
 
 fn by_keys(tab: BrowserTab, gesture: Gesture) {
@@ -104,7 +94,7 @@ test "each gesture does the same by keys as by mouse, far off or zoomed in" {
     expect after != before and (after.0.size == 6) == (gesture == on_grass and not is_zoomed)
 
     start_paused(tab, is_zoomed)
-    by_mouse(tab, gesture)
+    drag(tab, gesture.pixels())
     expect outcome(tab) == after
   }
 }
@@ -116,11 +106,11 @@ test "a stroke by keys outlasts a nudge of the mouse, and is kept if a click or 
   arrows(tab, 0, 8)
   tab.press("space")
   arrows(tab, 8, 0)
-  point_at(tab, -20, -12)
+  point_at(tab, pixel_at(-20, -12))
   wait(200ms)
   expect tab.count(css(".crosshair.pressing")) == 1
 
-  if each(true, false) { by_mouse(tab, :tap(-20, -12)) } else { tab.press("tab") }
+  if each(true, false) { drag(tab, [pixel_at(-20, -12)]) } else { tab.press("tab") }
   expect tab.count(css(".crosshair")) == 0 and tab.count(css(".pace")) == 6
   expect tab.texts(css(".prediction"))[5].ends_with("queue + 11s")
 }

@@ -2,7 +2,7 @@
 import random
 import shading { Vec2, vec2 }
 import test_tabs { BoundingBox, BrowserTab, css, wait }
-import ./looking { courses, is_close, open_fair, opening_courses, signs }
+import ./testing/browsing { courses, is_close, open_fair, opening_courses, signs }
 
 with test_tabs
 

@@ -1,14 +1,15 @@
 // The page, for someone who taps the straggler.
+import shading { vec2 }
 import test_tabs { BrowserTab, css, wait }
-import ./looking { hold, number_in, open_fair }
+import ./testing/browsing { back_in_order, drag, open_wide }
 
 with test_tabs
 
 const asleep = "Fast asleep. Tap to wake it."
 
 fn paused_with_straggler() -> BrowserTab {
-  tab = open_fair(width: 1280, height: 720)
-  hold(tab, (660.0, 120.0), (660.0, 2.0), 6s)
+  tab = open_wide()
+  drag(tab, [vec2(660, 120), vec2(660, 2)], holding: 6s)
   wait(3s)
   tab.click("Pause")
   expect tab.texts(css(".straggler span")) == ["No. 2,370, the violet elephant"]
@@ -18,9 +19,7 @@ fn paused_with_straggler() -> BrowserTab {
 // The card is 10 pixels above the ring, whose radius is 33, so this is 10 above the ring's middle.
 fn click_in_ring(tab: BrowserTab) {
   card = tab.bounding_box(css(".straggler"))
-  tab.point_at(css("canvas"), card.x + card.width / 2.0, card.y + card.height + 33.0)
-  tab.pointer_down()
-  tab.pointer_up()
+  drag(tab, [vec2(F32(card.x + card.width / 2.0), F32(card.y + card.height) + 33)])
 }
 
 test "a tap in the ring sends the straggler alone to sleep, and another wakes it" {
@@ -55,10 +54,10 @@ test "a sleeping straggler whose track is pushed back leaves the paddock within 
   set_time_limit(180s)
   tab = paused_with_straggler()
   click_in_ring(tab)
-  hold(tab, (660.0, 90.0), (660.0, 380.0), 200ms)
-  expect tab.is_visible(asleep) and number_in(tab.texts(css("#rejoined dd"))[0]) == 2369
+  drag(tab, [vec2(660, 90), vec2(660, 380)], holding: 200ms)
+  expect tab.is_visible(asleep) and back_in_order(tab) == 2369
 
   tab.click("Play")
   wait(1s)
-  expect number_in(tab.texts(css("#rejoined dd"))[0]) >= 2370 and tab.count(css(".snore")) == 0
+  expect back_in_order(tab) >= 2370 and tab.count(css(".snore")) == 0
 }

@@ -1,7 +1,9 @@
 // The scoreboard, as a browser shows it.
 import shading { vec2 }
-import test_tabs { BoundingBox, BrowserTab, css, role, wait }
-import ../looking { drag, open_fair }
+import test_tabs { BoundingBox, BrowserTab, css, wait }
+import ../testing/browsing {
+  back_in_order, button, column, drag, open_fair, pixel_of, point_at, press_through,
+}
 
 with test_tabs
 
@@ -11,8 +13,6 @@ fn open_scoreboard() -> BrowserTab {
   tab.click("Scoreboard")
   tab
 }
-
-fn column(tab: BrowserTab, selector: Str) -> Text { tab.texts(css("li {selector}")).join(" ") }
 
 fn headline(tab: BrowserTab) -> Text { tab.texts(css(".headline")).join("") }
 
@@ -99,10 +99,9 @@ test "a new pace reorders the rows, and they stay dimmed for as long as a track 
   expect column(tab, ".numeral") == "5 2 4 1 3"
 
   // This is on track 4, now that the fair has made room for the panel.
-  tab.point_at(css("canvas"), 370.0, 360.0)
-  tab.pointer_down()
+  press_through(tab, [vec2(370, 360)])
   for i in 1..=8 {
-    tab.point_at(css("canvas"), 370.0, 360.0 + F64(i) * 20.0)
+    point_at(tab, vec2(370, 360 + F32(i) * 20))
     wait(100ms)
     expect is_dimmed(tab)
   }
@@ -152,31 +151,30 @@ test "the fair goes just the same with the panel open, or opened and shut again 
   tab.click("Start over")
   for _ in 0..12 {
     wait(10s)
-    if is_toggled { tab.click(role(:button, "Scoreboard")) }
+    if is_toggled { tab.click(button("Scoreboard")) }
   }
 
-  expect tab.texts(css("#rejoined .amount")) == ["17,476"]
+  expect back_in_order(tab) == 17_476
   expect caption(tab) == "15,249 left in the last 120 seconds."
 }
 
 test "the keys open the panel, go into it, and shut it" {
   set_time_limit(400s)
   tab = open_fair()
-  button = role(:button, "Scoreboard")
-  tab.press_in(button, "enter")
-  expect tab.attribute(button, "aria-pressed") == "true"
+  tab.press_in(button("Scoreboard"), "enter")
+  expect tab.attribute(button("Scoreboard"), "aria-pressed") == "true"
   tab.press("tab")
   expect tab.is_focused(css("aside"))
 
   for key in ["enter", "space", "left", "+"] { tab.press(key) }
   expect tab.count(css(".crosshair, .snore")) == 0
   tab.press("escape")
-  expect tab.count(css("aside")) == 0 and tab.is_focused(button)
+  expect tab.count(css("aside")) == 0 and tab.is_focused(button("Scoreboard"))
 }
 
 fn with_eight_rows(is_touch: Bool) -> BrowserTab {
   tab = open_fair(is_touch: is_touch)
-  for y in [F32(295), 480, -420] { drag(tab, vec2(-300, y), vec2(300, y)) }
+  for y in [F32(295), 480, -420] { drag(tab, [vec2(-300, y), vec2(300, y)].map(pixel_of)) }
   tab.click("Scoreboard")
   wait(3s)
   expect tab.count(css("li")) == 8
@@ -219,7 +217,7 @@ test "in a wide window, the fair is beside the panel, and nothing that's done on
   tab.scroll_by(css("aside"), 0.0, -400.0)
   tab.point_at(css("aside"), 100.0, 250.0)
   tab.pointer_down()
-  for x in [500.0, 300.0, 200.0] { tab.point_at(css("canvas"), x, 340.0) }
+  for x in [F32(500), 300, 200] { point_at(tab, vec2(x, 340)) }
   tab.pointer_up()
   wait(500ms)
   expect tab.bounding_boxes(css(".track")) == before and tab.count(css(".snore")) == 0
@@ -254,10 +252,8 @@ test "on a touch screen of 320 by 320, all of the panel can be scrolled to, and 
   wait(1s)
   expect holds(panel, tab.bounding_box(css(".headline")))
 
-  for button in [
-    "Barrel organ", "Ride along", "Pause", "Start over", "Paddock size", "Scoreboard",
-  ] {
-    tab.tap(button)
+  for label in ["Barrel organ", "Ride along", "Pause", "Start over", "Paddock size", "Scoreboard"] {
+    tab.tap(label)
   }
 
   expect tab.count(css("aside")) == 0 and tab.is_visible("Close track 1")

@@ -1,6 +1,7 @@
 // The signs, as a browser lays them out.
+import shading { vec2 }
 import test_tabs { BrowserTab, css, wait }
-import ../looking { hold, open_fair }
+import ../testing/browsing { drag, open_fair }
 
 with test_tabs
 
@@ -28,7 +29,7 @@ fn press_middle_of(tab: BrowserTab, button: Str) {
 test "on a phone on its side, a long pull leaves the signs apart, and each closes its own track" {
   set_time_limit(180s)
   tab = open_fair(width: 800, height: 360)
-  hold(tab, (410.0, 68.0), (410.0, 2.0), 6s)
+  drag(tab, [vec2(410, 68), vec2(410, 2)], holding: 6s)
   wait(3s)
   tab.click("Pause")
   for i, number in [3, 2, 4, 5, 1] {
@@ -40,8 +41,8 @@ test "on a phone on its side, a long pull leaves the signs apart, and each close
 
 fn phone_with_eight_tracks(is_touch: Bool = false) -> BrowserTab {
   tab = open_fair(width: 390, height: 800, is_touch: is_touch)
-  for x in [79.0, 129.0, 224.0] { hold(tab, (x, 400.0), (x, 480.0), 100ms) }
-  hold(tab, (55.0, 400.0), (2.0, 400.0), 8s)
+  for x in [F32(79), 129, 224] { drag(tab, [vec2(x, 400), vec2(x, 480)], holding: 100ms) }
+  drag(tab, [vec2(55, 400), vec2(2, 400)], holding: 8s)
   wait(3s)
   tab
 }
@@ -108,7 +109,7 @@ test "a sign that stands off its track is joined to it by a line in its pace's c
   set_time_limit(180s)
   tab = open_fair(width: 800, height: 360)
   expect tab.count(css(".lines line")) == 0
-  hold(tab, (410.0, 68.0), (410.0, 2.0), 6s)
+  drag(tab, [vec2(410, 68), vec2(410, 2)], holding: 6s)
   wait(3s)
   tab.click("Pause")
 

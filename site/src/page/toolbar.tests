@@ -1,18 +1,16 @@
 // The button that reopens a track, and the room that all the controls have.
 import shading { vec2 }
-import test_tabs { BrowserTab, css, role, wait }
-import ../looking { color_of, courses, drag, hold, look, open_fair, point_at }
+import test_tabs { BrowserTab, css, wait }
+import ../testing/browsing {
+  back_in_order, button, column, courses, drag, open_fair, open_wide, pixel_of, press_through,
+}
+import ../testing/looking { color_of, look }
 import ../routes
 import ../world { World, run_for }
 
 with test_tabs
 
-// A tooltip may have the same words.
-fn button(label: Str) -> Text { role(:button, label) }
-
-fn signs(tab: BrowserTab) -> Text { tab.texts(css(".track .numeral")).sorted().join(" ") }
-
-fn column(tab: BrowserTab, selector: Str) -> Text { tab.texts(css("li {selector}")).join(" ") }
+fn sign_numbers(tab: BrowserTab) -> Text { tab.texts(css(".track .numeral")).sorted().join(" ") }
 
 test "the button names each closed track in turn, and the fair goes on as if none had been closed" {
   set_time_limit(400s)
@@ -22,20 +20,20 @@ test "the button names each closed track in turn, and the fair goes on as if non
   tab.click("Pause")
   tab.click("Close track 2")
   tab.click("Close track 5")
-  expect signs(tab) == "1 3 4" and tab.is_enabled("Reopen track 5")
+  expect sign_numbers(tab) == "1 3 4" and tab.is_enabled("Reopen track 5")
   expect tab.attribute("Reopen track 5", "data-tip") == "Reopen track 5"
 
   tab.click(button("Reopen track 5"))
-  expect signs(tab) == "1 3 4 5"
+  expect sign_numbers(tab) == "1 3 4 5"
   tab.click(button("Reopen track 2"))
-  expect signs(tab) == "1 2 3 4 5" and tab.is_disabled(button("Reopen a track"))
+  expect sign_numbers(tab) == "1 2 3 4 5" and tab.is_disabled(button("Reopen a track"))
 
   // Time is slow in a browser, so it's reopening.tests that goes on to tick 9,120.
   var twin = World()
   run_for(edit twin, 4)
   tab.click("Play")
   wait(4s)
-  expect tab.texts(css("#rejoined .amount")) == [twin.procession.rejoined.with_commas()]
+  expect back_in_order(tab) == twin.procession.rejoined
   expect tab.texts(css("#waiting .amount")) == ["{twin.procession.waiting()}"]
 }
 
@@ -72,27 +70,28 @@ test "a drawn track is reopened by its number, until Start over forgets it" {
   tab = open_fair()
   tab.click("Pause")
   tab.click("Close track 1")
-  drag(tab, vec2(-300, 300), vec2(300, 290))
+  drag(tab, [vec2(-300, 300), vec2(300, 290)].map(pixel_of))
   tab.click("Close track 6")
   tab.click("Reopen track 6")
-  expect signs(tab) == "2 3 4 5 6" and tab.texts(css("[aria-label='Track 6'] .pace")) == ["Gallop"]
+  expect sign_numbers(tab) == "2 3 4 5 6"
+    and tab.texts(css("[aria-label='Track 6'] .pace")) == ["Gallop"]
 
   tab.click("Close track 6")
   expect tab.is_enabled("Reopen track 6")
   tab.click("Start over")
-  expect tab.is_disabled("Reopen a track") and signs(tab) == "1 2 3 4 5"
+  expect tab.is_disabled("Reopen a track") and sign_numbers(tab) == "1 2 3 4 5"
 }
 
 test "a track that has gone can still be reopened after another is drawn" {
   set_time_limit(400s)
-  tab = open_fair(width: 1280, height: 720)
+  tab = open_wide()
   tab.click("Close track 2")
   wait(25s)
-  hold(tab, (250.0, 620.0), (560.0, 620.0), 100ms)
-  expect signs(tab) == "1 3 4 5 6"
+  drag(tab, [vec2(250, 620), vec2(560, 620)], holding: 100ms)
+  expect sign_numbers(tab) == "1 3 4 5 6"
 
   tab.click("Reopen track 2")
-  expect signs(tab) == "1 2 3 4 5 6" and courses(tab)[1] == "2 Gallop 8.9s"
+  expect sign_numbers(tab) == "1 2 3 4 5 6" and courses(tab)[1] == "2 Gallop 8.9s"
 }
 
 test "Tab reaches the button and Enter reopens, and then it keeps the focus and does nothing" {
@@ -105,7 +104,7 @@ test "Tab reaches the button and Enter reopens, and then it keeps the focus and 
 
   for _ in 0..2 {
     tab.press("enter")
-    expect signs(tab) == "1 2 3 4 5" and tab.is_focused(button("Reopen a track"))
+    expect sign_numbers(tab) == "1 2 3 4 5" and tab.is_focused(button("Reopen a track"))
   }
 }
 
@@ -113,15 +112,13 @@ test "a key on the button doesn't take the last room from a stroke that the mous
   set_time_limit(400s)
   tab = open_fair()
   tab.click("Pause")
-  for y in [F32(295), 480, -420] { drag(tab, vec2(-300, y), vec2(300, y)) }
+  for y in [F32(295), 480, -420] { drag(tab, [vec2(-300, y), vec2(300, y)].map(pixel_of)) }
   tab.click(css("[aria-label='Track 6'] .pace"))
   tab.click("Close track 6")
 
-  point_at(tab, vec2(-300, 295))
-  tab.pointer_down()
-  point_at(tab, vec2(300, 295))
+  press_through(tab, [vec2(-300, 295), vec2(300, 295)].map(pixel_of))
   tab.press_in("Reopen track 6", "enter")
-  expect signs(tab) == "1 2 3 4 5 7 8"
+  expect sign_numbers(tab) == "1 2 3 4 5 7 8"
 
   // The closed track was a trot, and the drawn one takes its number.
   tab.pointer_up()
@@ -171,5 +168,5 @@ test "on a touch screen, every control is in the window, clear of the others, an
     tab.tap(button("Scoreboard"))
   }
 
-  expect signs(tab) == "1 2 3 4 5"
+  expect sign_numbers(tab) == "1 2 3 4 5"
 }
