@@ -28,6 +28,10 @@ pub fn is_red(color: TestColor) -> Bool { color.r > color.g + 70 and color.r > c
 
 pub fn is_green(color: TestColor) -> Bool { color.g > color.r + 70 and color.g > color.b }
 
+pub fn is_gold(color: TestColor) -> Bool { color.r > 200 and color.g > 160 }
+
+pub fn is_boards(color: TestColor) -> Bool { color.b > color.r > color.g }
+
 pub fn is_pale(color: TestColor) -> Bool { min(color.r, min(color.g, color.b)) > 130 }
 
 pub fn brightness(color: TestColor) -> Int { max(color.r, max(color.g, color.b)) }
