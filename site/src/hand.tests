@@ -1,9 +1,11 @@
 import shading { vec2 }
 import ./poses
 import ./ride { Ride }
+import ./testing/places { distance_from, place_from }
 import ./world { small_world }
 
-fn drag(edit world: World, from: Vec2, to: Vec2) {
+// A whole drag at once, from one place on the ground to another.
+fn drag_over_ground(edit world: World, from: Vec2, to: Vec2) {
   var hand = Hand()
   hand.press(world.camera.to_window(from), world)
   hand.move_to(world.camera.to_window(to))
@@ -13,7 +15,7 @@ fn drag(edit world: World, from: Vec2, to: Vec2) {
 test "dragging a track longer leaves thousands waiting for one straggler" {
   var world = World()
   expect world.procession.waiting() < 600
-  drag(edit world, world.route_of(0).at(450), vec2(0, -1100))
+  drag_over_ground(edit world, world.route_of(0).at(450), vec2(0, -1100))
 
   var most_waiting = 0, longest_halt = 0, halt = 0
   for _ in 0..30 * 60 {
@@ -29,29 +31,29 @@ test "dragging a track longer leaves thousands waiting for one straggler" {
 
 test "a stroke on the grass makes a track, and a slip doesn't" {
   var world = World()
-  drag(edit world, vec2(-400, -450), vec2(-380, -450))
+  drag_over_ground(edit world, vec2(-400, -450), vec2(-380, -450))
   expect world.routes.size == 5
 
-  drag(edit world, vec2(-400, -450), vec2(300, -450))
+  drag_over_ground(edit world, vec2(-400, -450), vec2(300, -450))
   expect world.track_at(vec2(0, -450)) == 5 and world.procession.tracks[5].pace == :gallop
 }
 
 test "a drag across the paddock or the carousel makes no track somewhere else" {
   var world = World()
   middle = each(grounds.green.center, grounds.carousel.center)
-  drag(edit world, middle + vec2(0, 100), middle - vec2(0, 100))
+  drag_over_ground(edit world, middle + vec2(0, 100), middle - vec2(0, 100))
   expect world.routes.size == 5
 }
 
 test "nor does one that barely reaches the grass, which is too little for a route to follow" {
   var world = World()
-  drag(edit world, vec2(-844, 289), vec2(-690, 289))
+  drag_over_ground(edit world, vec2(-844, 289), vec2(-690, 289))
   expect world.routes.size == 5
 }
 
 test "a slip makes no track beyond the meadow either, where a wide window reaches" {
   var world = World()
-  drag(edit world, vec2(-1700, 0), vec2(-1700, 12))
+  drag_over_ground(edit world, vec2(-1700, 0), vec2(-1700, 12))
   expect world.routes.size == 5
 }
 
@@ -68,7 +70,7 @@ test "no stroke is begun until there's room for its track, which a closed one ke
 test "where two tracks cross, the one on top is picked up" {
   var world = World()
   crossing = world.route_of(0).at(450)
-  drag(edit world, crossing - vec2(100, 200), crossing + vec2(100, 200))
+  drag_over_ground(edit world, crossing - vec2(100, 200), crossing + vec2(100, 200))
   expect world.track_at(crossing) == 5
 }
 
@@ -131,7 +133,7 @@ test "a stroke that's under way makes its track, and a reopened one gets any roo
   expect world.track_at(vec2(0, -450)) == if tracks == 7 { 7 } else { 5 }
 }
 
-// The ticket's zigzag, in a window of 1280 by 720. It's track 6, and has five deep bends.
+// The opening fair in a window of 1280 by 720, with a zigzag of five deep bends drawn as track 6.
 fn with_zigzag() -> World {
   var world = World(), hand = Hand()
   world.camera.resize(vec2(1280, 720))
@@ -168,7 +170,11 @@ fn deep_bends(route: Trail) -> Int {
 
 test "a zigzag that's pulled outward keeps its bends, and is a little longer" {
   var world = with_zigzag()
-  drag(edit world, world.camera.to_ground(vec2(620, 545)), world.camera.to_ground(vec2(620, 605)))
+  drag_over_ground(
+    edit world,
+    world.camera.to_ground(vec2(620, 545)),
+    world.camera.to_ground(vec2(620, 605)),
+  )
   expect deep_bends(world.route_of(5)) == 5 and 14.05 < running_time(world, 5) < 15.45
 }
 
@@ -202,7 +208,7 @@ test "wherever a drag goes, it's taken back exactly at its first pixel or its sp
 ) {
   set_time_limit(180s)
   var world = small_world(1), hand = Hand(), ride = Ride.off
-  sketch = Trail.through(scribble.map(((x, y)) => meadow.nearest(place_from(x, y, 1600))))
+  sketch = Trail.through(scribble.map(((x, y)) => meadow.nearest(place_from(x, y, reach: 1600))))
   if routes.drawn(sketch) is some(route) { world.reroute(0, route) }
   world.camera.take_in(world.extent(), 10)
   before = copy world
@@ -260,7 +266,7 @@ test "a track that's dragged inward goes no farther than the pointer, whatever t
       hand.work(edit world)
     }
 
-    expect world.route_of(1).points.all(point => routes.distance_from(before, point) < traveled + 1)
+    expect world.route_of(1).points.all(point => distance_from(before, point) < traveled + 1)
 
     // It does follow the pointer, once that's too far off to have taken the drag back.
     if min(traveled * world.camera.scale(), (pixel - first_pixel).length()) > 3 and traveled > 1 {
@@ -296,12 +302,10 @@ test "a press that waits during a ride drags the part of its track that's under 
   pixel = world.camera.window / 2 + vec2(0, 200)
   hand.move_to(pixel)
   hand.lift(edit world, :gallop)
-  expect routes.distance_from(world.route_of(2), world.camera.to_ground(pixel)) < 2
+  expect distance_from(world.route_of(2), world.camera.to_ground(pixel)) < 2
 }
 
 type Deed = drag(i8, i8, i8, i8) | tap(i8, i8) | change_pace(TrackId) | close(TrackId) | resize(u8)
-
-fn place_from(x: i8, y: i8, reach: F32) -> Vec2 { vec2(F32(x), F32(y)) * (reach / 128) }
 
 test "whatever a person does, the parade is in order and every animal has a place" (
   deeds: [Deed; 8],
@@ -310,9 +314,12 @@ test "whatever a person does, the parade is in order and every animal has a plac
   var world = World()
   for deed in deeds {
     match deed {
-      :drag(x, y, to_x, to_y) =>
-        drag(edit world, place_from(x, y, 500), place_from(to_x, to_y, 1600))
-      :tap(x, y) => world.tap(place_from(x, y, 500))
+      :drag(x, y, to_x, to_y) => drag_over_ground(
+        edit world,
+        place_from(x, y, reach: 500),
+        place_from(to_x, to_y, reach: 1600),
+      )
+      :tap(x, y) => world.tap(place_from(x, y, reach: 500))
       :change_pace(id) => world.change_pace(id)
       :close(id) => world.close_track(id)
       :resize(size) => world.resize_paddock(400 + Int(size) * 14)
@@ -335,10 +342,10 @@ test "a stroke makes a track where it was drawn, or none, and a long one on the 
   down: i8,
 ) {
   var world = small_world(1)
-  from = place_from(x, y, each(F32(1000), 2000))
-  to = from + place_from(across, down, 300)
+  from = place_from(x, y, reach: each(F32(1000), 2000))
+  to = from + place_from(across, down, reach: 300)
   if world.track_at(from) is not none { return }
-  drag(edit world, from, to)
+  drag_over_ground(edit world, from, to)
 
   (length, stroke) = ((to - from).length(), List.filled_by(101, i => from.mix(to, F32(i) / 100)))
   if world.routes.size == 2 {

@@ -1,13 +1,14 @@
 // Draws what a person might do to the world, with a press, its moves and its lift as separate
 // deeds, so that time can pass and a track can go while it's held. No time passes between the
 // others, which is how it is during a pause.
-import shading { Vec2, vec2 }
+import shading { Vec2 }
 import ./draw/herd { Herd }
 import ./grounds { carousel, green, meadow }
 import ./hand { Hand }
 import ./poses
 import ./ride { Ride }
 import ./rules/gate { Pace, TrackId, most_tracks, ticks_per_second }
+import ./testing/places { place_from }
 import ./trail { Trail }
 import ./world { World, small_world }
 
@@ -78,8 +79,7 @@ fn Play.watch_closed(edit self) {
   expect @world.last_closed() == @closed.last()?.id
 }
 
-// These reach a little way past every edge of the meadow.
-fn Play.pixel_at(self, x: i8, y: i8) -> Vec2 { @world.camera.to_window(vec2(F32(x), F32(y)) * 12) }
+fn Play.pixel_at(self, x: i8, y: i8) -> Vec2 { @world.camera.to_window(place_from(x, y)) }
 
 fn Play.nth_track(self, nth: Nth) -> TrackId? { @world.routes.keys().reversed().get(nth) }
 

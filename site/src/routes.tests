@@ -1,12 +1,11 @@
+import ./testing/places { distance_from, place_from }
+
 fn is_sound(route: Trail) -> Bool {
   carousel.distance_to(route.at(0)).abs() < 0.5
     and green.distance_to(route.at(route.length)).abs() < 0.5
     and route.points.all(point => (meadow.nearest(point) - point).length() < 0.5)
     and route.points.all(point => obstacles.all(circle => circle.distance_to(point) > -0.5))
 }
-
-// These reach a little way past every edge of the meadow.
-fn place_from(x: i8, y: i8) -> Vec2 { vec2(F32(x), F32(y)) * 12 }
 
 test "any scribble on the grass makes a route from the carousel to the green" (
   scribble: List<(i8, i8)>,
@@ -47,12 +46,6 @@ test "a pulled route follows the hand, and keeps its ends" {
 
 test "a stroke through the very middle of the green goes around it" {
   expect is_sound(along([vec2(972, -60), vec2(0, -60)]))
-}
-
-pub fn distance_from(route: Trail, place: Vec2) -> F32 {
-  along = route.nearest(place)
-  List.filled_by(25, i => (route.at(along + F32(i - 12)) - place).length()).min()
-    else panic("there should be distances")
 }
 
 // A pull moves no point by more than itself, and a bend that it pushes into something may give way

@@ -1,6 +1,7 @@
 import ./grounds { Area, carousel, green }
 import ./routes
 import ./rules/gate { most_tracks }
+import ./testing/places { place_from }
 import ./world { run_for, small_world }
 
 test "a sign gives the queue and the run, or says that the gate is passing its track over" {
@@ -70,7 +71,7 @@ test "in any window, and wherever a track is pulled, all of its sign is in sight
   var world = small_world(2)
   route = copy world.route_of(0)
   along = route.length * F32(grip) / 255
-  world.reroute(0, routes.pulled(route, along, vec2(F32(x), F32(y)) * 12 - route.at(along)))
+  world.reroute(0, routes.pulled(route, along, place_from(x, y) - route.at(along)))
   world.camera.resize(vec2(F32(width), F32(height)))
   world.camera.take_in(world.extent(), 10)
 
@@ -91,7 +92,7 @@ fn pulled_fair(tracks: TrackCount, pulls: [Pull]) -> World {
   for pull in pulls {
     if pull.id >= tracks { continue }
     route = copy world.route_of(pull.id)
-    (along, to) = (route.length * F32(pull.grip) / 255, vec2(F32(pull.x), F32(pull.y)) * 12)
+    (along, to) = (route.length * F32(pull.grip) / 255, place_from(pull.x, pull.y))
     world.reroute(pull.id, routes.pulled(route, along, to - route.at(along)))
   }
 

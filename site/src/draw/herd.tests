@@ -1,5 +1,6 @@
 import ../camera { Camera }
 import ../grounds { Area, fairground }
+import ../testing/places { place_from }
 
 fn zoomed_right_in(window: Vec2, fair: Area) -> Camera {
   var camera = Camera()
@@ -22,6 +23,6 @@ test "and so it does in any window, however far the tracks reach" (
   reach: [(i8, i8); 2],
 ) {
   var fair = fairground
-  for (x, y) in reach { fair = fair.including(vec2(F32(x), F32(y)) * 12, 42) }
+  for (x, y) in reach { fair = fair.including(place_from(x, y), 42) }
   expect zoomed_right_in(vec2(F32(width), F32(height)), fair).scale() > legible_scale
 }

@@ -1,4 +1,4 @@
-fn run_for(edit procession: Procession, ticks: Int) {
+fn run_ticks(edit procession: Procession, ticks: Int) {
   for _ in 0..ticks { procession.tick() }
 }
 
@@ -27,7 +27,7 @@ test "an animal that keeps its track's pace arrives just when the gate predicted
   predicted = procession.tracks[0].predicted_arrival(0)
   expect procession.release() and animal.species_of(6).quickness == 100
 
-  run_for(edit procession, predicted - 1)
+  run_ticks(edit procession, predicted - 1)
   expect not procession.animals[5].is_in_paddock
   procession.tick()
   expect procession.animals[5].is_in_paddock
@@ -38,7 +38,7 @@ test "each track starts its animals when the gate said that it would" {
   var procession = Procession(3)
   for id in 0..most_tracks { _ = procession.open_track(id, :trot, usual_length) }
   procession.set_pace(wanted, :gallop)
-  run_for(edit procession, 7)
+  run_ticks(edit procession, 7)
   release_all(edit procession)
 
   expect procession.animals.all(runner => runner.track == wanted)
@@ -56,18 +56,18 @@ test "the gate queues animals for a quick track until a slower one is as good" {
 test "one sleeper holds up the paddock and then the gate, until it wakes" {
   var procession = with_one_track(5)
   release_all(edit procession)
-  run_for(edit procession, 100)
+  run_ticks(edit procession, 100)
   procession.set_nap(2, 10_000)
-  run_for(edit procession, 200)
+  run_ticks(edit procession, 200)
   expect procession.ready() == 1 and let_all_out(edit procession) == [1]
 
   release_all(edit procession)
-  run_for(edit procession, 300)
+  run_ticks(edit procession, 300)
   expect procession.released == 6 and procession.waiting() == 4
   expect let_all_out(edit procession) == []
 
   procession.set_nap(2, 0)
-  run_for(edit procession, 100)
+  run_ticks(edit procession, 100)
   expect let_all_out(edit procession) == [2, 3, 4, 5, 6]
 }
 
@@ -85,7 +85,7 @@ test "a closed track takes nobody new, and isn't replaced until its animals are 
   expect not procession.release()
   expect not procession.open_track(0, :walk, 1) and procession.open_track(1, :walk, 1)
 
-  run_for(edit procession, 300)
+  run_ticks(edit procession, 300)
   expect procession.open_track(0, :walk, 1)
   expect let_all_out(edit procession) == [1]
 }
@@ -114,7 +114,7 @@ fn with_sleeper_at_64_800() -> Procession {
   var procession = Procession(1)
   _ = procession.open_track(0, :trot, 100_000)
   expect procession.release()
-  run_for(edit procession, 490)
+  run_ticks(edit procession, 490)
   expect procession.animals[0].distance == 64_800
   procession.set_nap(1, 1200)
   procession
@@ -132,7 +132,7 @@ test "a sleeper at or past the end of a shortened track is in the paddock at the
 test "a sleeper that's one step short of the end sleeps on where it is" {
   var procession = with_sleeper_at_64_800()
   procession.set_length(0, 64_801)
-  run_for(edit procession, 1199)
+  run_ticks(edit procession, 1199)
   expect procession.animals[0].distance == 64_800 and procession.animals[0].is_asleep(1689)
   expect let_all_out(edit procession) == []
 
@@ -156,7 +156,7 @@ type Meddling =
 fn meddle(edit procession: Procession, meddling: Meddling) {
   match meddling {
     :deal(count) => for _ in 0..count { _ = procession.release() }
-    :wait(time) => run_for(edit procession, time * 5)
+    :wait(time) => run_ticks(edit procession, time * 5)
     :open(id, pace, length) => _ = procession.open_track(id, pace, length * 1000)
     :close(id) => procession.close_track(id)
     :reopen(id) => procession.reopen_track(id)
@@ -176,7 +176,7 @@ test "whatever is done to them, all the animals get out in the end, in order" (
     parade += let_all_out(edit procession)
   }
 
-  run_for(edit procession, 1000)
+  run_ticks(edit procession, 1000)
   parade += let_all_out(edit procession)
   expect parade == List.filled_by(procession.released, i => i + 1)
 }
