@@ -1,7 +1,9 @@
 // The page, for someone who has only a keyboard.
 import shading { Vec2, vec2 }
 import test_tabs { BrowserTab, css, wait }
-import ./testing/browsing { drag, open_fair, point_at }
+import ./testing/browsing {
+  courses, drag, open_fair, open_wide, opening_courses, point_at, press_through,
+}
 
 with test_tabs
 
@@ -113,4 +115,50 @@ test "a stroke by keys outlasts a nudge of the mouse, and is kept if a click or 
   if each(true, false) { drag(tab, [pixel_at(-20, -12)]) } else { tab.press("tab") }
   expect tab.count(css(".crosshair")) == 0 and tab.count(css(".pace")) == 6
   expect tab.texts(css(".prediction"))[5].ends_with("queue + 11s")
+}
+
+fn crosshair_pixel(tab: BrowserTab) -> (F64, F64) {
+  box = tab.bounding_box(css(".crosshair"))
+  (box.x + box.width / 2.0, box.y + box.height / 2.0)
+}
+
+test "the crosshair starts in the middle, stops at the window's edge, and ignores a shortcut" {
+  set_time_limit(400s)
+  tab = open_wide()
+  tab.press("tab")
+  expect crosshair_pixel(tab) == (640.0, 360.0)
+  arrows(tab, -40, 0)
+  expect crosshair_pixel(tab) == (0.0, 360.0)
+  arrows(tab, 1, 0)
+  expect crosshair_pixel(tab) == (20.0, 360.0)
+  tab.press("ctrl+right")
+  expect crosshair_pixel(tab) == (20.0, 360.0)
+}
+
+test "the keys do nothing while the mouse's button is down" {
+  set_time_limit(400s)
+  tab = open_wide()
+  tab.click("Pause")
+  press_through(tab, [vec2(660, 120), vec2(660, 110)], stopping: 100ms)
+  expect tab.is_focused(css("canvas"))
+  for key in ["enter", "space", "up"] { tab.press(key) }
+  expect tab.count(css(".crosshair, .snore")) == 0
+
+  tab.pointer_up()
+  expect courses(tab) == ["1 Trot 14.3s"] + opening_courses[1..]
+}
+
+test "a drag by keys can be taken back" {
+  set_time_limit(400s)
+  tab = open_wide()
+  tab.click("Pause")
+  tab.focus(css("canvas"))
+  tab.press("space")
+  arrows(tab, 0, 4)
+  wait(200ms)
+  expect tab.texts(css("[aria-label='Track 4'] .prediction"))[0].ends_with("14s")
+
+  arrows(tab, 0, -4)
+  tab.press("space")
+  expect courses(tab) == opening_courses
 }

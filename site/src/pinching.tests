@@ -18,16 +18,18 @@ fn paused_phone() -> BrowserTab {
   tab
 }
 
+fn land(tab: BrowserTab, pixel: Vec2, finger: Int = 1) {
+  tab.finger_down(css("main"), F64(pixel.x), F64(pixel.y), finger: finger)
+}
+
+fn slide(tab: BrowserTab, pixel: Vec2, finger: Int = 1) {
+  tab.finger_move(css("main"), F64(pixel.x), F64(pixel.y), finger: finger)
+}
+
 // The fingers land, move and lift in this order.
 fn touch(tab: BrowserTab, fingers: [Finger]) {
-  for i, finger in fingers {
-    tab.finger_down(css("main"), F64(finger.from.x), F64(finger.from.y), finger: i + 1)
-  }
-
-  for i, finger in fingers {
-    tab.finger_move(css("main"), F64(finger.to.x), F64(finger.to.y), finger: i + 1)
-  }
-
+  for i, finger in fingers { land(tab, finger.from, finger: i + 1) }
+  for i, finger in fingers { slide(tab, finger.to, finger: i + 1) }
   wait(100ms)
   for i in 0..fingers.size { tab.finger_up(i + 1) }
   wait(100ms)
@@ -103,11 +105,11 @@ test "one finger that slides off a button does nothing, and one on a control doe
   touch(tab, [Finger { from: walk, to: vec2(74, 245) }])
   expect signs(tab) == before and tab.count(css(".snore")) == 0
 
-  tab.finger_down(css("main"), 186.0, 401.0)
+  land(tab, vec2(186, 401))
   organ = tab.bounding_box("Barrel organ")
   tab.finger_down(css("main"), organ.x + 20.0, organ.y + 20.0, finger: 2)
   tab.finger_up(2)
-  tab.finger_move(css("main"), 258.0, 497.0)
+  slide(tab, vec2(258, 497))
   tab.finger_up()
   expect tab.texts(css(".prediction")) == ["19s", "19s", "19s", "23s", "19s"]
 }
@@ -133,4 +135,38 @@ test "a finger on a sign's tooltip is half of a pinch too" {
   (below, apart) = (tip + vec2(0, 100), vec2(0, 80))
   touch(tab, [Finger { from: tip, to: tip - apart }, Finger { from: below, to: below + apart }])
   expect is_close(tab) and courses(tab) == opening_courses
+}
+
+test "a second finger ends a drag where it was, and the first doesn't take it up again" {
+  set_time_limit(400s)
+  is_cut_short = each(true, false)
+  tab = paused_phone()
+  land(tab, vec2(186, 401))
+  slide(tab, vec2(258, 497))
+  wait(100ms)
+  if is_cut_short {
+    land(tab, vec2(258, 560), finger: 2)
+    slide(tab, vec2(258, 660), finger: 2)
+    tab.finger_up(2)
+    slide(tab, vec2(100, 300))
+    wait(100ms)
+  }
+
+  tab.finger_up()
+  expect is_close(tab) == is_cut_short
+  expect courses(tab) == opening_courses[..3] + ["4 Trot 16.4s"] + opening_courses[4..]
+}
+
+test "a stroke makes a track, unless a second finger lands before it's lifted" {
+  set_time_limit(400s)
+  is_cut_short = each(true, false)
+  tab = paused_phone()
+  land(tab, vec2(79, 400))
+  slide(tab, vec2(79, 480))
+  wait(100ms)
+  if is_cut_short { land(tab, vec2(200, 600), finger: 2) }
+  tab.finger_up()
+  if is_cut_short { tab.finger_up(2) }
+  expect tab.count(css(".track")) == if is_cut_short { 5 } else { 6 }
+  expect tab.is_visible("Close track 6") != is_cut_short
 }
