@@ -2,6 +2,7 @@ import shading { vec2 }
 import ./poses
 import ./ride { Ride }
 import ./testing/places { distance_from, place_from }
+import ./visit { Visit, pass_frames }
 import ./world { small_world }
 
 // A whole drag at once, from one place on the ground to another.
@@ -192,39 +193,30 @@ test "a nudge of a zigzag that's taken back leaves its route and its length exac
   expect world.route_of(5) == before.route_of(5)
 }
 
-// This does what `session.advance` does for the page during a pause.
-fn pass_frames(edit hand: Hand, edit world: World, edit ride: Ride, count: Int) {
-  for _ in 0..count {
-    hand.take_in(edit world, 0.1)
-    ride.steer(edit world, 0.1)
-    hand.work(edit world)
-  }
-}
-
 test "wherever a drag goes, it's taken back exactly at its first pixel or its spot on the ground" (
   scribble: [(i8, i8); 4],
   grip: u8,
   detours: [(u8, u8); 3],
 ) {
   set_time_limit(180s)
-  var world = small_world(1), hand = Hand(), ride = Ride.off
+  var visit = Visit { world: small_world(1), is_paused: true }
   sketch = Trail.through(scribble.map(((x, y)) => meadow.nearest(place_from(x, y, reach: 1600))))
-  if routes.drawn(sketch) is some(route) { world.reroute(0, route) }
-  world.camera.take_in(world.extent(), 10)
-  before = copy world
+  if routes.drawn(sketch) is some(route) { visit.world.reroute(0, route) }
+  visit.world.camera.take_in(visit.world.extent(), 10)
+  before = copy visit.world
 
   // This is near the edge of the track, which may be outside the meadow.
-  spot = world.route_of(0).beside(world.route_of(0).length * F32(grip) / 255, 30)
-  pixel = world.camera.to_window(spot)
-  hand.press(pixel, world)
+  spot = visit.world.route_of(0).beside(visit.world.route_of(0).length * F32(grip) / 255, 30)
+  pixel = visit.world.camera.to_window(spot)
+  visit.press(pixel)
   for (x, y) in detours {
-    hand.move_to(world.camera.window * vec2(F32(x), F32(y)) / 255)
-    pass_frames(edit hand, edit world, edit ride, 4)
+    visit.hand.move_to(visit.world.camera.window * vec2(F32(x), F32(y)) / 255)
+    pass_frames(edit visit, 4)
   }
 
-  hand.move_to(each(pixel, world.camera.to_window(spot)) + vec2(1, 1))
-  hand.lift(edit world, :gallop)
-  expect world.routes == before.routes and world.procession == before.procession
+  visit.hand.move_to(each(pixel, visit.world.camera.to_window(spot)) + vec2(1, 1))
+  visit.lift()
+  expect visit.world.routes == before.routes and visit.world.procession == before.procession
 }
 
 // All that can move the view, other than a held track that needs more room.
@@ -237,57 +229,58 @@ test "a track that's dragged inward goes no farther than the pointer, whatever t
   steps: [(Stir, Pixels); 5],
 ) {
   set_time_limit(180s)
-  var world = small_world(2), hand = Hand(), ride = Ride.off
+  var visit = Visit { world: small_world(2), is_paused: true }
   before = routes.bowed(-200 - F32(bow) * 3, 0)
-  world.reroute(1, before)
-  world.camera.take_in(world.extent(), 10)
-  first_pixel = world.camera.to_window(before.at(before.length / 2))
-  hand.press(first_pixel, world)
+  visit.world.reroute(1, before)
+  visit.world.camera.take_in(visit.world.extent(), 10)
+  first_pixel = visit.world.camera.to_window(before.at(before.length / 2))
+  visit.press(first_pixel)
 
   var pixel = first_pixel, traveled: F32 = 0
   for (stir, pixels) in steps {
     match stir {
       :none_at_all => {}
-      :ride => ride = Ride.begin(world)
-      :pull_back => ride = :pulling_back
+      :ride => visit.ride = Ride.begin(visit.world)
+      :pull_back => visit.ride = :pulling_back
       :zoom(x, y, factor) => {
-        middle = world.camera.window * vec2(F32(x), F32(y)) / 255
-        world.camera.move(middle, middle, (F32(factor) + 1) / 64)
+        middle = visit.world.camera.window * vec2(F32(x), F32(y)) / 255
+        visit.world.camera.move(middle, middle, (F32(factor) + 1) / 64)
       }
-      :resize(width, height) => world.camera.resize(vec2(F32(width), F32(height)) * 4 + 600)
-      :other_track(other_bow) => world.reroute(0, routes.bowed(F32(other_bow) * 8, 0))
+      :resize(width, height) => visit.world.camera.resize(vec2(F32(width), F32(height)) * 4 + 600)
+      :other_track(other_bow) => visit.world.reroute(0, routes.bowed(F32(other_bow) * 8, 0))
     }
 
-    pass_frames(edit hand, edit world, edit ride, 5)
+    pass_frames(edit visit, 5)
     if pixels > 0 {
-      pixel += world.camera.turn(vec2(0, F32(pixels)))
-      traveled += F32(pixels) / world.camera.scale()
-      hand.move_to(pixel)
-      hand.work(edit world)
+      pixel += visit.world.camera.turn(vec2(0, F32(pixels)))
+      traveled += F32(pixels) / visit.world.camera.scale()
+      visit.hand.move_to(pixel)
+      visit.hand.work(edit visit.world)
     }
 
-    expect world.route_of(1).points.all(point => distance_from(before, point) < traveled + 1)
+    expect visit.world.route_of(1).points.all(point => distance_from(before, point) < traveled + 1)
 
     // It does follow the pointer, once that's too far off to have taken the drag back.
-    if min(traveled * world.camera.scale(), (pixel - first_pixel).length()) > 3 and traveled > 1 {
-      expect world.route_of(1) != before
+    if min(traveled * visit.world.camera.scale(), (pixel - first_pixel).length()) > 3
+        and traveled > 1 {
+      expect visit.world.route_of(1) != before
     }
   }
 }
 
 test "a track that's held at the window's edge keeps growing, and one that's held short of it stops" {
-  var world = World(), hand = Hand(), ride = Ride.off
+  var visit = Visit { world: World(), is_paused: true }
   is_at_edge = each(true, false)
-  pixel = world.camera.to_window(world.route_of(0).at(480))
-  hand.press(pixel, world)
-  hand.move_to(vec2(pixel.x, if is_at_edge { 2 } else { pixel.y - 10 }))
-  pass_frames(edit hand, edit world, edit ride, 5)
-  length = copy world.route_of(0).length
-  pass_frames(edit hand, edit world, edit ride, 10)
+  pixel = visit.world.camera.to_window(visit.world.route_of(0).at(480))
+  visit.press(pixel)
+  visit.hand.move_to(vec2(pixel.x, if is_at_edge { 2 } else { pixel.y - 10 }))
+  pass_frames(edit visit, 5)
+  length = copy visit.world.route_of(0).length
+  pass_frames(edit visit, 10)
   expect if is_at_edge {
-    world.route_of(0).length > length + 300
+    visit.world.route_of(0).length > length + 300
   } else {
-    world.route_of(0).length == length
+    visit.world.route_of(0).length == length
   }
 }
 

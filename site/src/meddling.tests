@@ -4,12 +4,12 @@
 import shading { Vec2 }
 import ./draw/herd { Herd }
 import ./grounds { carousel, green, meadow }
-import ./hand { Hand }
 import ./poses
 import ./ride { Ride }
 import ./rules/gate { Pace, TrackId, most_tracks, ticks_per_second }
 import ./testing/places { place_from }
 import ./trail { Trail }
+import ./visit { Visit, pass_frames }
 import ./world { World, small_world }
 
 // Most deeds are aimed at the top few tracks, so that they often meet on the same one.
@@ -37,95 +37,91 @@ type Deed =
 
 // `seen` is the number of the last animal that was seen to join the parade. `closed` is a plain
 // model of the tracks that can be reopened, as each was last seen on the ground.
-data Play {
-  world: World,
-  hand: Hand = Hand(),
-  ride: Ride = :off,
-  seen: Int = 0,
-  closed: List<Closed> = [],
-}
+data Play { visit: Visit, seen: Int = 0, closed: List<Closed> = [] }
 
 data Closed { id: TrackId, pace: Pace, length: Int, route: Trail }
 
-fn Play.as_it_stands(self, id: TrackId) -> Closed {
-  track = @world.procession.tracks[id]
-  Closed { id, pace: track.pace, length: track.length, route: @world.route_of(id) }
+fn as_it_stands(id: TrackId, world: World) -> Closed {
+  track = world.procession.tracks[id]
+  Closed { id, pace: track.pace, length: track.length, route: world.route_of(id) }
 }
 
 fn Play.close(edit self, id: TrackId) {
-  if @world.procession.tracks[id].is_open { @closed.push(@as_it_stands(id)) }
-  @world.close_track(id)
+  if @visit.world.procession.tracks[id].is_open { @closed.push(as_it_stands(id, @visit.world)) }
+  @visit.world.close_track(id)
 }
 
 fn Play.reopen(edit self) {
-  before = copy @world
-  @hand.reopen_track(edit @world)
-  expect @world.procession.animals == before.procession.animals
-  if @world == before {
+  before = copy @visit.world
+  @visit.reopen_track()
+  expect @visit.world.procession.animals == before.procession.animals
+  if @visit.world == before {
     // Only a stroke that needs the last room can keep a track from coming back.
-    expect @closed.is_empty() or (@hand.is_pressing() and @world.routes.size == most_tracks - 1)
+    expect @closed.is_empty()
+      or (@visit.hand.is_pressing() and @visit.world.routes.size == most_tracks - 1)
     return
   }
 
   last = @closed.pop() else panic("there should have been a track to reopen")
-  expect @world.procession.tracks[last.id].is_open and @as_it_stands(last.id) == last
+  expect @visit.world.procession.tracks[last.id].is_open
+    and as_it_stands(last.id, @visit.world) == last
 }
 
 // A closed track may have been dragged, or a drawn one may have taken its number.
-fn Play.watch_closed(edit self) {
-  @closed = @closed
-    .filter(seen => not @world.procession.tracks[seen.id].is_open)
-    .map(seen => if @world.routes.has(seen.id) { @as_it_stands(seen.id) } else { seen })
-  expect @world.last_closed() == @closed.last()?.id
+fn watch_closed(edit closed: List<Closed>, world: World) {
+  closed = closed
+    .filter(seen => not world.procession.tracks[seen.id].is_open)
+    .map(seen => if world.routes.has(seen.id) { as_it_stands(seen.id, world) } else { seen })
+  expect world.last_closed() == closed.last()?.id
 }
 
-fn Play.pixel_at(self, x: i8, y: i8) -> Vec2 { @world.camera.to_window(place_from(x, y)) }
+fn Play.pixel_at(self, x: i8, y: i8) -> Vec2 { @visit.world.camera.to_window(place_from(x, y)) }
 
-fn Play.nth_track(self, nth: Nth) -> TrackId? { @world.routes.keys().reversed().get(nth) }
+fn Play.nth_track(self, nth: Nth) -> TrackId? { @visit.world.routes.keys().reversed().get(nth) }
 
 fn Play.act(edit self, deed: Deed) {
-  lag = light_lag(@world)
+  lag = light_lag(@visit.world)
   match deed {
     :pick_up(nth, along) => if @nth_track(nth) is some(id) {
-      route = @world.route_of(id)
-      @hand.press(@world.camera.to_window(route.at(route.length * F32(along) / 255)), @world)
+      route = @visit.world.route_of(id)
+      @visit.press(@visit.world.camera.to_window(route.at(route.length * F32(along) / 255)))
     }
-    :press(x, y) => @hand.press(@pixel_at(x, y), @world)
-    :move(x, y) => @hand.move_to(@pixel_at(x, y))
-    :lift(pace) => @hand.lift(edit @world, pace)
-    :cancel => @hand.drop()
-    :leave => @hand.move_to(none)
+    :press(x, y) => @visit.press(@pixel_at(x, y))
+    :move(x, y) => @visit.hand.move_to(@pixel_at(x, y))
+    :lift(pace) => @visit.hand.lift(edit @visit.world, pace)
+    :cancel => @visit.hand.drop()
+    :leave => @visit.hand.move_to(none)
     :draw(y, pace) => {
       @act(:press(-30, -80))
       @act(:move(0, y))
       @act(:lift(pace))
     }
-    :tap(nth) => if poses.of_number(@world.procession.rejoined + 1 + Int(nth), @world)
+    :tap(nth) => if poses.of_number(@visit.world.procession.rejoined + 1 + Int(nth), @visit.world)
         is some(pose) {
-      @world.tap(pose.place)
+      @visit.world.tap(pose.place)
     }
     :change_pace(id) => {
-      @world.change_pace(id)
+      @visit.world.change_pace(id)
 
       // The page can't do this to a closed track, which has no sign.
       for edit seen in @closed {
-        if seen.id == id { seen.pace = @world.procession.tracks[id].pace }
+        if seen.id == id { seen.pace = @visit.world.procession.tracks[id].pace }
       }
     }
     :close(nth) => if @nth_track(nth) is some(id) { @close(id) }
     :reopen => @reopen()
-    :resize(capacity) => @world.resize_paddock(capacity)
+    :resize(capacity) => @visit.world.resize_paddock(capacity)
     :zoom(x, y, factor) =>
-      @world.camera.move(@pixel_at(x, y), @pixel_at(x, y), (F32(factor) + 1) / 32)
-    :ride_along => @ride = Ride.begin(@world)
-    :wait(seconds) => for _ in 0..seconds * 2 { @frame(ticks_per_second / 2) }
+      @visit.world.camera.move(@pixel_at(x, y), @pixel_at(x, y), (F32(factor) + 1) / 32)
+    :ride_along => @visit.ride = Ride.begin(@visit.world)
+    :wait(seconds) => for _ in 0..seconds * 2 { @run(ticks_per_second / 2) }
   }
 
-  @frame(0)
-  expect_routes_fit(@world)
+  @pause()
+  expect_routes_fit(@visit.world)
 
   // The light may be on its way when the fair is paused, but no deed leaves it farther behind.
-  if deed is not :wait(_) { expect light_lag(@world) <= lag + 0.01 }
+  if deed is not :wait(_) { expect light_lag(@visit.world) <= lag + 0.01 }
 }
 
 fn light_lag(world: World) -> F32 {
@@ -133,25 +129,38 @@ fn light_lag(world: World) -> F32 {
   (poses.of_animal(straggler, world).place - world.spotlight.place).length()
 }
 
-// This does what `session.advance` does for the page, and watches the exit at every tick.
-fn Play.frame(edit self, ticks: Int) {
-  @hand.take_in(edit @world, 0.5)
-  @ride.steer(edit @world, 0.5)
-  @hand.work(edit @world)
-  @watch_closed()
-  for _ in 0..ticks { @tick() }
-  expect_all_placed(@world)
+// The view has half a second to move, and the procession stands still.
+fn Play.pause(edit self) {
+  @visit.is_paused = true
+  pass_frames(edit @visit, 1, ticks: ticks_per_second / 2)
+  @visit.is_paused = false
+  watch_closed(edit @closed, @visit.world)
+  expect_all_placed(@visit.world)
 }
 
+fn Play.run(edit self, ticks: Int) {
+  for _ in 0..ticks { @tick() }
+  watch_closed(edit @closed, @visit.world)
+  expect_all_placed(@visit.world)
+}
+
+// A frame of one tick, so that the exit is watched at every tick.
 fn Play.tick(edit self) {
-  @world.step()
-  for marcher in @world.parade.marchers {
-    if marcher.left_at < @world.procession.now { continue }
+  // A closed track can be pulled and then go within a frame. A paused copy shows how it was left.
+  if @visit.hand.is_dragging_track() {
+    var paused = Visit { ..@visit, is_paused: true }
+    pass_frames(edit paused, 1, ticks: 1)
+    watch_closed(edit @closed, paused.world)
+  }
+
+  pass_frames(edit @visit, 1, ticks: 1)
+  for marcher in @visit.world.parade.marchers {
+    if marcher.left_at < @visit.world.procession.now { continue }
     @seen += 1
     expect marcher.number == @seen
   }
 
-  expect @seen == @world.procession.rejoined
+  expect @seen == @visit.world.procession.rejoined
 }
 
 // The points are evenly spaced, but a side cuts the corner at a hairpin, so this goes by the
@@ -205,19 +214,20 @@ test "whatever a person does, each animal has a place, and all get to the big to
   deeds: [Deed; 24],
 ) {
   set_time_limit(180s)
-  var play = Play { world: small_world(tracks) }
-  play.seen = play.world.procession.rejoined
+  var play = Play { visit: Visit { world: small_world(tracks) } }
+  play.seen = play.visit.world.procession.rejoined
   for deed in deeds { play.act(deed) }
 
   play.act(:cancel)
   for id in 0..most_tracks { play.close(id) }
-  deadline = play.world.procession.now + 300 * ticks_per_second
-  while not play.world.procession.animals.is_empty() or not play.world.parade.marchers.is_empty() {
-    expect play.world.procession.now < deadline
-    play.frame(ticks_per_second)
+  deadline = play.visit.world.procession.now + 300 * ticks_per_second
+  while not play.visit.world.procession.animals.is_empty()
+      or not play.visit.world.parade.marchers.is_empty() {
+    expect play.visit.world.procession.now < deadline
+    play.run(ticks_per_second)
   }
 
-  expect play.seen == play.world.procession.released and play.world.routes.size == 0
+  expect play.seen == play.visit.world.procession.released and play.visit.world.routes.size == 0
 
   while not play.closed.is_empty() { play.act(:reopen) }
 }
