@@ -62,9 +62,9 @@ view Page() {
   <main
     class="dark"
     class.with-scoreboard={scoreboard.is_open}
-    on.pointermove={session.move(event)}
-    on.pointerup={session.lift(event)}
-    on.pointercancel={session.cancel(event)}
+    on.pointermove={session.drag_pointer(event)}
+    on.pointerup={session.lift_pointer(event)}
+    on.pointercancel={session.cancel_pointer(event)}
   >
     <div class="fair" on.wheel.prevent={session.turn_wheel(event)}>
       <canvas
@@ -73,7 +73,7 @@ view Page() {
         aria-label="A procession of carousel animals splits over several tracks, waits in a paddock, and leaves it in order."
         on.mount={@screen = element}
         class.over-track={session.hand.track(session.world) is not none}
-        on.pointerdown={session.press(event)}
+        on.pointerdown={session.press_pointer(event)}
         on.pointermove={session.hover(event)}
         on.pointerleave={session.leave()}
         on.keydown={session.press_key(event)}

@@ -66,7 +66,7 @@ pub view Snores() {
 }
 
 pub view Crosshair() {
-  pixel = session.crosshair else return
+  pixel = session.crosshair.pixel else return
 
   <span
     class="crosshair"

@@ -23,7 +23,7 @@ pub view Toolbar() {
         <span><b>"Close"</b>" a track to draw another."</span>
       }
       <span><b>"Tap"</b>" an animal to make it nap."</span>
-      if session.crosshair is none {
+      if session.crosshair.pixel is none {
         <span class="wide-only"><b>"Scroll"</b>" to look closer."</span>
       } else {
         <span class="keys">
