@@ -20,7 +20,7 @@ test "a stroke makes its track whether a grip, a tap or hiding ends it, and taps
     crosshair.press(edit visit, is_tap: each(true, false))
   }
 
-  expect visit.world.routes.size == 6 and not visit.hand.is_pressing()
+  expect visit.world.layout.on_ground.size == 6 and not visit.hand.is_pressing()
   expect naps.sleepers(visit.world.procession).is_empty()
 }
 

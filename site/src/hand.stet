@@ -40,12 +40,12 @@ pub fn Hand.move_to(edit self, pixel: Vec2?) {
 pub fn Hand.press(edit self, pixel: Vec2, world: World) {
   // Nobody is left to draw a track that there's no room for.
   claim if @grip is :stroke(_) {
-    any id in 0..most_tracks { not world.routes.has(id) }
+    any id in 0..most_tracks { not world.layout.on_ground.has(id) }
   }
 
   place = world.camera.to_ground(pixel)
   (@pixel, @has_moved) = (pixel, false)
-  @grip = if world.track_at(place) is some(id) {
+  @grip = if world.layout.track_at(place) is some(id) {
     :track(Held {
       id,
       route: world.route_of(id),
@@ -53,7 +53,7 @@ pub fn Hand.press(edit self, pixel: Vec2, world: World) {
       last_pixel: pixel,
       along: world.route_of(id).nearest(place),
     })
-  } else if world.camera.is_close() or not world.has_room_for_track() {
+  } else if world.camera.is_close() or not world.layout.has_room() {
     :ground
   } else {
     :stroke([meadow.nearest(place)])
@@ -64,16 +64,17 @@ pub fn Hand.press(edit self, pixel: Vec2, world: World) {
 // take that one in, and the track goes with it. So one that's held at the window's edge keeps
 // growing.
 pub fn Hand.take_in(edit self, edit world: World, seconds: F32) {
-  claim identical(world.routes, old world.routes)
+  claim identical(world.layout, old world.layout)
   claim identical(world.procession, old world.procession)
 
   if @has_moved and edit @grip is :track(held) {
-    area = routes.extent(world.routes.get(held.id) else return, world.camera.framed)
+    if not world.layout.on_ground.has(held.id) { return }
+    area = routes.extent(world.route_of(held.id), world.camera.framed)
     before = world.camera.to_ground(held.last_pixel)
     world.camera.take_in(area, seconds)
     held.travel += world.camera.to_ground(held.last_pixel) - before
   } else {
-    world.camera.take_in(world.extent(), seconds)
+    world.camera.take_in(world.layout.extent(), seconds)
   }
 }
 
@@ -139,17 +140,15 @@ pub fn Hand.lift(edit self, edit world: World, pace: Pace) {
 
 // A key or a second finger can reopen a track while the pointer is still down.
 pub fn Hand.reopen_track(edit self, edit world: World) {
-  claim if @grip is :stroke(_) and (old world).has_room_for_track() { world.has_room_for_track() }
+  claim if @grip is :stroke(_) and (old world).layout.has_room() { world.layout.has_room() }
 
-  id = world.last_closed() else return
-  if not world.routes.has(id) {
-    match @grip {
-      // A stroke keeps the room that it was begun in.
-      :stroke(_) if not world.has_room_for_track(besides: id) => return
-      // A track that went while it was held would otherwise jump to the pointer.
-      :track(held) if held.id == id => @drop()
-      else => {}
-    }
+  id = world.layout.last_closed() else return
+  match @grip {
+    // A stroke keeps the room that it was begun in.
+    :stroke(_) if world.layout.needs_last_room(id) => return
+    // A track that went while it was held would otherwise jump to the pointer.
+    :track(held) if held.id == id and not world.layout.on_ground.has(id) => @drop()
+    else => {}
   }
 
   world.reopen_track()
@@ -178,7 +177,7 @@ pub fn Hand.sketch(self) -> Trail? {
 // The track that's being pulled, or else the one that a press would pick up.
 pub fn Hand.track(self, world: World) -> TrackId? {
   match @grip {
-    :nothing => world.track_at(world.camera.to_ground(try @pixel))
+    :nothing => world.layout.track_at(world.camera.to_ground(try @pixel))
     :track(held) => held.id
     :stroke(_) | :ground => none
   }

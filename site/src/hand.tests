@@ -33,29 +33,29 @@ test "dragging a track longer leaves thousands waiting for one straggler" {
 test "a stroke on the grass makes a track, and a slip doesn't" {
   var world = World()
   drag_over_ground(edit world, vec2(-400, -450), vec2(-380, -450))
-  expect world.routes.size == 5
+  expect world.layout.on_ground.size == 5
 
   drag_over_ground(edit world, vec2(-400, -450), vec2(300, -450))
-  expect world.track_at(vec2(0, -450)) == 5 and world.procession.tracks[5].pace == :gallop
+  expect world.layout.track_at(vec2(0, -450)) == 5 and world.procession.tracks[5].pace == :gallop
 }
 
 test "a drag across the paddock or the carousel makes no track somewhere else" {
   var world = World()
   middle = each(grounds.green.center, grounds.carousel.center)
   drag_over_ground(edit world, middle + vec2(0, 100), middle - vec2(0, 100))
-  expect world.routes.size == 5
+  expect world.layout.on_ground.size == 5
 }
 
 test "nor does one that barely reaches the grass, which is too little for a route to follow" {
   var world = World()
   drag_over_ground(edit world, vec2(-844, 289), vec2(-690, 289))
-  expect world.routes.size == 5
+  expect world.layout.on_ground.size == 5
 }
 
 test "a slip makes no track beyond the meadow either, where a wide window reaches" {
   var world = World()
   drag_over_ground(edit world, vec2(-1700, 0), vec2(-1700, 12))
-  expect world.routes.size == 5
+  expect world.layout.on_ground.size == 5
 }
 
 test "no stroke is begun until there's room for its track, which a closed one keeps for a while" {
@@ -65,14 +65,14 @@ test "no stroke is begun until there's room for its track, which a closed one ke
   hand.press(world.camera.to_window(vec2(-900, -400)), world)
   hand.move_to(world.camera.to_window(vec2(-600, -400)))
   hand.work(edit world)
-  expect world.routes.size == 8 and hand.sketch() is none
+  expect world.layout.on_ground.size == 8 and hand.sketch() is none
 }
 
 test "where two tracks cross, the one on top is picked up" {
   var world = World()
   crossing = world.route_of(0).at(450)
   drag_over_ground(edit world, crossing - vec2(100, 200), crossing + vec2(100, 200))
-  expect world.track_at(crossing) == 5
+  expect world.layout.track_at(crossing) == 5
 }
 
 test "a tap leaves its track alone, though the camera moves meanwhile" {
@@ -89,11 +89,11 @@ test "a closed track that empties while it's held doesn't come back" {
   world.close_track(2)
   hand.press(world.camera.to_window(world.route_of(2).at(400)), world)
   for _ in 0..30 * 60 { world.step() }
-  expect world.routes.keys() == [0, 1, 3, 4]
+  expect world.layout.on_ground.keys() == [0, 1, 3, 4]
 
   hand.move_to(vec2(600, 100))
   hand.lift(edit world, :gallop)
-  expect world.routes.keys() == [0, 1, 3, 4]
+  expect world.layout.on_ground.keys() == [0, 1, 3, 4]
 }
 
 test "a track that went while it was held is reopened as it was, wherever the pointer has got to" {
@@ -130,8 +130,8 @@ test "a stroke that's under way makes its track, and a reopened one gets any roo
   hand.reopen_track(edit world)
   hand.lift(edit world, :gallop)
 
-  expect world.routes.size == 8
-  expect world.track_at(vec2(0, -450)) == if tracks == 7 { 7 } else { 5 }
+  expect world.layout.on_ground.size == 8
+  expect world.layout.track_at(vec2(0, -450)) == if tracks == 7 { 7 } else { 5 }
 }
 
 // The opening fair in a window of 1280 by 720, with a zigzag of five deep bends drawn as track 6.
@@ -202,7 +202,7 @@ test "wherever a drag goes, it's taken back exactly at its first pixel or its sp
   var visit = Visit { world: small_world(1), is_paused: true }
   sketch = Trail.through(scribble.map(((x, y)) => meadow.nearest(place_from(x, y, reach: 1600))))
   if routes.drawn(sketch) is some(route) { visit.world.reroute(0, route) }
-  visit.world.camera.take_in(visit.world.extent(), 10)
+  visit.world.camera.take_in(visit.world.layout.extent(), 10)
   before = copy visit.world
 
   // This is near the edge of the track, which may be outside the meadow.
@@ -216,7 +216,7 @@ test "wherever a drag goes, it's taken back exactly at its first pixel or its sp
 
   visit.hand.move_to(each(pixel, visit.world.camera.to_window(spot)) + vec2(1, 1))
   visit.lift()
-  expect visit.world.routes == before.routes and visit.world.procession == before.procession
+  expect visit.world.layout == before.layout and visit.world.procession == before.procession
 }
 
 // All that can move the view, other than a held track that needs more room.
@@ -232,7 +232,7 @@ test "a track that's dragged inward goes no farther than the pointer, whatever t
   var visit = Visit { world: small_world(2), is_paused: true }
   before = routes.bowed(-200 - F32(bow) * 3, 0)
   visit.world.reroute(1, before)
-  visit.world.camera.take_in(visit.world.extent(), 10)
+  visit.world.camera.take_in(visit.world.layout.extent(), 10)
   first_pixel = visit.world.camera.to_window(before.at(before.length / 2))
   visit.press(first_pixel)
 
@@ -337,12 +337,12 @@ test "a stroke makes a track where it was drawn, or none, and a long one on the 
   var world = small_world(1)
   from = place_from(x, y, reach: each(F32(1000), 2000))
   to = from + place_from(across, down, reach: 300)
-  if world.track_at(from) is not none { return }
+  if world.layout.track_at(from) is not none { return }
   drag_over_ground(edit world, from, to)
 
   (length, stroke) = ((to - from).length(), List.filled_by(101, i => from.mix(to, F32(i) / 100)))
-  if world.routes.size == 2 {
-    expect length > 149 and stroke.any(place => world.track_at(meadow.nearest(place)) == 1)
+  if world.layout.on_ground.size == 2 {
+    expect length > 149 and stroke.any(place => world.layout.track_at(meadow.nearest(place)) == 1)
   } else {
     expect length < 151 or not stroke.all(is_open_grass)
   }

@@ -58,7 +58,7 @@ fn Play.reopen(edit self) {
   if @visit.world == before {
     // Only a stroke that needs the last room can keep a track from coming back.
     expect @closed.is_empty()
-      or (@visit.hand.is_pressing() and @visit.world.routes.size == most_tracks - 1)
+      or (@visit.hand.is_pressing() and @visit.world.layout.on_ground.size == most_tracks - 1)
     return
   }
 
@@ -71,13 +71,20 @@ fn Play.reopen(edit self) {
 fn watch_closed(edit closed: List<Closed>, world: World) {
   closed = closed
     .filter(seen => not world.procession.tracks[seen.id].is_open)
-    .map(seen => if world.routes.has(seen.id) { as_it_stands(seen.id, world) } else { seen })
-  expect world.last_closed() == closed.last()?.id
+    .map(seen => if world.layout.on_ground.has(seen.id) {
+      as_it_stands(seen.id, world)
+    } else {
+      seen
+    })
+
+  expect world.layout.last_closed() == closed.last()?.id
 }
 
 fn Play.pixel_at(self, x: i8, y: i8) -> Vec2 { @visit.world.camera.to_window(place_from(x, y)) }
 
-fn Play.nth_track(self, nth: Nth) -> TrackId? { @visit.world.routes.keys().reversed().get(nth) }
+fn Play.nth_track(self, nth: Nth) -> TrackId? {
+  @visit.world.layout.on_ground.keys().reversed().get(nth)
+}
 
 fn Play.act(edit self, deed: Deed) {
   lag = light_lag(@visit.world)
@@ -175,10 +182,11 @@ fn expect_routes_fit(world: World) {
   for id, track in world.procession.tracks {
     has_runners =
       world.procession.animals.any(animal => animal.track == id and not animal.is_in_paddock)
-    expect world.routes.has(id) == (track.is_open or has_runners)
+    expect world.layout.on_ground.has(id) == (track.is_open or has_runners)
   }
 
-  for id, route in world.routes {
+  for id in world.layout.on_ground {
+    route = world.route_of(id)
     expect carousel.distance_to(route.at(0)).abs() < 0.5
     expect green.distance_to(route.at(route.length)).abs() < 0.5
 
@@ -227,7 +235,8 @@ test "whatever a person does, each animal has a place, and all get to the big to
     play.run(ticks_per_second)
   }
 
-  expect play.seen == play.visit.world.procession.released and play.visit.world.routes.size == 0
+  expect play.seen == play.visit.world.procession.released
+    and play.visit.world.layout.on_ground.size == 0
 
   while not play.closed.is_empty() { play.act(:reopen) }
 }

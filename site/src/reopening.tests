@@ -9,7 +9,7 @@ import ./world { World, run_for, small_world }
 fn close_until_gone(edit world: World, id: TrackId) {
   world.close_track(id)
   run_for(edit world, 60)
-  expect not world.routes.has(id)
+  expect not world.layout.on_ground.has(id)
 }
 
 fn delivered(world: World) -> List<Int> { Scores(world.lineup()).rows.map(row => row.delivered) }
@@ -18,14 +18,14 @@ fn rows(world: World) -> List<Int> { Scores(world.lineup()).rows.map(row => row.
 
 test "tracks come back last first, and the fair goes on as if none had been closed" {
   var world = World()
-  expect world.last_closed() is none
+  expect world.layout.last_closed() is none
   world.close_track(1)
   world.close_track(4)
-  expect world.last_closed() == 4
+  expect world.layout.last_closed() == 4
   world.reopen_track()
-  expect gate.open_ids(world.procession.tracks) == [0, 2, 3, 4] and world.last_closed() == 1
+  expect gate.open_ids(world.procession.tracks) == [0, 2, 3, 4] and world.layout.last_closed() == 1
   world.reopen_track()
-  expect world.last_closed() is none
+  expect world.layout.last_closed() is none
 
   world.reopen_track()
   expect world == World()
@@ -54,7 +54,7 @@ test "with every track gone, the gate deals to a reopened one at the next tick" 
   world.resize_paddock(1200)
   for id in 0..5 { world.close_track(id) }
   run_for(edit world, 60)
-  expect world.routes.is_empty() and world.procession.rejoined == 5427
+  expect world.layout.on_ground.is_empty() and world.procession.rejoined == 5427
   expect signage.gate_name(world) == "Gate waits: no open track"
 
   world.reopen_track()
@@ -63,7 +63,7 @@ test "with every track gone, the gate deals to a reopened one at the next tick" 
   expect signage.gate_name(world) == "Starting gate" and delivered(world) == [30]
   for (id, flow) in [(3, 60), (2, 64), (1, 76), (0, 76)] {
     world.reopen_track()
-    expect world.routes.keys().last() == id and delivered(world).last() == flow
+    expect world.layout.on_ground.keys().last() == id and delivered(world).last() == flow
   }
 }
 
@@ -92,10 +92,10 @@ test "a track comes back as it was dragged while it emptied, and can be closed a
   world.reroute(3, routes.bowed(-600, 0))
   world.reopen_track()
   expect world.route_of(3) == dragged and world.procession.tracks[3].length == length
-  expect length > 107_293 and world.last_closed() is none
+  expect length > 107_293 and world.layout.last_closed() is none
 
   world.close_track(3)
-  expect world.last_closed() == 3
+  expect world.layout.last_closed() == 3
 }
 
 test "a drawn track comes back with its own number and route" {
@@ -114,10 +114,11 @@ test "a drawn track that takes a closed one's number is never replaced, and the 
   for id in [1, 3, 4, 2] { close_until_gone(edit world, id) }
   drawn = routes.bowed(-500, 0)
   world.add_track(:walk, drawn)
-  expect world.routes.keys() == [0, 5, 6, 7, 1]
+  expect world.layout.on_ground.keys() == [0, 5, 6, 7, 1]
 
   for _ in 0..4 { world.reopen_track() }
-  expect world.routes.keys() == [0, 5, 6, 7, 1, 2, 4, 3] and world.last_closed() is none
+  expect world.layout.on_ground.keys() == [0, 5, 6, 7, 1, 2, 4, 3]
+    and world.layout.last_closed() is none
   expect world.route_of(1) == drawn and world.procession.tracks[1].pace == :walk
 
   // From now on, the number stands for the drawn track.
@@ -130,7 +131,7 @@ test "a drawn track takes a free number before a closed track's" {
   var world = World()
   close_until_gone(edit world, 1)
   world.add_track(:gallop, routes.bowed(500, 0))
-  expect world.routes.keys().last() == 5 and world.last_closed() == 1
+  expect world.layout.on_ground.keys().last() == 5 and world.layout.last_closed() == 1
 
   world.reopen_track()
   track = world.procession.tracks[1]
@@ -144,7 +145,7 @@ test "a closed track that's still emptying keeps its number, though it was close
   world.close_track(1)
   world.close_track(6)
   world.add_track(:gallop, routes.bowed(-500, 0))
-  expect world.routes.keys().last() == 6 and world.last_closed() == 1
+  expect world.layout.on_ground.keys().last() == 6 and world.layout.last_closed() == 1
 }
 
 test "with no number free, a drawn track takes that of the one closed longest ago" {
@@ -153,13 +154,13 @@ test "with no number free, a drawn track takes that of the one closed longest ag
   for id in [6, 1, 3] { close_until_gone(edit world, id) }
   for id in [6, 1] {
     world.add_track(:gallop, routes.bowed(-500, 0))
-    expect world.routes.keys().last() == id and world.last_closed() == 3
+    expect world.layout.on_ground.keys().last() == id and world.layout.last_closed() == 3
   }
 
   world.reopen_track()
   track = world.procession.tracks[3]
   expect track.is_open and track.pace == :trot and track.length == 107_293
-  expect world.last_closed() is none
+  expect world.layout.last_closed() is none
 }
 
 type Seconds = Int where 0 <= it <= 20

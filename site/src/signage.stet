@@ -23,7 +23,7 @@ pub fn sign_width(world: World) -> F32 {
 // A sign takes the first clear place along its track. Those that find none then stand near theirs.
 pub fn spots(world: World) -> List<Spot> {
   (camera, size) = (world.camera, vec2(sign_width(world) + 2, 28))
-  open = world.routes.keys().filter(id => world.procession.tracks[id].is_open)
+  open = world.layout.on_ground.keys().filter(id => world.procession.tracks[id].is_open)
   places = Map.of(open, id => (id, places_along(world.route_of(id), camera)))
 
   var board = Board(if camera.is_close() { [] } else { obstacles(camera) }, grid(camera, size))

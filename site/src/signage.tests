@@ -73,7 +73,7 @@ test "in any window, and wherever a track is pulled, all of its sign is in sight
   along = route.length * F32(grip) / 255
   world.reroute(0, routes.pulled(route, along, place_from(x, y) - route.at(along)))
   world.camera.resize(vec2(F32(width), F32(height)))
-  world.camera.take_in(world.extent(), 10)
+  world.camera.take_in(world.layout.extent(), 10)
 
   expect spots(world).map(spot => spot.id) == [0, 1]
   for spot in spots(world) {
@@ -96,7 +96,7 @@ fn pulled_fair(tracks: TrackCount, pulls: [Pull]) -> World {
     world.reroute(pull.id, routes.pulled(route, along, to - route.at(along)))
   }
 
-  world.camera.take_in(world.extent(), 10)
+  world.camera.take_in(world.layout.extent(), 10)
   world
 }
 
@@ -160,7 +160,7 @@ test "in any window and any fair, every sign is in sight, clear of all else, and
   var world = pulled_fair(each(tracks, most_tracks), pulls)
   for window in [vec2(F32(width), F32(height))] + small_windows {
     world.camera.resize(window)
-    expect spots(world).map(spot => spot.id) == world.routes.keys()
+    expect spots(world).map(spot => spot.id) == world.layout.on_ground.keys()
     signs = spots(world).map(spot => sign_box(spot, world))
     for sign in signs {
       expect sign.low.max(Vec2.zero()) == sign.low and sign.high.min(window) == sign.high
@@ -248,5 +248,5 @@ test "a sign stays on its track where that has room, and leaves the window with 
 test "a window that's too small to part the signs still has them all" {
   var world = small_world(most_tracks)
   world.camera.resize(each(vec2(1, 1), vec2(200, 200)))
-  expect spots(world).map(spot => spot.id) == world.routes.keys()
+  expect spots(world).map(spot => spot.id) == world.layout.on_ground.keys()
 }

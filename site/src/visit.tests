@@ -83,6 +83,6 @@ test "a stroke and a ride don't end each other, and the stroke's track is a gall
   visit.drag_to(visit.world.camera.to_window(vec2(300, -450)))
   visit.lift()
   expect visit.ride is :following(_)
-  expect visit.world.track_at(vec2(0, -450)) == 5
+  expect visit.world.layout.track_at(vec2(0, -450)) == 5
     and visit.world.procession.tracks[5].pace == :gallop
 }

@@ -1,7 +1,7 @@
 // The fairground: the procession, and everything that gives it a place on the ground.
 import shading { Vec2 }
 import ./camera { Camera }
-import ./grounds { Area }
+import ./layout { Layout }
 import ./naps { Sandman }
 import ./paddock { Paddock }
 import ./parade { Parade }
@@ -29,12 +29,9 @@ pub const home_stretch: F32 = 220
 // The gate is a little quicker than all the tracks together, so it's never what holds them back.
 const most_per_tick = most_tracks / gate.headway_ticks + 1
 
-// `routes` has the shape of each track that's in use, from the lowest to the one on top. `closed`
-// has the shape that each closed track last had, in the order that they were closed.
 pub type World {
   pub readonly procession: Procession,
-  pub readonly routes: Map<TrackId, Trail> = Map(),
-  closed: Map<TrackId, Trail> = Map(),
+  pub readonly layout: Layout = Layout(),
   pub readonly paddock: Paddock = Paddock(),
   pub readonly parade: Parade = Parade(),
   pub readonly spotlight: Spotlight = Spotlight(),
@@ -44,19 +41,17 @@ pub type World {
   sandman: Sandman = Sandman((head_start + 10) * ticks_per_second),
   last_release: Int = 0,
 }
-  // The tracks that are drawn are just those in use, and the gate knows the length of each.
-  claim every id in 0..most_tracks { @routes.has(id) == @procession.is_in_use(id) }
-  claim every id, route in @routes { @procession.tracks[id].length == length_of(route) }
-  // A closed track is remembered just as it last was on the ground. No open one is remembered, so
-  // reopening never replaces a track.
-  claim every id, route in @closed {
-    not @procession.tracks[id].is_open and @procession.tracks[id].length == length_of(route)
-  }
-  claim every id, route in @routes {
-    @procession.tracks[id].is_open or identical(@closed.get(id), some(route))
-  }
+  // The tracks that are drawn are just those in use.
+  claim every id in 0..most_tracks { @layout.on_ground.has(id) == @procession.is_in_use(id) }
+  // The gate knows the length of each route, even one that's waiting to be reopened.
+  claim every id, route in @layout.shapes { @procession.tracks[id].length == length_of(route) }
+  // A closed track is remembered, and no open one is, so reopening never replaces a track.
+  claim every id in @layout.closed { not @procession.tracks[id].is_open }
+  claim every id in @layout.on_ground { @procession.tracks[id].is_open or @layout.closed.has(id) }
   // No animal is left with nothing to run on.
-  claim every animal in @procession.animals { animal.is_in_paddock or @routes.has(animal.track) }
+  claim every animal in @procession.animals {
+    animal.is_in_paddock or @layout.on_ground.has(animal.track)
+  }
   // The paddock is the size that was asked for, unless more than that are already out.
   claim @procession.capacity == max(@wanted_capacity, @procession.animals.size)
   claim @paddock.encloses(@procession)
@@ -107,94 +102,80 @@ fn length_of(route: Trail) -> Length {
   ((route.length + home_stretch) * steps_per_unit).to_int_clamped(low: 1)
 }
 
+pub fn World.route_of(self, id: TrackId) -> read Trail {
+  proved require @layout.on_ground.has(id)
+
+  @layout.route_of(id)
+}
+
 // Whether one track has become `track`, and no animal and no other track or route has changed.
 pub spec fn World.only_changes(self, before: World, id: TrackId, track: Track) -> Bool {
-  @procession.only_replaces(before.procession, id, track) and every other in 0..most_tracks {
-    other == id
-      or (identical(@routes.get(other), before.routes.get(other))
-        and identical(@closed.get(other), before.closed.get(other)))
-  }
+  @procession.only_replaces(before.procession, id, track)
+    and every other in 0..most_tracks { other == id or @layout.keeps(before.layout, other) }
 }
 
 // Whether all else is as it was, including the time of the next nap.
 spec fn World.differs_only_in_tracks(self, before: World) -> Bool {
-  identical(self, World { ..before, procession: @procession, routes: @routes, closed: @closed })
-}
-
-pub fn World.has_room_for_track(self, besides: TrackId? = none) -> Bool {
-  for id in 0..most_tracks {
-    if id != besides and not @routes.has(id) { return true }
-  }
-
-  false
+  identical(self, World { ..before, procession: @procession, layout: @layout })
 }
 
 // Whether a number is neither in use nor waiting to be reopened.
 spec fn World.is_free(self, id: TrackId) -> Bool {
-  not @procession.is_in_use(id) and not @closed.has(id)
-}
-
-// The lowest that's free, or else that of the track closed longest ago that has left the ground.
-fn World.number_for_track(self) -> TrackId? {
-  for id in 0..most_tracks {
-    if not @routes.has(id) and not @closed.has(id) { return id }
-  }
-
-  @closed.keys().first_where(id => not @routes.has(id))
+  not @procession.is_in_use(id) and not @layout.closed.has(id)
 }
 
 // This does nothing if there's no room for another track.
 pub fn World.add_track(edit self, pace: Pace, take route: Trail) {
   spec added = Track { pace, length: length_of(old route), is_open: true }
-  claim if every id in 0..most_tracks { (old @routes).has(id) } {
+  spec before = old @layout
+  claim if every id in 0..most_tracks { before.on_ground.has(id) } {
     identical(self, old self)
   } else {
-    @routes.keys().last() is some(id)
-      and not (old @routes).has(id)
-      and identical(@routes.get(id), some(old route))
+    @layout.on_ground.keys().last() is some(id)
+      and not before.on_ground.has(id)
+      and identical(@layout.shapes.get(id), some(old route))
       and @only_changes(old self, id, added)
-      and @closed.keys() == (old @closed).keys().filter(other => other != id)
+      and @layout.closed.keys() == before.closed.keys().filter(other => other != id)
   }
 
   // No closed track is forgotten while there's a free number.
   claim if any id in 0..most_tracks { (old self).is_free(id) } {
-    @closed.keys() == (old @closed).keys()
-      and @routes.keys().last() is some(taken)
+    @layout.closed.keys() == before.closed.keys()
+      and @layout.on_ground.keys().last() is some(taken)
       and every lower in 0..taken { not (old self).is_free(lower) }
   }
 
   // One that's forgotten was closed longest ago, of those that have gone from the ground.
-  claim every i, id in (old @closed).keys() {
-    @closed.has(id) or every earlier in (old @closed).keys()[..i] { (old @routes).has(earlier) }
+  claim every i, id in before.closed.keys() {
+    @layout.closed.has(id)
+      or every earlier in before.closed.keys()[..i] { before.on_ground.has(earlier) }
   }
 
-  id = @number_for_track() else return
-  _ = @procession.open_track(id, pace, length_of(route))
-  @sandman.put_off()
-  @routes[id] = route
+  id = @layout.number_for_track() else return
+  is_opened = @procession.open_track(id, pace, length_of(route))
 
-  // A closed track that had this number could now only come back by replacing the new one.
-  @closed.retain((other, _) => other != id)
+  // Only a number that's in use is refused, and such a track is on the ground.
+  prove is_opened
+  @layout.add(id, route)
+  @sandman.put_off()
 }
 
 // This does nothing if the track has gone, as a closed one may while it's held.
 pub fn World.reroute(edit self, id: TrackId, take route: Trail) {
-  claim if (old @routes).has(id) {
-    identical(@routes.get(id), some(old route)) and @only_changes(old self, id, Track {
-      ..(old @procession.tracks)[id],
-      length: length_of(old route),
-    })
+  spec rerouted = Track { ..(old @procession.tracks)[id], length: length_of(old route) }
+  claim if (old @layout).on_ground.has(id) {
+    identical(@layout.shapes.get(id), some(old route)) and @only_changes(old self, id, rerouted)
   } else {
     identical(self, old self)
   }
 
-  claim @closed.keys() == (old @closed).keys()
+  claim identical(@layout.on_ground, old @layout.on_ground)
+    and identical(@layout.closed, old @layout.closed)
 
-  if not @routes.has(id) { return }
+  if not @layout.on_ground.has(id) { return }
   @sandman.put_off()
   @procession.set_length(id, length_of(route))
-  if @closed.has(id) { @closed[id] = route }
-  @routes[id] = route
+  @layout.reroute(id, route)
   if @straggler_place() is some(place) { @spotlight.jump_to(place) }
 }
 
@@ -207,83 +188,61 @@ pub fn World.change_pace(edit self, id: TrackId) {
     :walk => Pace.gallop
   }
 
-  claim @only_changes(old self, id, Track { ..before, pace }) and identical(@routes, old @routes)
-  claim identical(@closed, old @closed)
+  claim @only_changes(old self, id, Track { ..before, pace }) and identical(@layout, old @layout)
 
   slower = (Int(@procession.tracks[id].pace) - 1).floor_mod(Pace.all.size)
   @sandman.put_off()
   @procession.set_pace(id, Pace.all[slower])
 }
 
-// Its route stays until the animals that were dealt to it are home.
+// It stays on the ground until the animals that were dealt to it are home.
 pub fn World.close_track(edit self, id: TrackId) {
   claim @only_changes(old self, id, Track { ..(old @procession.tracks)[id], is_open: false })
-  claim @differs_only_in_tracks(old self)
+  claim @differs_only_in_tracks(old self) and identical(@layout.shapes, old @layout.shapes)
   claim if (old @procession.tracks)[id].is_open {
-    @closed.keys() == (old @closed).keys() + [id]
-      and identical(@closed.get(id), (old @routes).get(id))
+    @layout.closed.keys() == (old @layout).closed.keys() + [id]
   } else {
-    identical(@closed, old @closed)
+    identical(@layout.closed, old @layout.closed)
   }
 
-  if @procession.tracks[id].is_open { @closed[id] = @route_of(id) }
+  if @procession.tracks[id].is_open { @layout.close(id) }
   @procession.close_track(id)
-  @routes.retain((other, _) => @procession.is_in_use(other))
+  @layout.clear_away(@procession)
 }
 
-// The track that `reopen_track` would bring back.
-pub fn World.last_closed(self) -> TrackId? { @closed.keys().last() }
-
-// This does nothing if there's no closed track.
+// Brings back the track that was closed last. This does nothing if there's none.
 pub fn World.reopen_track(edit self) {
+  spec before = old @layout
   claim @differs_only_in_tracks(old self)
-  claim if (old @closed).keys().last() is some(id) {
+  claim if before.closed.keys().last() is some(id) {
     @only_changes(old self, id, Track { ..(old @procession.tracks)[id], is_open: true })
-      and identical(@routes.get(id), (old @closed).get(id))
-      and @closed.keys() + [id] == (old @closed).keys()
+      and @layout.on_ground.has(id)
+      and @layout.closed.keys() + [id] == before.closed.keys()
   } else {
     identical(self, old self)
   }
 
-  // Nothing that's on the ground is moved or lost.
-  claim @procession.animals == old @procession.animals
-  claim every id, route in old @routes { identical(@routes.get(id), some(route)) }
+  // No route changes, and nothing that's on the ground is moved or lost.
+  claim @procession.animals == old @procession.animals and identical(@layout.shapes, before.shapes)
+  claim every id in before.on_ground { @layout.on_ground.has(id) }
 
-  id = @last_closed() else return
+  id = @layout.last_closed() else return
   @procession.reopen_track(id)
-  @routes[id] = @closed.swap_remove(id) else panic("a closed track has a route")
+  @layout.reopen(id)
 }
 
 // Closes each of these tracks that's open, and then reopens as many, as someone might in a pause.
 // It's here for its claims, which say that all that can change is which routes lie on top.
 fn World.close_and_reopen(edit self, ids: [TrackId]) {
   claim @differs_only_in_tracks(old self) and identical(@procession, old @procession)
-  claim @closed.keys() == (old @closed).keys()
-  claim every id in 0..most_tracks {
-    identical(@routes.get(id), (old @routes).get(id))
-      and identical(@closed.get(id), (old @closed).get(id))
-  }
+  claim @layout.closed.keys() == (old @layout).closed.keys()
+  claim every id in 0..most_tracks { @layout.keeps(old @layout, id) }
 
   id = ids.first() else return
   was_open = copy @procession.tracks[id].is_open
   @close_track(id)
   @close_and_reopen(ids[1..])
   if was_open { @reopen_track() }
-}
-
-pub fn World.route_of(self, id: TrackId) -> read Trail {
-  proved require @routes.has(id)
-
-  @routes.get(id) else panic("a track that's in use has a route")
-}
-
-pub fn World.track_at(self, place: Vec2) -> TrackId? {
-  var topmost: TrackId? = none
-  for id, route in @routes {
-    if (route.at(route.nearest(place)) - place).length() < routes.half_width + 8 { topmost = id }
-  }
-
-  topmost
 }
 
 // What the scoreboard rehearses. The paddock is the size that was asked for, however many are out.
@@ -296,19 +255,12 @@ pub fn World.lineup(self) -> Lineup {
   Lineup(@procession.tracks, @wanted_capacity)
 }
 
-// The fairground, and as much more as its tracks take.
-pub fn World.extent(self) -> Area {
-  var area = grounds.fairground
-  for _, route in @routes { area = routes.extent(route, area) }
-  area
-}
-
 // ## The paddock
 
 pub fn World.resize_paddock(edit self, wanted: Capacity) {
   claim @wanted_capacity == wanted
   claim @procession.animals == old @procession.animals
-  claim @procession.tracks == old @procession.tracks and identical(@closed, old @closed)
+  claim @procession.tracks == old @procession.tracks and identical(@layout, old @layout)
 
   @wanted_capacity = wanted
   @procession.resize_paddock(wanted)
@@ -318,8 +270,7 @@ pub fn World.resize_paddock(edit self, wanted: Capacity) {
 
 // Sends the animal at a place to sleep, or wakes it.
 pub fn World.tap(edit self, place: Vec2) {
-  claim @procession.tracks == old @procession.tracks and identical(@routes, old @routes)
-  claim identical(@closed, old @closed)
+  claim @procession.tracks == old @procession.tracks and identical(@layout, old @layout)
   claim @procession.now == old @procession.now and @procession.capacity == old @procession.capacity
   claim @procession.animals.size == old @procession.animals.size
   claim every i, before in old @procession.animals {
@@ -372,10 +323,11 @@ pub fn World.step(edit self) {
   claim @procession.released == old @procession.released or @procession.capacity == @wanted_capacity
 
   claim @record.follows(old @record, @procession)
-  claim identical(@closed, old @closed)
+  claim identical(@layout.shapes, old @layout.shapes)
+    and identical(@layout.closed, old @layout.closed)
 
   @procession.tick()
-  @routes.retain((id, _) => @procession.is_in_use(id))
+  @layout.clear_away(@procession)
   leavers = @paddock.usher(edit @procession)
   prove leavers == numbers_up_to(@procession.rejoined, old @procession)
   @parade.step(leavers, @procession.now)

@@ -18,8 +18,8 @@ pub fn small_world(tracks: Int) -> World {
 test "the gate finds a use for each of the first five tracks" {
   var world = World()
   run_for(edit world, 10)
-  expect world.routes.size == 5
-  for id, _ in world.routes {
+  expect world.layout.on_ground.size == 5
+  for id in world.layout.on_ground {
     expect world.procession.animals.count(animal => animal.track == id) > 300
   }
 }
@@ -150,7 +150,7 @@ test "the lineup has the open tracks and the size that's asked for, and running 
 
   world.resize_paddock(1200)
   world.close_track(4)
-  expect world.procession.capacity > 1200 and world.routes.has(4)
+  expect world.procession.capacity > 1200 and world.layout.on_ground.has(4)
   for _ in 0..30 {
     expect world.lineup() == Lineup(tracks_of(opening[..4]), 1200)
     run_for(edit world, 1)
@@ -163,7 +163,9 @@ test "with every track closed, everyone gets home, and a new track starts things
 
   // This allows for the queues, the tracks, one nap and the length of the avenue.
   run_for(edit world, 60)
-  expect world.routes.size == 0 and world.parade.marchers.is_empty() and world.straggler() is none
+  expect world.layout.on_ground.size == 0
+    and world.parade.marchers.is_empty()
+    and world.straggler() is none
   expect world.procession.rejoined == world.procession.released
 
   world.add_track(:gallop, routes.bowed(0, 0))
@@ -176,10 +178,10 @@ test "an empty track goes as soon as it's closed, so the next one is on top even
   world.add_track(:walk, routes.bowed(-500, 0))
   world.add_track(:walk, routes.bowed(-600, 0))
   world.close_track(5)
-  expect world.routes.keys() == [0, 1, 2, 3, 4, 6]
+  expect world.layout.on_ground.keys() == [0, 1, 2, 3, 4, 6]
 
   world.add_track(:walk, routes.bowed(-600, 0))
-  expect world.track_at(world.route_of(6).at(500)) == 7
+  expect world.layout.track_at(world.route_of(6).at(500)) == 7
 }
 
 // The claims say that the rules have `length_of` each route. This says what that comes to.

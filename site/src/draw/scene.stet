@@ -65,8 +65,14 @@ fn draw_traffic(edit pass: RenderPass, stage: Stage, world: World, hand: Hand, c
   roads.draw_avenue(edit pass, stage)
   herd.draw(edit pass, stage, carved, animals.on_avenue)
   tents.draw(edit pass, stage, grounds.big_top, crimson, 0)
-  for id, route in world.routes {
-    roads.draw_track(edit pass, stage, route, world.procession.tracks[id], touched == id)
+  for id in world.layout.on_ground {
+    roads.draw_track(
+      edit pass,
+      stage,
+      world.route_of(id),
+      world.procession.tracks[id],
+      touched == id,
+    )
     herd.draw(edit pass, stage, carved, animals.on_routes[id])
   }
 

@@ -27,8 +27,9 @@ test "each track is edged in the color of its pace" {
   look(tab)
 
   // This is halfway between two bulbs, on the side that the animals' heads don't cover.
-  edges =
-    World().routes.values().map(route => color_of(tab, route.beside(409.5, routes.half_width - 1)))
+  edges = World().layout.shapes
+    .values()
+    .map(route => color_of(tab, route.beside(409.5, routes.half_width - 1)))
   [trot, gallop, walk, _, _] = edges else panic("there should be five tracks")
   expect walk.b > walk.r + 20 and walk.b > 100
   expect gallop.r > gallop.g + 30

@@ -8,14 +8,14 @@ import ./session
 const smallest_paddock = 400
 
 pub view Toolbar() {
-  live last_closed = session.world.last_closed()
+  live last_closed = session.world.layout.last_closed()
 
   <footer>
     <p>
       <span><b>"Drag"</b>" a track longer."</span>
       if session.world.camera.is_close() {
         <span><b>"Pull"</b>" the grass to look around."</span>
-      } else if session.world.has_room_for_track() {
+      } else if session.world.layout.has_room() {
         <span><b>"Draw"</b>" another on the grass."</span>
       } else if session.world.procession.tracks.any(track => not track.is_open) {
         <span><b>"Wait"</b>" for a closed track to empty."</span>
