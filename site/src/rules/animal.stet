@@ -90,11 +90,8 @@ pub proof fn prediction_comes_true(journey: [Animal], track: Track, dealt_at: Si
     journey[t].is_in_paddock == (dealt_at + t >= track.predicted_arrival(dealt_at))
   }
 
-  prove every t in 0..journey.size {
-    is_on_schedule(journey[t], track, dealt_at, dealt_at + t)
-  } by {
-    keeps_to_schedule(journey, track, dealt_at, t)
-  }
+  // At the track's own pace, the gate's running time is the animal's.
+  arrives_as_rehearsed(journey, track, dealt_at)
 }
 
 // Whatever its species, an animal that stays awake on a track that's left alone arrives just
@@ -130,24 +127,6 @@ spec fn is_in_stride(animal: Animal, dealt: Animal, track: Track, now: Int) -> B
     and animal.starts_at == dealt.starts_at
     and animal.is_in_paddock == (covered >= track.length)
     and (animal.is_in_paddock or animal.distance == covered)
-}
-
-proof fn keeps_to_schedule(journey: [Animal], track: Track, dealt_at: Size, ticks: Size) {
-  require ticks < journey.size and track.predicted_arrival(dealt_at) returns _
-  require is_on_schedule(journey[0], track, dealt_at, dealt_at)
-  require every t in 1..journey.size { has_run(journey[t - 1], journey[t], track, dealt_at + t) }
-  claim is_on_schedule(journey[ticks], track, dealt_at, dealt_at + ticks)
-
-  if ticks > 0 { keeps_to_schedule(journey, track, dealt_at, ticks - 1) }
-}
-
-spec fn is_on_schedule(animal: Animal, track: Track, dealt_at: Size, now: Int) -> Bool {
-  species_of(animal.number).quickness == 100
-    and animal.wakes_at == 0
-    and animal.starts_at == track.next_start(dealt_at)
-    and animal.is_in_paddock == (now >= track.predicted_arrival(dealt_at))
-    and (animal.is_in_paddock
-      or animal.distance == max(now - animal.starts_at, 0) * track.pace.speed)
 }
 
 pub spec fn is_just_dealt(animal: Animal, track: Track, now: Int) -> Bool {
