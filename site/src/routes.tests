@@ -11,7 +11,7 @@ test "any scribble on the grass makes a route from the carousel to the green" (
   scribble: List<(i8, i8)>,
 ) {
   stroke = scribble.map(((x, y)) => place_from(x, y))
-  if stroke.any(is_on_grass) { expect is_sound(along(stroke)) }
+  if stroke.any(is_on_grass) { expect is_sound(from_stroke(stroke)) }
 }
 
 test "so does any pull" (grip: u8, x: i8, y: i8) {
@@ -29,7 +29,7 @@ test "and so does one pull after another" (pulls: [(u8, i8, i8); 5]) {
 
 test "a route follows its stroke, whichever way that was drawn" {
   stroke: List<Vec2> = [vec2(-300, -300), vec2(0, -300), vec2(200, -300)]
-  route = along(each(stroke, stroke.reversed()))
+  route = from_stroke(each(stroke, stroke.reversed()))
   expect (route.at(route.nearest(stroke[1])) - stroke[1]).length() < 8
   expect route.length < 1100
 }
@@ -45,7 +45,7 @@ test "a pulled route follows the hand, and keeps its ends" {
 }
 
 test "a stroke through the very middle of the green goes around it" {
-  expect is_sound(along([vec2(972, -60), vec2(0, -60)]))
+  expect is_sound(from_stroke([vec2(972, -60), vec2(0, -60)]))
 }
 
 // A pull moves no point by more than itself, and a bend that it pushes into something may give way
@@ -59,7 +59,7 @@ test "a small pull makes a small change to any route, even one that runs along s
 ) {
   stroke = scribble.map(((across, down)) => place_from(across, down))
   if not stroke.any(is_on_grass) { return }
-  var before = along(stroke)
+  var before = from_stroke(stroke)
   if earlier is some((share, across, down)) {
     before = pulled(before, before.length * F32(share) / 255, place_from(across, down))
   }
@@ -80,7 +80,7 @@ fn winding(depths: [Depth]) -> Trail {
     vec2(F32(i) * 70 - 420, if i % 2 == 0 { 500 } else { 500 + F32(depths[i / 2]) })
   })
 
-  along(Trail.through(corners).smoothed(3).points)
+  from_stroke(Trail.through(corners).smoothed(3).points)
 }
 
 test "a pull carries the bends at its grip, whatever the rest of the route has to go around" (
@@ -116,7 +116,7 @@ test "bends don't wear away, however often their track is nudged" (depths: [Dept
 
 test "a route that already runs along things isn't rounded again by the least pull" {
   corners: List<(i8, i8)> = [(0, 0), (96, 0), (113, 89), (105, -31), (53, 48), (66, -66)]
-  scribble = along(corners.map(((x, y)) => place_from(x, y)))
+  scribble = from_stroke(corners.map(((x, y)) => place_from(x, y)))
   before = pulled(scribble, scribble.length * 171 / 255, place_from(46, -115))
   expect pulled(before, 0, vec2(0, -0.1)).length > before.length * 0.99
 }
