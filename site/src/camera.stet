@@ -1,9 +1,7 @@
 // Which part of the ground the window shows.
 import shading { Camera2d, Vec2, exp, vec2 }
+import ./bars
 import ./grounds { Area }
-
-// The page's heading and toolbar take about this many pixels of the window's height between them.
-const bars_height: F32 = 150
 
 const greatest_zoom: F32 = 14
 const close_scale: F32 = 4
@@ -76,7 +74,7 @@ pub fn Camera.turn(self, v: Vec2) -> Vec2 {
 
 // How many pixels a unit of ground takes.
 pub fn Camera.scale(self) -> F32 {
-  room = @window - vec2(0, min(bars_height, @window.y * 0.25))
+  room = @window - vec2(0, bars.taken_from_fair(@window))
   fit = room / @turn(@framed.size())
   min(fit.x, fit.y) * @zoom
 }

@@ -3,7 +3,7 @@
 import ./routes
 import ./rules/gate { Track, TrackId, ticks_per_second }
 import ./rules/scores { Scores }
-import ./signage
+import ./wording
 import ./world { World, run_for, small_world }
 
 fn close_until_gone(edit world: World, id: TrackId) {
@@ -55,12 +55,12 @@ test "with every track gone, the gate deals to a reopened one at the next tick" 
   for id in 0..5 { world.close_track(id) }
   run_for(edit world, 60)
   expect world.layout.on_ground.is_empty() and world.procession.rejoined == 5427
-  expect signage.gate_name(world) == "Gate waits: no open track"
+  expect wording.gate_name(world) == "Gate waits: no open track"
 
   world.reopen_track()
   world.step()
   expect world.procession.animals[0].number == 5428 and world.procession.animals[0].track == 4
-  expect signage.gate_name(world) == "Starting gate" and delivered(world) == [30]
+  expect wording.gate_name(world) == "Starting gate" and delivered(world) == [30]
   for (id, flow) in [(3, 60), (2, 64), (1, 76), (0, 76)] {
     world.reopen_track()
     expect world.layout.on_ground.keys().last() == id and delivered(world).last() == flow

@@ -1,19 +1,17 @@
-// Where each track's sign goes in the window, and what it says.
+// Where each track's sign goes in the window, and the gate's and the paddock's names. What they say
+// is in wording.stet.
 import shading { Vec2, vec2 }
+import ./bars
 import ./board { Board }
 import ./camera { Camera }
 import ./grounds { Area, carousel, green }
-import ./rules/gate { TrackId, ticks_per_second }
+import ./rules/gate { TrackId }
 import ./trail { Trail }
+import ./wording { are_brief, longest_gate_name, paddock_name }
 import ./world { World }
-
-const booked_name = "Gate waits: paddock booked"
 
 // A sign that stands off its track has a line, from its own edge to the track.
 pub data Spot { key id: TrackId, pixel: Vec2, line: (Vec2, Vec2)? = none }
-
-// Signs say less when the fair is drawn small, so that they don't hide it.
-fn are_brief(world: World) -> Bool { world.camera.scale() < 0.55 }
 
 // Every sign has the same width whatever it says, so that none moves when its words change.
 pub fn sign_width(world: World) -> F32 {
@@ -72,26 +70,6 @@ fn line(room: Area, track: [Vec2], board: Board) -> (Vec2, Vec2)? {
   (Area.around(room.center(), room.size() - 12).nearest(end), end)
 }
 
-pub fn gate_name(world: World) -> Str {
-  // The reason that's given is true, and is the first that applies.
-  spec is_shut = world.procession.tracks.all(track => not track.is_open)
-  spec is_booked = world.procession.animals.size >= world.wanted_capacity
-  claim (result == "Gate waits: no open track") == (world.is_gate_holding() and is_shut)
-  claim (result == "Gate waits: paddock booked")
-    == (world.is_gate_holding() and is_booked and not is_shut)
-  claim result == "Starting gate" or not world.procession.can_release()
-
-  if world.is_gate_holding() {
-    if not world.procession.tracks.any(track => track.is_open) {
-      return "Gate waits: no open track"
-    }
-
-    if not world.procession.has_room() { return booked_name }
-  }
-
-  "Starting gate"
-}
-
 // The names' sizes follow signs.css, and allow for a wide font.
 fn name_size(name: Str, camera: Camera) -> Vec2 {
   em = (camera.page_width * 0.013).clamp(12.8, 20.8)
@@ -105,10 +83,10 @@ pub fn gate_name_at(name: Str, camera: Camera) -> Vec2 {
   pixel = hub - vec2(0, (carousel.radius + 8) * camera.scale())
   if camera.is_close() or hub.x < 0 or hub.y < 0 { return pixel }
 
-  var foot = pixel.max(vec2(0, bar_height(camera) + 2 + size.y))
+  var foot = pixel.max(vec2(0, bars.height_of_each(camera.window) + 2 + size.y))
 
   // In a window that's wide and low, the names are large and the fair can be small.
-  paddock = name_room("Paddock", paddock_name_at(camera), camera)
+  paddock = name_room(paddock_name, paddock_name_at(camera), camera)
   if name_room(name, foot, camera).overlaps(paddock) { foot.x = paddock.low.x - size.x / 2 }
   away_from_sides(foot, size.x / 2, camera.window.x)
 }
@@ -117,17 +95,12 @@ pub fn paddock_name_at(camera: Camera) -> Vec2 {
   camera.to_window(green.center - vec2(0, green.radius - 36)) + vec2(0, 20 * camera.scale())
 }
 
-// The heading and the toolbar each take about this many pixels, which is more than the controls do.
-fn bar_height(camera: Camera) -> F32 {
-  if camera.window.x >= 640 and camera.window.y < 560 { 50 } else { 75 }
-}
-
 // These allow for the gate's longest wording, so that no sign moves when that changes.
 fn obstacles(camera: Camera) -> List<Area> {
-  (window, bar) = (camera.window, bar_height(camera))
+  (window, bar) = (camera.window, bars.height_of_each(camera.window))
   [
-    name_room(booked_name, gate_name_at(booked_name, camera), camera),
-    name_room("Paddock", paddock_name_at(camera), camera),
+    name_room(longest_gate_name, gate_name_at(longest_gate_name, camera), camera),
+    name_room(paddock_name, paddock_name_at(camera), camera),
     Area { low: Vec2.zero(), high: vec2(window.x, bar) },
     Area { low: vec2(0, window.y - bar), high: window },
   ]
@@ -142,7 +115,7 @@ fn name_room(name: Str, foot: Vec2, camera: Camera) -> Area {
 // gate's name can spoil six of those and the paddock's four, which leaves one for each of eight
 // tracks.
 fn grid(camera: Camera, size: Vec2) -> List<Area> {
-  fit = (camera.window - vec2(0, bar_height(camera) * 2)) / size
+  fit = (camera.window - vec2(0, bars.height_of_each(camera.window) * 2)) / size
   (columns, rows) = (fit.x.to_int_clamped(low: 0), fit.y.to_int_clamped(low: 0))
   first = (camera.window - vec2(F32(columns - 1), F32(rows - 1)) * size) / 2
   List.filled_by(
@@ -159,31 +132,3 @@ fn away_from_sides(pixel: Vec2, margin: F32, width: F32) -> Vec2 {
     pixel
   }
 }
-
-pub fn prediction(id: TrackId, world: World) -> Text {
-  (track, now) = (world.procession.tracks[id], world.procession.now)
-  total = seconds(track.predicted_arrival(now) - now)
-  if are_brief(world) { return "{total}s" }
-  if is_passed_over(id, world) { return "{total}s, passed over" }
-
-  "{seconds(track.next_start(now) - now)}s queue + {seconds(track.running_ticks())}s"
-}
-
-// Whether a track is idle because the gate is dealing to a quicker one.
-fn is_passed_over(id: TrackId, world: World) -> Bool {
-  // A sign never says that the gate is passing over a track that no other would beat.
-  claim if result {
-    not gate.is_earliest(world.procession.tracks[id], world.procession.tracks, world.procession.now)
-  }
-
-  (track, now) = (world.procession.tracks[id], world.procession.now)
-  if track.free_at >= now or world.is_gate_holding() { return false }
-
-  world.procession.tracks.any(
-    rival => rival.is_open
-      and rival.free_at >= now
-      and rival.predicted_arrival(now) < track.predicted_arrival(now)
-  )
-}
-
-fn seconds(ticks: Int) -> Int { (ticks + ticks_per_second / 2) / ticks_per_second }

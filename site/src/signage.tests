@@ -2,61 +2,8 @@ import ./grounds { Area, carousel, green }
 import ./routes
 import ./rules/gate { most_tracks }
 import ./testing/places { place_from }
+import ./wording { prediction }
 import ./world { run_for, small_world }
-
-test "a sign gives the queue and the run, or says that the gate is passing its track over" {
-  var world = World()
-  world.add_track(:walk, routes.bowed(-800, 0))
-  expect prediction(1, world) == "10s queue + 9s"
-  expect prediction(5, world).ends_with("s, passed over")
-
-  world.camera.resize(vec2(390, 800))
-  expect prediction(1, world) == "19s"
-}
-
-test "no track is said to be passed over while the gate is holding everyone back" {
-  var world = World()
-  world.resize_paddock(400)
-  for _ in 0..12 * ticks_per_second { world.step() }
-  expect prediction(1, world) == "2s queue + 9s"
-}
-
-test "new tracks that beat all the busy ones aren't said to be passed over, even during a pause" {
-  var world = World()
-  world.add_track(:gallop, routes.bowed(0, 0))
-  world.add_track(:trot, routes.bowed(0, 0))
-  expect prediction(5, world) == "2s queue + 9s" and prediction(6, world) == "2s queue + 12s"
-}
-
-test "a gate that's holding back says why, and no open track comes before a booked paddock" {
-  var world = World()
-  expect gate_name(world) == "Starting gate"
-  world.resize_paddock(400)
-  run_for(edit world, 2)
-  expect gate_name(world) == "Gate waits: paddock booked"
-
-  // No time passes from here on, as in a pause.
-  world.resize_paddock(4000)
-  expect world.is_gate_holding() and gate_name(world) == "Starting gate"
-  world.resize_paddock(400)
-  for id in 0..most_tracks { world.close_track(id) }
-  expect gate_name(world) == "Gate waits: no open track"
-}
-
-test "the name doesn't flicker while a small paddock lets the gate deal in dribs and drabs" {
-  var world = World()
-  world.resize_paddock(1200)
-  var ticks_booked = 0
-  for _ in 0..20 * ticks_per_second {
-    world.step()
-    if not world.procession.has_room() and not world.is_gate_holding() {
-      ticks_booked += 1
-      expect gate_name(world) == "Starting gate"
-    }
-  }
-
-  expect ticks_booked > 0
-}
 
 type Width = Int where 320 <= it <= 2600
 type Height = Int where 320 <= it <= 1500
@@ -115,13 +62,13 @@ fn gate_name_box(name: Str, camera: Camera) -> Area {
 fn names_and_controls(world: World) -> List<Area> {
   (camera, window) = (world.camera, world.camera.window)
   em = (window.x * 0.013).clamp(12.8, 20.8)
-  paddock_name = camera.to_window(green.center - vec2(0, 264)) + vec2(0, 20 * camera.scale())
+  paddock_foot = camera.to_window(green.center - vec2(0, 264)) + vec2(0, 20 * camera.scale())
   controls: F32 = if window.x < 940 or window.y < 560 { 49 } else { 57 }
   [
     gate_name_box("Gate waits: paddock booked", camera),
     gate_name_box("Gate waits: no open track", camera),
     gate_name_box("Starting gate", camera),
-    Area { low: paddock_name - vec2(1.8, 1.5) * em, high: paddock_name + vec2(1.8, 0) * em },
+    Area { low: paddock_foot - vec2(1.8, 1.5) * em, high: paddock_foot + vec2(1.8, 0) * em },
     Area { low: vec2(0, window.y - controls), high: window },
   ]
 }

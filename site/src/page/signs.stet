@@ -3,10 +3,11 @@ import icons { Icon }
 import shading { Vec2 }
 import ../rules/gate { TrackId }
 import ../signage
+import ../wording
 import ./session
 
 pub view Signs() {
-  live gate_name = signage.gate_name(session.world)
+  live gate_name = wording.gate_name(session.world)
   live spots = signage.spots(session.world)
 
   <svg class="lines" aria-hidden="true">
@@ -19,7 +20,7 @@ pub view Signs() {
     }
   </svg>
   <Name pixel={signage.gate_name_at(@gate_name, session.world.camera)} text={@gate_name}/>
-  <Name pixel={signage.paddock_name_at(session.world.camera)} text="Paddock"/>
+  <Name pixel={signage.paddock_name_at(session.world.camera)} text={wording.paddock_name}/>
   for spot in @spots { <TrackSign id={spot.id} pixel={spot.pixel}/> }
 }
 
@@ -43,7 +44,7 @@ view TrackSign(id: TrackId, pixel: Vec2) {
     <button class="plain pace" data-tip="Change its pace" on.click={session.change_pace(id)}>
       {track.pace.label}
     </button>
-    <span class="prediction">{signage.prediction(id, session.world)}</span>
+    <span class="prediction">{wording.prediction(id, session.world)}</span>
     <button
       class="plain"
       aria-label="Close track {id + 1}"
