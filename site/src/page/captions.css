@@ -1,5 +1,4 @@
 .caption {
-  position: absolute;
   display: grid;
   translate: -50% calc(-100% - 10px);
   padding: 0.4rem 0.8rem;
@@ -29,7 +28,6 @@
 @keyframes appear { from { opacity: 0; } }
 
 .snore {
-  position: absolute;
   font: italic bold 1.25rem var(--font-heading);
   text-shadow: 0 0 3px #000, 0 0 6px #000;
   pointer-events: none;
@@ -43,7 +41,6 @@
 }
 
 .crosshair {
-  position: absolute;
   display: flex;
   translate: -50% -50%;
   font-size: 2rem;

@@ -6,6 +6,7 @@ import ../naps
 import ../poses
 import ../rules/animal { species_of }
 import ../spotlight { pool_radius }
+import ./pinned { Pinned }
 import ./session
 
 // A caption is kept this far from the sides of the window, so that all of it shows.
@@ -18,12 +19,6 @@ fn above(place: Vec2, height: F32) -> Vec2 {
   vec2(max(min(pixel.x, camera.window.x - side_margin), side_margin), max(pixel.y, 82))
 }
 
-view Card(pixel: Vec2, children: view(), ...div) {
-  <div class="caption" style.left="{F64(pixel.x)}px" style.top="{F64(pixel.y)}px" ...>
-    children()
-  </div>
-}
-
 fn title_of(number: Int) -> Text {
   "No. {number.with_commas()}, the {coats.name_of(number)} {species_of(number).name}"
 }
@@ -31,14 +26,14 @@ fn title_of(number: Int) -> Text {
 pub view StragglerCard() {
   straggler = session.world.straggler() else return
 
-  <Card
-    class="straggler"
+  <Pinned
+    class="caption straggler"
     pixel={above(session.world.spotlight.place, pool_radius(session.world.camera))}
   >
     <strong>"{session.world.procession.waiting().with_commas()} waiting for"</strong>
     <span>{title_of(straggler.number)}</span>
     if straggler.is_asleep(session.world.procession.now) { <em>"Fast asleep. Tap to wake it."</em> }
-  </Card>
+  </Pinned>
 }
 
 pub view MountCard() {
@@ -46,7 +41,7 @@ pub view MountCard() {
   pose = poses.of_number(number, session.world) else return
 
   if session.world.straggler()?.number != number {
-    <Card class="mount" pixel={above(pose.place, 17)}>{title_of(number)}</Card>
+    <Pinned class="caption mount" pixel={above(pose.place, 17)}>{title_of(number)}</Pinned>
   }
 }
 
@@ -54,27 +49,19 @@ pub view Snores() {
   for sleeper in naps.sleepers(session.world.procession) key sleeper.number {
     pose = poses.of_number(sleeper.number, session.world) else continue
     pixel = session.world.camera.to_window(pose.place)
-    <span
-      class="snore"
-      aria-hidden="true"
-      style.left="{F64(pixel.x)}px"
-      style.top="{F64(pixel.y)}px"
-    >
-      "zZ"
-    </span>
+    <Pinned class="snore" aria-hidden="true" pixel={pixel}>"zZ"</Pinned>
   }
 }
 
 pub view Crosshair() {
   pixel = session.crosshair.pixel else return
 
-  <span
+  <Pinned
     class="crosshair"
     class.pressing={session.hand.is_pressing()}
     aria-hidden="true"
-    style.left="{F64(pixel.x)}px"
-    style.top="{F64(pixel.y)}px"
+    pixel={pixel}
   >
     <Icon name={icons.crosshair}/>
-  </span>
+  </Pinned>
 }

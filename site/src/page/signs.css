@@ -1,4 +1,4 @@
-.name, .track { position: absolute; white-space: nowrap; pointer-events: none; }
+.name, .track { white-space: nowrap; pointer-events: none; }
 
 /* signage.stet keeps the signs clear of names of this size. */
 .name {

@@ -4,6 +4,7 @@ import shading { Vec2 }
 import ../rules/gate { TrackId }
 import ../signage
 import ../wording
+import ./pinned { Pinned }
 import ./session
 
 pub view Signs() {
@@ -19,24 +20,23 @@ pub view Signs() {
       </g>
     }
   </svg>
-  <Name pixel={signage.gate_name_at(@gate_name, session.world.camera)} text={@gate_name}/>
-  <Name pixel={signage.paddock_name_at(session.world.camera)} text={wording.paddock_name}/>
+  <Pinned class="name" pixel={signage.gate_name_at(@gate_name, session.world.camera)}>
+    {@gate_name}
+  </Pinned>
+  <Pinned class="name" pixel={signage.paddock_name_at(session.world.camera)}>
+    {wording.paddock_name}
+  </Pinned>
   for spot in @spots { <TrackSign id={spot.id} pixel={spot.pixel}/> }
-}
-
-view Name(pixel: Vec2, text: Str) {
-  <span class="name" style.left="{F64(pixel.x)}px" style.top="{F64(pixel.y)}px">{text}</span>
 }
 
 view TrackSign(id: TrackId, pixel: Vec2) {
   track = session.world.procession.tracks[id]
 
-  <div
+  <Pinned
     class="track {track.pace.name}"
     role="group"
     aria-label="Track {id + 1}"
-    style.left="{F64(pixel.x)}px"
-    style.top="{F64(pixel.y)}px"
+    pixel={pixel}
     style.min-width="{F64(signage.sign_width(session.world))}px"
     on.pointerdown={session.touch_over_fair(event)}
   >
@@ -53,5 +53,5 @@ view TrackSign(id: TrackId, pixel: Vec2) {
     >
       <Icon name={icons.x}/>
     </button>
-  </div>
+  </Pinned>
 }
