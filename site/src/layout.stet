@@ -114,6 +114,9 @@ pub fn Layout.reopen(edit self, id: TrackId) {
 // Takes the closed tracks whose animals are all home off the ground.
 pub fn Layout.clear_away(edit self, procession: Procession) {
   proved require every id in @on_ground { procession.is_in_use(id) or @closed.has(id) }
+  claim every id in 0..most_tracks {
+    @on_ground.has(id) == ((old @on_ground).has(id) and procession.is_in_use(id))
+  }
 
   @on_ground.retain(id => procession.is_in_use(id))
 }
